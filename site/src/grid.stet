@@ -1,0 +1,102 @@
+// The bath is a grid of tiles. The bather sits at its west end, and the taps are at its east end.
+
+pub const columns = 24
+pub const rows = 12
+const tile_count = columns * rows
+
+// The bather takes up the columns before this one.
+pub const first_open_column = 4
+
+// Nothing is built before this column, which leaves open water for the widest boat to set out from.
+pub const first_harbor_column = 7
+
+pub type Column = Int where 0 <= it < columns
+pub type Row = Int where 0 <= it < rows
+
+pub table Direction | dx: Int | dy: Int {
+  west              | -1      | 0
+  north             | 0       | -1
+  east              | 1       | 0
+  south             | 0       | 1
+}
+
+pub fn Direction.turned(self) -> Direction {
+  match self {
+    :west => :north
+    :north => :east
+    :east => :south
+    :south => :west
+  }
+}
+
+pub data Tile { x: Column, y: Row }
+
+// Returns none for a place outside the bath.
+pub fn Tile.at(x: Int, y: Int) -> Tile? { Tile { x: try Column.of(x), y: try Row.of(y) } }
+
+pub fn Tile.next(self, direction: Direction) -> Tile? {
+  Tile.at(@x + direction.dx, @y + direction.dy)
+}
+
+// The number of steps to another tile, if none of them is diagonal.
+pub fn Tile.steps_to(self, other: Tile) -> Int { (@x - other.x).abs() + (@y - other.y).abs() }
+
+pub const all_tiles: List<Tile> =
+  List.filled_by(tile_count, i => Tile { x: i % columns, y: i / columns })
+
+// The tiles along a line, with both its ends. Each shares a side with the last, so that pieces laid
+// along it lock together.
+pub fn line_between(from: Tile, to: Tile) -> List<Tile> {
+  (across, down) = ((to.x - from.x).abs(), (to.y - from.y).abs())
+  var line: List<Tile> = [from], here = from
+  while here != to {
+    (gone_across, gone_down) = ((here.x - from.x).abs(), (here.y - from.y).abs())
+    if (2 * gone_across + 1) * down < (2 * gone_down + 1) * across {
+      here.x += if to.x > from.x { 1 } else { -1 }
+    } else {
+      here.y += if to.y > from.y { 1 } else { -1 }
+    }
+
+    line.push(here)
+  }
+
+  line
+}
+
+// A rectangle of tiles, which may stick out of the bath.
+pub data Area { x: Int, y: Int, width: Int, height: Int }
+
+// The square that has this tile at its top left.
+pub fn Tile.square(self, side: Int) -> Area { Area { x: @x, y: @y, width: side, height: side } }
+
+pub fn Area.has(self, tile: Tile) -> Bool {
+  @x <= tile.x < @x + @width and @y <= tile.y < @y + @height
+}
+
+pub fn Area.contains(self, inner: Area) -> Bool {
+  @x <= inner.x
+    and inner.x + inner.width <= @x + @width
+    and @y <= inner.y
+    and inner.y + inner.height <= @y + @height
+}
+
+pub fn Area.overlaps(self, other: Area) -> Bool {
+  @x < other.x + other.width
+    and other.x < @x + @width
+    and @y < other.y + other.height
+    and other.y < @y + @height
+}
+
+// A value for each tile.
+pub type Grid<T> { items: List<T> }
+  claim @items.size == tile_count
+
+pub fn Grid.filled<T: Copy>(value: T) -> Grid<T> { Grid { items: List.filled(tile_count, value) } }
+
+pub fn Grid.at<T: Copy>(self, tile: Tile) -> T { @items[tile.y * columns + tile.x] }
+
+pub fn Grid.set(edit self, tile: Tile, take value: T) { @items[tile.y * columns + tile.x] = value }
+
+pub fn Grid.of<T>(value_at: pure fn(Tile) -> T) -> Grid<T> {
+  Grid { items: List.filled_by(tile_count, i => value_at(Tile { x: i % columns, y: i / columns })) }
+}

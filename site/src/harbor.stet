@@ -1,0 +1,135 @@
+// A harbor is the pieces that are in the bath, and the rules for adding and removing them.
+import ./grid { Area, Grid, Tile, columns, first_harbor_column, rows }
+import ./pieces { Kind, Piece }
+
+const building_area = Area {
+  x: first_harbor_column,
+  y: 0,
+  width: columns - first_harbor_column,
+  height: rows,
+}
+
+// How many of each piece the player is given.
+pub data ToyBox {
+  quays: Size = 0,
+  sponges: Size = 0,
+  dinghy_jetties: Size = 0,
+  tug_jetties: Size = 0,
+  ferry_jetties: Size = 0,
+}
+
+pub fn ToyBox.count(self, kind: Kind) -> Size {
+  match kind {
+    :quay => @quays
+    :sponge => @sponges
+    :dinghy_jetty => @dinghy_jetties
+    :tug_jetty => @tug_jetties
+    :ferry_jetty => @ferry_jetties
+  }
+}
+
+pub type Refusal = too_near_bather | over_the_side | no_room | none_left
+
+// What's on a tile, as the waves and the boats find it.
+pub type Ground = water | quay | sponge | deck
+
+// The fixtures came with the bath and stay put. The player has placed the rest.
+pub type Harbor {
+  pub readonly fixtures: List<Piece> = [],
+  pub readonly placed: List<Piece> = [],
+  pub readonly toy_box: ToyBox,
+}
+  claim is_sound(@fixtures) and is_sound(@placed)
+  claim every fixture in @fixtures {
+    every piece in @placed { are_apart(fixture, piece) }
+  }
+  claim every kind: Kind {
+    @placed.count(piece => piece.kind == kind) <= @toy_box.count(kind)
+  }
+
+// Every piece is in the building area, and none is on another piece or in its berth.
+spec fn is_sound(pieces: [Piece]) -> Bool {
+  every i in 0..pieces.size {
+    building_area.contains(pieces[i].footprint())
+      and every j in 0..i { are_apart(pieces[j], pieces[i]) }
+  }
+}
+
+fn are_apart(a: Piece, b: Piece) -> Bool { not a.footprint().overlaps(b.footprint()) }
+
+// A fixture that there's no room for is left out.
+pub fn Harbor.new(wanted: [Piece], toy_box: ToyBox) -> Harbor {
+  var fixtures = List<Piece>()
+  for piece in wanted {
+    invariant is_sound(fixtures)
+
+    if building_area.contains(piece.footprint())
+        and fixtures.all(other => are_apart(other, piece)) {
+      fixtures.push(piece)
+    }
+  }
+
+  Harbor { fixtures, toy_box }
+}
+
+pub fn Harbor.pieces(self) -> List<Piece> { @fixtures + @placed }
+
+pub fn Harbor.berths(self) -> List<Area> { @pieces().filter_map(piece => piece.berth()) }
+
+pub fn Harbor.left(self, kind: Kind) -> Int {
+  @toy_box.count(kind) - @placed.count(piece => piece.kind == kind)
+}
+
+// The piece that stands on a tile, or has its berth there.
+pub fn Harbor.piece_at(self, tile: Tile) -> Piece? {
+  if @fixtures.first_where(piece => piece.footprint().has(tile)) is some(fixture) { return fixture }
+  @placed.first_where(piece => piece.footprint().has(tile))
+}
+
+// Why a piece can't be placed, or none if it can.
+pub fn Harbor.refusal(self, piece: Piece) -> Refusal? {
+  if piece.footprint().x < first_harbor_column { return :too_near_bather }
+  if not building_area.contains(piece.footprint()) { return :over_the_side }
+  if not @fixtures.all(other => are_apart(other, piece)) { return :no_room }
+  if not @placed.all(other => are_apart(other, piece)) { return :no_room }
+  if @left(piece.kind) == 0 { return :none_left }
+  none
+}
+
+pub fn Harbor.place(edit self, piece: Piece) -> Refusal? {
+  claim result == old @refusal(piece)
+  claim if result is none { @placed == old @placed + [piece] } else { @placed == old @placed }
+  claim @fixtures == old @fixtures
+
+  refusal = @refusal(piece)
+  if refusal is none { @placed.push(piece) }
+  refusal
+}
+
+// Takes out the player's piece at a tile, if there is one.
+pub fn Harbor.lift(edit self, tile: Tile) -> Piece? {
+  claim @fixtures == old @fixtures
+  claim every piece in @placed { not piece.footprint().has(tile) }
+  claim @placed.size == old @placed.size - if result is none { 0 } else { 1 }
+
+  @placed.remove(try @placed.find_where(piece => piece.footprint().has(tile)))
+}
+
+pub fn Harbor.ground(self) -> Grid<Ground> {
+  claim every tile: Tile { result.at(tile) == @ground_at(tile) }
+
+  Grid.of(tile => @ground_at(tile))
+}
+
+pub fn Harbor.ground_at(self, tile: Tile) -> Ground {
+  // A tile is quay just where there's a quay block, and water just where no piece stands.
+  claim (result == :quay) == @pieces().any(piece => piece.kind == :quay and piece.tile == tile)
+  claim (result == :water) == @pieces().all(piece => not piece.body().has(tile))
+
+  piece = @piece_at(tile) else return :water
+  match piece.kind {
+    :quay => :quay
+    :sponge => :sponge
+    else => if piece.body().has(tile) { :deck } else { :water }
+  }
+}
