@@ -88,8 +88,7 @@ pub fn Area.overlaps(self, other: Area) -> Bool {
 }
 
 // A value for each tile.
-pub type Grid<T> { items: List<T> }
-  claim @items.size == tile_count
+pub data Grid<T> { items: List<T> } where items.size == tile_count
 
 pub fn Grid.filled<T: Copy>(value: T) -> Grid<T> { Grid { items: List.filled(tile_count, value) } }
 
