@@ -16,3 +16,18 @@ pub fn tile_of(cell: Int) -> Tile? {
   if x < 0 or y < 0 { return none }
   Tile.at(x / cells_per_tile, y / cells_per_tile)
 }
+
+pub fn cells_of(tile: Tile) -> List<Int> {
+  claim every cell in result { 0 <= cell < cell_count and tile_of(cell) == tile }
+
+  (left, top) = (tile.x * cells_per_tile, tile.y * cells_per_tile)
+  List.filled_by(
+    cells_per_tile * cells_per_tile,
+    i => cell_at(left + i % cells_per_tile, top + i / cells_per_tile),
+  )
+}
+
+test "a tile has all the cells that say it's theirs" (tile: Tile) {
+  expect cells_of(tile)
+    == List.filled_by(cell_count, cell => cell).filter(cell => tile_of(cell) == tile)
+}
