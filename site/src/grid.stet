@@ -38,6 +38,12 @@ pub fn Tile.next(self, direction: Direction) -> Tile? {
   Tile.at(@x + direction.dx, @y + direction.dy)
 }
 
+pub fn Tile.neighbors(self) -> List<Tile> {
+  claim every tile: Tile { result.has(tile) == (@steps_to(tile) == 1) }
+
+  Direction.all.filter_map(direction => @next(direction))
+}
+
 // The number of steps to another tile, if none of them is diagonal.
 pub fn Tile.steps_to(self, other: Tile) -> Int { (@x - other.x).abs() + (@y - other.y).abs() }
 
@@ -94,7 +100,12 @@ pub fn Grid.filled<T: Copy>(value: T) -> Grid<T> { Grid { items: List.filled(til
 
 pub fn Grid.at<T: Copy>(self, tile: Tile) -> T { @items[tile.y * columns + tile.x] }
 
-pub fn Grid.set(edit self, tile: Tile, take value: T) { @items[tile.y * columns + tile.x] = value }
+pub fn Grid.set<T: Copy>(edit self, tile: Tile, take value: T) {
+  claim identical(@at(tile), value)
+  claim every other: Tile { other == tile or identical(@at(other), old @at(other)) }
+
+  @items[tile.y * columns + tile.x] = value
+}
 
 pub fn Grid.of<T>(value_at: pure fn(Tile) -> T) -> Grid<T> {
   Grid { items: List.filled_by(tile_count, i => value_at(Tile { x: i % columns, y: i / columns })) }
