@@ -47,8 +47,13 @@ pub fn Tile.neighbors(self) -> List<Tile> {
 // The number of steps to another tile, if none of them is diagonal.
 pub fn Tile.steps_to(self, other: Tile) -> Int { (@x - other.x).abs() + (@y - other.y).abs() }
 
-pub const all_tiles: List<Tile> =
-  List.filled_by(tile_count, i => Tile { x: i % columns, y: i / columns })
+pub fn all_tiles() -> List<Tile> {
+  claim every tile: Tile { result.has(tile) }
+
+  tiles = List.filled_by(tile_count, i => Tile { x: i % columns, y: i / columns })
+  prove every tile: Tile { tiles[tile.y * columns + tile.x] == tile }
+  tiles
+}
 
 // The tiles along a line, with both its ends. Each shares a side with the last, so that pieces laid
 // along it lock together.

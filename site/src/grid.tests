@@ -12,7 +12,7 @@ test "a line joins its ends by the fewest steps, and none is diagonal" (from: Ti
 test "setting a tile changes no other" (changed: Tile) {
   var grid = Grid.of(tile => tile.x * 100 + tile.y)
   grid.set(changed, -1)
-  for tile in all_tiles {
+  for tile in all_tiles() {
     expect grid.at(tile) == if tile == changed { -1 } else { tile.x * 100 + tile.y }
   }
 }

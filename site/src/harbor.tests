@@ -49,5 +49,5 @@ test "no tile ever belongs to two pieces" (fixtures: List<Piece>, moves: List<Mo
   }
 
   all = harbor.pieces()
-  for tile in grid.all_tiles { expect all.count(piece => piece.footprint().has(tile)) <= 1 }
+  for tile in grid.all_tiles() { expect all.count(piece => piece.footprint().has(tile)) <= 1 }
 }

@@ -7,7 +7,7 @@ expect one(:ferry_jetty, 12, 4, :west).body() == Area { x: 12, y: 3, width: 1, h
 
 test "a footprint is just the body and the berth, which share no tile" (piece: Piece) {
   expect piece.body().has(piece.tile)
-  for tile in grid.all_tiles {
+  for tile in grid.all_tiles() {
     is_body = piece.body().has(tile)
     is_berth = piece.berth() is some(berth) and berth.has(tile)
     expect piece.footprint().has(tile) == (is_body or is_berth)

@@ -6,7 +6,7 @@ fn waves_among(pieces: [Piece], rhythm: Rhythm = :steady) -> Grid<Int> {
 }
 
 fn highest_in(waves: Grid<Int>, area: Area) -> Int {
-  grid.all_tiles.filter(tile => area.has(tile)).map(tile => waves.at(tile)).max() else 0
+  grid.all_tiles().filter(tile => area.has(tile)).map(tile => waves.at(tile)).max() else 0
 }
 
 // The waves along the middle of the bath, between two columns.

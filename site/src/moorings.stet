@@ -1,0 +1,86 @@
+// Which boat gets which berth.
+import ./channels { Beam, Chart, open_water }
+import ./grid { Area, Grid, Tile, all_tiles }
+import ./harbor { Ground }
+
+// `waves` is the highest that the survey found anywhere in the berth.
+pub data Berth { area: Area, waves: Int }
+
+pub fn Berth.measure(area: Area, waves: Grid<Int>) -> Berth {
+  claim result.area == area
+  claim every tile: Tile {
+    if area.has(tile) { waves.at(tile) <= result.waves }
+  }
+
+  claim result.waves == 0 or any tile: Tile { area.has(tile) and waves.at(tile) == result.waves }
+
+  roughest = all_tiles().filter(tile => area.has(tile)).max_by(tile => waves.at(tile))
+  Berth { area, waves: if roughest is some(tile) { waves.at(tile) } else { 0 } }
+}
+
+// Whether a boat fits in the berth, and has a wide enough channel between there and the open water.
+// A berth is all water, so a boat that can get to any part of it can get to its top left.
+pub fn can_enter(chart: Chart, area: Area) -> Bool {
+  claim result == any spot: Tile {
+    spot.x == area.x
+      and spot.y == area.y
+      and area.contains(spot.square(chart.beam))
+      and chart.reaches(spot)
+  }
+
+  corner = Tile.at(area.x, area.y) else return false
+  chart.beam <= min(area.width, area.height) and chart.reaches(corner)
+}
+
+// A choice is a position in `berths`, and `taken` has the choices of the boats that came earlier.
+// A boat goes without only if it can enter no free berth.
+pub spec fn is_calmest_choice(chart: Chart, berths: [Berth], taken: [Int?], choice: Int?) -> Bool {
+  match choice {
+    some(chosen) => 0 <= chosen < berths.size
+      and is_open(chart, berths, taken, chosen)
+      and every other in 0..berths.size {
+        if is_open(chart, berths, taken, other) { berths[chosen].waves <= berths[other].waves }
+      }
+    none => every other in 0..berths.size { not is_open(chart, berths, taken, other) }
+  }
+}
+
+spec fn is_open(chart: Chart, berths: [Berth], taken: [Int?], berth: Int) -> Bool {
+  not taken.has(berth) and can_enter(chart, berths[berth].area)
+}
+
+// The boats choose in turn. Returns each one's berth, as a position in `berths`.
+pub fn moor(ground: Grid<Ground>, berths: [Berth], beams: [Beam]) -> List<Int?> {
+  claim result.size == beams.size
+  claim every boat in 0..beams.size {
+    is_calmest_choice(Chart(ground, beams[boat], open_water), berths, result[..boat], result[boat])
+  }
+
+  // Each berth holds one boat.
+  claim every boat in 0..result.size {
+    every earlier in 0..boat { result[boat] is none or result[boat] != result[earlier] }
+  }
+
+  var choices = List<Int?>()
+  for beam in beams {
+    choices.push(choose(Chart(ground, beam, open_water), berths, choices))
+  }
+
+  choices
+}
+
+// Of berths that are equally calm, a boat takes the first.
+fn choose(chart: Chart, berths: [Berth], taken: [Int?]) -> Int? {
+  claim is_calmest_choice(chart, berths, taken, result)
+
+  var calmest: Int? = none
+  for i, berth in berths {
+    invariant is_calmest_choice(chart, berths[..i], taken, calmest)
+
+    if taken.has(i) or not can_enter(chart, berth.area) { continue }
+    if calmest is some(best) and berths[best].waves <= berth.waves { continue }
+    calmest = i
+  }
+
+  calmest
+}
