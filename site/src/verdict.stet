@@ -1,0 +1,64 @@
+// Judges a harbor: it runs the waves, and then lets each guest choose a place.
+import ./channels { Beam, Chart, open_water }
+import ./grid { Grid, Tile }
+import ./guests { Guest, Outcome, Stay }
+import ./harbor { Ground, Harbor }
+import ./moorings { Berth, moor }
+import ./rhythm { Rhythm }
+import ./surf { roughest_spot, surfable_tiles }
+import ./survey { survey }
+
+// The boats' stays come first, in the order that they chose, and then the surfers'.
+pub data Verdict { ground: Grid<Ground>, waves: Grid<Int>, berths: List<Berth>, stays: List<Stay> }
+
+pub fn judge(harbor: Harbor, rhythm: Rhythm, guests: [Guest]) -> Verdict {
+  ground = harbor.ground()
+  waves = survey(ground, rhythm)
+  berths = harbor.berths().map(area => Berth.measure(area, waves))
+  surf = surfable_tiles(Chart(ground, 1, open_water), harbor.berths())
+  boats = boat_stays(guests.filter(guest => guest.toy != :surfer), ground, berths)
+  surfers = surfer_stays(guests.filter(guest => guest.toy == :surfer), surf, waves)
+  Verdict { ground, waves, berths, stays: boats + surfers }
+}
+
+pub fn Verdict.is_everyone_happy(self) -> Bool { @stays.all(stay => stay.is_happy()) }
+
+fn boat_stays(boats: [Guest], ground: Grid<Ground>, berths: [Berth]) -> List<Stay> {
+  choices = moor(ground, berths, boats.map(boat => boat.toy.beam))
+  var stays = List<Stay>()
+  for i, guest in boats {
+    outcome = match choices[i] {
+      some(chosen) => Outcome.settled(berths[chosen].area, berths[chosen].waves)
+      none => why_no_berth(guest.toy.beam, berths, choices[..i])
+    }
+
+    stays.push(Stay { guest, outcome })
+  }
+
+  stays
+}
+
+fn why_no_berth(beam: Beam, berths: [Berth], taken: [Int?]) -> Outcome {
+  var outcome = Outcome.nothing_fits
+  for i, berth in berths {
+    if berth.area.width < beam { continue }
+    if not taken.has(i) { return :no_channel }
+    outcome = :all_taken
+  }
+
+  outcome
+}
+
+fn surfer_stays(surfers: [Guest], surf: [Tile], waves: Grid<Int>) -> List<Stay> {
+  var stays = List<Stay>(), taken = List<Tile>()
+  for guest in surfers {
+    if roughest_spot(surf, waves, taken) is some(spot) {
+      taken.push(spot)
+      stays.push(Stay { guest, outcome: :settled(spot.square(1), waves.at(spot)) })
+    } else {
+      stays.push(Stay { guest, outcome: if surf.is_empty() { :no_channel } else { :all_taken } })
+    }
+  }
+
+  stays
+}
