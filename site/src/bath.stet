@@ -1,0 +1,46 @@
+// The canvas, and the loop that paints it.
+import browser
+import ./art/bather { draw_bather }
+import ./art/stage { Stage }
+import ./art/tub { draw_taps, draw_tub, draw_water, new_easel }
+import ./rules/grid { Grid }
+import ./rules/harbor { Ground }
+import ./rules/water { Water }
+import ./scene { Scene }
+
+// A hidden tab gets no frames, so the bath doesn't try to catch up on more than this.
+const longest_frame_seconds = 0.25
+
+pub view Bath() {
+  <canvas role="img" aria-label="The bath" on.mount={await animate(element)}></canvas>
+}
+
+fn animate(canvas: HTMLCanvasElement) {
+  pen = canvas.get_context("2d") else return
+  easel = new_easel()
+  var scene = Scene { water: Water(Grid.filled(Ground.water)), rhythm: :steady }
+  var last_frame = await Window.next_frame()
+  loop {
+    now = await Window.next_frame()
+    scene.advance(min((now - last_frame) / 1000.0, longest_frame_seconds))
+    last_frame = now
+    fit(canvas).begin(pen)
+    draw_tub(pen)
+    draw_water(pen, easel, scene.water)
+    draw_bather(pen, scene.slide())
+    draw_taps(pen)
+  }
+}
+
+// Gives the canvas as many pixels as the screen has for it, up to twice its size on the page.
+fn fit(canvas: HTMLCanvasElement) -> Stage {
+  sharpness = min(window.device_pixel_ratio, 2.0)
+  width = (F64(canvas.client_width) * sharpness).to_int_clamped(1, 8192)
+  height = (F64(canvas.client_height) * sharpness).to_int_clamped(1, 8192)
+  if canvas.width != width or canvas.height != height {
+    canvas.width = width
+    canvas.height = height
+  }
+
+  Stage { width: F64(width), height: F64(height) }
+}
