@@ -28,7 +28,7 @@ pub fn ToyBox.count(self, kind: Kind) -> Size {
   }
 }
 
-pub type Refusal = too_near_bather | over_the_side | no_room | none_left
+pub type Refusal = too_near_bather | over_the_side | no_room | none_left | stuck_down
 
 // What's on a tile, as the waves and the boats find it.
 pub type Ground = water | quay | sponge | deck

@@ -1,0 +1,98 @@
+// Turns presses and drags into changes to a harbor, each of which can be undone.
+import extra/undo
+import ./grid { Direction, Tile, line_between }
+import ./harbor { Harbor, Refusal }
+import ./pieces { Kind, Piece }
+
+pub type Tool = build(Kind) | lift
+
+// A stroke lasts from a press until it's let go, and is undone as a whole.
+type Stroke { tool: Tool, last_tile: Tile, before: Harbor }
+
+pub type Workbench {
+  pub readonly harbor: Harbor,
+  history: undo.History<Harbor>,
+  stroke: Stroke? = none,
+}
+
+pub fn Workbench.new(harbor: Harbor) -> Workbench {
+  Workbench { harbor, history: undo.History<Harbor>.new() }
+}
+
+pub fn Workbench.is_stroking(self) -> Bool { @stroke is not none }
+pub fn Workbench.can_undo(self) -> Bool { @history.can_undo() }
+pub fn Workbench.can_redo(self) -> Bool { @history.can_redo() }
+
+// Begins a stroke. Returns why nothing happened, if there's a reason to give.
+pub fn Workbench.press(edit self, tool: Tool, tile: Tile, facing: Direction) -> Refusal? {
+  @release()
+  @stroke = Stroke { tool, last_tile: tile, before: @harbor }
+  :build(kind) = tool else return @lift(tile)
+  if kind.is_jetty and @own_jetty_at(tile) is some(jetty) { return @turn(jetty) }
+
+  // A wall often starts from a piece that's already there, so that's no mistake.
+  if not kind.is_jetty and @harbor.ground_at(tile) != :water { return none }
+  @harbor.place(fitted(@harbor, Piece { kind, tile, facing }))
+}
+
+// Carries a stroke on to another tile, with no gaps however fast the pointer went.
+pub fn Workbench.drag(edit self, to: Tile) {
+  stroke = copy @stroke else return
+  for tile in line_between(stroke.last_tile, to) {
+    match stroke.tool {
+      :build(kind) => if not kind.is_jetty { _ = @harbor.place(Piece { kind, tile }) }
+      :lift => _ = @harbor.lift(tile)
+    }
+  }
+
+  @stroke = Stroke { ..stroke, last_tile: to }
+}
+
+pub fn Workbench.release(edit self) {
+  stroke = @stroke.take() else return
+  if stroke.before != @harbor { @history.record(stroke.before) }
+}
+
+pub fn Workbench.undo(edit self) {
+  @release()
+  @history.undo(edit @harbor)
+}
+
+pub fn Workbench.redo(edit self) {
+  @release()
+  @history.redo(edit @harbor)
+}
+
+pub fn Workbench.start_over(edit self) {
+  @release()
+  @history.change(edit @harbor, it => it = Harbor(it.fixtures, it.toy_box))
+}
+
+pub fn Workbench.own_jetty_at(self, tile: Tile) -> Piece? {
+  @harbor.placed.first_where(piece => piece.kind.is_jetty and piece.footprint().has(tile))
+}
+
+fn Workbench.lift(edit self, tile: Tile) -> Refusal? {
+  _ = @harbor.lift(tile)
+  if @harbor.piece_at(tile) is none { none } else { :stuck_down }
+}
+
+fn Workbench.turn(edit self, take jetty: Piece) -> Refusal? {
+  var changed = @harbor
+  _ = changed.lift(jetty.tile)
+  turned = fitted(changed, Piece { ..jetty, facing: jetty.facing.turned() })
+  if turned == jetty or changed.place(turned) is not none { return :no_room }
+  @harbor = changed
+  none
+}
+
+// The piece, turned clockwise until there's room for it. If there never is, it's as it was.
+pub fn fitted(harbor: Harbor, piece: Piece) -> Piece {
+  var turned = piece
+  for _ in Direction.all {
+    if harbor.refusal(turned) is none { break }
+    turned.facing = turned.facing.turned()
+  }
+
+  turned
+}
