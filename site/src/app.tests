@@ -1,12 +1,14 @@
-import test_tabs { css, open_tab, wait }
+import test_tabs { wait }
+import ./helpers { color_at, look_of, open_game }
 
 with test_tabs
 
-test "waves roll down the bath" {
-  tab = open_tab("/")
-  tab.set_frame_rate(4)
+test "the first level's harbor is drawn, with waves rolling into it" {
+  tab = open_game()
   wait(1s)
-  still = tab.color_at(css("canvas"), 600.0, 300.0)
-  wait(3s)
-  expect still.b > still.r and tab.color_at(css("canvas"), 600.0, 300.0) != still
+  expect [look_of(tab, 13, 1), look_of(tab, 14, 1), look_of(tab, 23, 4)]
+    == ["quay", "water", "sponge"]
+  before = color_at(tab, 9.5, 6.5)
+  wait(500ms)
+  expect color_at(tab, 9.5, 6.5) != before
 }

@@ -1,34 +1,30 @@
 // The canvas, and the loop that paints it.
 import browser
-import ./art/bather { draw_bather }
+import ./art/picture { draw_bath, draw_port }
 import ./art/stage { Stage }
-import ./art/tub { draw_taps, draw_tub, draw_water, new_easel }
-import ./rules/grid { Grid }
-import ./rules/harbor { Ground }
-import ./rules/water { Water }
+import ./art/tub { new_easel }
+import ./play
 import ./scene { Scene }
 
 // A hidden tab gets no frames, so the bath doesn't try to catch up on more than this.
 const longest_frame_seconds = 0.25
 
 pub view Bath() {
-  <canvas role="img" aria-label="The bath" on.mount={await animate(element)}></canvas>
+  <canvas id="bath" role="img" aria-label="The bath" on.mount={await animate(element)}></canvas>
 }
 
 fn animate(canvas: HTMLCanvasElement) {
   pen = canvas.get_context("2d") else return
   easel = new_easel()
-  var scene = Scene { water: Water(Grid.filled(Ground.water)), rhythm: :steady }
+  var scene = Scene(play.harbor, play.level.rhythm)
   var last_frame = await Window.next_frame()
   loop {
     now = await Window.next_frame()
     scene.advance(min((now - last_frame) / 1000.0, longest_frame_seconds))
     last_frame = now
     fit(canvas).begin(pen)
-    draw_tub(pen)
-    draw_water(pen, easel, scene.water)
-    draw_bather(pen, scene.slide())
-    draw_taps(pen)
+    draw_bath(pen, easel, scene)
+    draw_port(pen, scene)
   }
 }
 

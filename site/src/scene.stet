@@ -1,13 +1,44 @@
 // What's moving in the bath. It's only for show, and has no say in how a harbor is judged.
+import ./rules/cells { cell_at, cells_per_tile }
+import ./rules/grid { columns, rows }
+import ./rules/harbor { Harbor }
+import ./rules/pieces { Piece }
 import ./rules/rhythm { Rhythm }
 import ./rules/water { Water }
 
 const ticks_per_second = 60.0
 
-pub data Scene { water: Water, rhythm: Rhythm, tick: Int = 0, seconds: F64 = 0.0 }
+// The bather has been at it for this long when a bath is first shown.
+const head_start_seconds = 6.0
+
+// Each piece comes with the seconds since it was put in.
+pub data Scene {
+  water: Water,
+  rhythm: Rhythm,
+  pieces: List<(Piece, F64)> = [],
+  tick: Int = 0,
+  seconds: F64 = 0.0,
+}
+
+pub fn Scene.new(harbor: Harbor, rhythm: Rhythm) -> Scene {
+  var scene = Scene { water: Water(harbor.ground()), rhythm }
+  scene.rebuild(harbor)
+  scene.advance(head_start_seconds)
+  scene
+}
+
+pub fn Scene.rebuild(edit self, harbor: Harbor) {
+  @water.reshape(harbor.ground())
+  ages = Map.of(@pieces, ((piece, age)) => (piece, age))
+
+  // Pieces are drawn from the top down, so that each one covers the edge of the one above.
+  in_order = harbor.pieces().sorted_by(piece => (piece.tile.y, piece.tile.x))
+  @pieces = in_order.map(piece => (piece, ages.get(piece) else 0.0))
+}
 
 pub fn Scene.advance(edit self, seconds: F64) {
   @seconds += seconds
+  for edit entry in @pieces { entry.1 += seconds }
   while F64(@tick) < (@seconds * ticks_per_second).round() {
     @water.step(@rhythm, @tick)
     @tick += 1
@@ -16,3 +47,18 @@ pub fn Scene.advance(edit self, seconds: F64) {
 
 // Where the bather is, from -1 to 1. The push is hardest halfway along a slide.
 pub fn Scene.slide(self) -> F64 { F64(@rhythm.stroke(@tick - @rhythm.period / 4)) }
+
+// The water's height in millimeters, at a point that's measured in tiles.
+pub fn Scene.height_at(self, x: F64, y: F64) -> F64 { F64(@water.heights[cell_under(x, y)]) }
+
+// Where the waves have pushed something that's tethered at a point.
+pub fn Scene.swayed(self, x: F64, y: F64) -> (F64, F64) {
+  (east, south) = @water.flow_at(cell_under(x, y))
+  (x + (F64(east) * 0.02).clamp(-0.2, 0.2), y + (F64(south) * 0.02).clamp(-0.2, 0.2))
+}
+
+fn cell_under(x: F64, y: F64) -> Int {
+  across = (x * F64(cells_per_tile)).to_int_clamped(0, columns * cells_per_tile - 1)
+  down = (y * F64(cells_per_tile)).to_int_clamped(0, rows * cells_per_tile - 1)
+  cell_at(across, down)
+}

@@ -80,6 +80,10 @@ pub data Area { x: Int, y: Int, width: Int, height: Int }
 // The square that has this tile at its top left.
 pub fn Tile.square(self, side: Int) -> Area { Area { x: @x, y: @y, width: side, height: side } }
 
+pub fn Area.middle(self) -> (F64, F64) {
+  (F64(@x) + F64(@width) / 2.0, F64(@y) + F64(@height) / 2.0)
+}
+
 pub fn Area.has(self, tile: Tile) -> Bool {
   @x <= tile.x < @x + @width and @y <= tile.y < @y + @height
 }

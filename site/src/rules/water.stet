@@ -80,6 +80,9 @@ pub fn Water.reshape(edit self, ground: Grid<Ground>) {
   @freedoms = List.filled_by(cell_count, cell => freedom_at(ground, cell))
 }
 
+// How fast the water is leaving a cell, to the east and to the south.
+pub fn Water.flow_at(self, cell: Int) -> (F32, F32) { (@east_flows[cell], @south_flows[cell]) }
+
 fn freedom_at(ground: Grid<Ground>, cell: Int) -> Freedom {
   tile = tile_of(cell) else return 0.0
   freedom = freedom_on(ground.at(tile))
