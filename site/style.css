@@ -1,6 +1,96 @@
 @import "stet/look";
 
-@palette { color: #0f7fa8 }
+@palette { color: #0f6f96 }
+
+:root {
+  --radius: 14px;
+  --font-sans: ui-rounded, "Nunito", "Varela Round", "Trebuchet MS", system-ui, sans-serif;
+  --font-heading: var(--font-sans);
+  --ink: #17384a;
+  --soft-ink: #41626f;
+  --lip: 0 3px 0 rgb(20 70 80 / 0.16);
+}
+
+/* The bathroom floor. */
+body {
+  color: var(--ink);
+  background:
+    linear-gradient(90deg, #dcf1ea 3px, transparent 0) 0 0 / 72px 72px,
+    linear-gradient(#dcf1ea 3px, transparent 0) 0 0 / 72px 72px,
+    repeating-conic-gradient(#c9e8df 0 25%, #c3e4da 0 50%) 0 0 / 144px 144px;
+}
+
+main { max-width: 1800px; margin: 0 auto; padding: 14px 22px; background: none; color: var(--ink) }
+main > header { display: flex; flex-wrap: wrap; align-items: center; gap: 8px 20px }
+h1 { margin: 0 auto 0 0; font-size: 1.7rem; font-weight: 800; color: #0f5f82; text-shadow: 0 2px 0 white }
+
+[role="tablist"] { display: flex; gap: 6px; padding: 8px 6px 6px; border: 0; box-shadow: none }
+
+[role="tab"] {
+  position: relative;
+  min-width: 40px;
+  height: 40px;
+  margin: 0;
+  padding: 0 12px;
+  justify-content: center;
+  border: 0;
+  border-radius: 20px;
+  background: white;
+  box-shadow: var(--lip);
+  color: var(--ink);
+  font-weight: 700;
+}
+
+[role="tab"][aria-selected="true"] { background: var(--ink); color: white }
+
+.level {
+  display: grid;
+  grid-template:
+    "brief guests" auto
+    "bath guests" auto
+    "toys guests" 1fr / minmax(0, 1fr) 272px;
+  gap: 10px 18px;
+  margin: 0;
+  padding: 14px 0 0;
+}
+
+.level > hgroup { grid-area: brief }
+.level > hgroup h2 { margin: 0; font-size: 1.3rem; font-weight: 800 }
+.level > hgroup p { margin: 2px 0 0; font-size: 1rem; color: var(--ink) }
 
 /* art/stage.stet draws to these proportions. */
-canvas { display: block; width: 100%; aspect-ratio: 28 / 14.5; contain: size }
+#bath {
+  grid-area: bath;
+  justify-self: center;
+  width: min(100%, max(560px, (100dvh - 245px) * 28 / 14.5));
+  aspect-ratio: 28 / 14.5;
+  contain: size;
+  border-radius: 40px;
+  cursor: pointer;
+  touch-action: none;
+}
+
+.toy-box { grid-area: toys; align-self: start; display: flex; flex-wrap: wrap; justify-content: center; align-items: center; gap: 8px 14px }
+.tools { display: flex; flex-wrap: wrap; justify-content: center; gap: 8px }
+.history { display: flex; padding: 4px; border-radius: 24px; background: rgb(255 255 255 / 0.65) }
+.history button { color: var(--ink) }
+
+.tool {
+  height: 56px;
+  gap: 6px;
+  padding: 0 10px 0 6px;
+  border: 3px solid transparent;
+  border-radius: 16px;
+  background: white;
+  box-shadow: var(--lip);
+  color: var(--ink);
+  font-weight: 700;
+  line-height: 1.2;
+  text-align: start;
+}
+
+.tool[aria-pressed="true"] { border-color: var(--ink); background: #fff6d6 }
+.tool canvas { width: 32px; height: 32px }
+.tool svg { width: 26px; height: 26px; margin: 3px }
+.tool small { display: block; color: var(--soft-ink); font-weight: 400 }
+.tool.used-up canvas { opacity: 0.35 }

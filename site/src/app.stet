@@ -1,11 +1,43 @@
 import site
+import widgets/tabs
+import widgets/toasts
+import widgets/tooltips
 import ./bath { Bath }
+import ./play
+import ./rules/levels { levels }
+import ./toy_box { ToyBox }
 
 const config = site.Config { base: "./", wasm: ["site/src/art/ripples"] }
 
 view Page() {
-  <main>
-    <h1>"Bathtub Harbor"</h1>
-    <Bath/>
+  <main class="light">
+    <header>
+      <h1>"Bathtub Harbor"</h1>
+      <LevelTabs/>
+    </header>
+    <tabs.Panel id="levels" class="level">
+      <hgroup>
+        <h2>{play.level.title}</h2>
+        <p>{play.level.brief}</p>
+      </hgroup>
+      <Bath key={play.level_number}/>
+      <ToyBox/>
+    </tabs.Panel>
+    <toasts.ToastList/>
+    <tooltips.Tooltips/>
   </main>
+}
+
+view LevelTabs() {
+  <tabs.Tabs
+    id="levels"
+    aria-label="Levels"
+    items={List.filled_by(levels.size, number => number)}
+    selected={play.level_number}
+    on.select={play.open_level(value)}
+  >
+    view label(number) {
+      if levels[number].par is none { {levels[number].title} } else { "{number + 1}" }
+    }
+  </tabs.Tabs>
 }

@@ -1,8 +1,10 @@
 // The canvas, and the loop that paints it.
 import browser
 import ./art/picture { draw_bath, draw_port }
+import ./art/preview { draw_preview }
 import ./art/stage { Stage }
 import ./art/tub { new_easel }
+import ./hand
 import ./play
 import ./scene { Scene }
 
@@ -10,7 +12,18 @@ import ./scene { Scene }
 const longest_frame_seconds = 0.25
 
 pub view Bath() {
-  <canvas id="bath" role="img" aria-label="The bath" on.mount={await animate(element)}></canvas>
+  <canvas
+    id="bath"
+    role="img"
+    aria-label="The bath"
+    on.mount={await animate(element)}
+    on.pointerdown={hand.pointer_down(event)}
+    on.pointermove={hand.pointer_move(event)}
+    on.pointerup={hand.pointer_up(event)}
+    on.pointercancel={hand.pointer_up(event)}
+    on.pointerleave={hand.withdraw()}
+    on.contextmenu.prevent={}
+  ></canvas>
 }
 
 fn animate(canvas: HTMLCanvasElement) {
@@ -20,11 +33,13 @@ fn animate(canvas: HTMLCanvasElement) {
   var last_frame = await Window.next_frame()
   loop {
     now = await Window.next_frame()
+    if scene.harbor != play.harbor { scene.rebuild(play.harbor) }
     scene.advance(min((now - last_frame) / 1000.0, longest_frame_seconds))
     last_frame = now
     fit(canvas).begin(pen)
     draw_bath(pen, easel, scene)
     draw_port(pen, scene)
+    if hand.over is some(tile) { draw_preview(pen, play.bench, hand.tool, tile, hand.facing) }
   }
 }
 

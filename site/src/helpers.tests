@@ -25,3 +25,20 @@ pub fn look_of(tab: BrowserTab, x: Int, y: Int) -> Text {
   color = color_at(tab, F64(x) + 0.15, F64(y) + 0.15)
   if color.b >= color.r { "water" } else if color.g < 170 { "quay" } else { "sponge" }
 }
+
+pub fn point_at(tab: BrowserTab, x: Int, y: Int) {
+  (across, down) = pixel_of(tab, F64(x) + 0.5, F64(y) + 0.5)
+  tab.point_at(bath(), across, down)
+}
+
+// Presses at the first tile, drags through the others, and lets go.
+pub fn stroke(tab: BrowserTab, tiles: [(Int, Int)]) {
+  for i, (x, y) in tiles {
+    point_at(tab, x, y)
+    if i == 0 { tab.pointer_down() }
+  }
+
+  tab.pointer_up()
+}
+
+pub fn pieces_left(tab: BrowserTab) -> List<Text> { tab.texts(css(".tool[id] small")) }

@@ -13,6 +13,7 @@ const head_start_seconds = 6.0
 
 // Each piece comes with the seconds since it was put in.
 pub data Scene {
+  harbor: Harbor,
   water: Water,
   rhythm: Rhythm,
   pieces: List<(Piece, F64)> = [],
@@ -21,13 +22,14 @@ pub data Scene {
 }
 
 pub fn Scene.new(harbor: Harbor, rhythm: Rhythm) -> Scene {
-  var scene = Scene { water: Water(harbor.ground()), rhythm }
+  var scene = Scene { harbor, water: Water(harbor.ground()), rhythm }
   scene.rebuild(harbor)
   scene.advance(head_start_seconds)
   scene
 }
 
 pub fn Scene.rebuild(edit self, harbor: Harbor) {
+  @harbor = harbor
   @water.reshape(harbor.ground())
   ages = Map.of(@pieces, ((piece, age)) => (piece, age))
 

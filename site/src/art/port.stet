@@ -3,8 +3,8 @@ import browser
 import math { pi, tau }
 import ../rules/grid { Direction, Grid, Tile }
 import ../rules/harbor { Ground }
-import ../rules/pieces { Piece }
-import ./shapes { Pen, disc, line, outline, placed_at, scatter, shadow, slab }
+import ../rules/pieces { Kind, Piece, one }
+import ./shapes { Pen, disc, fill_canvas, line, outline, placed_at, scatter, shadow, slab }
 
 // Draws with the pen in the middle of a piece's body, and turned so that the piece faces east.
 // `drift` is 1 for a piece that has just been dropped in, and 0 once it has locked into place.
@@ -98,9 +98,13 @@ pub fn draw_trimmings(pen: Pen, piece: Piece, ground: Grid<Ground>, seconds: F64
   } else if luck < 0.4 {
     draw_cottage(pen, luck)
   } else {
-    disc(pen, 0.02, 0.04, 0.11, "#b6432f")
-    disc(pen, 0.0, 0.0, 0.1, "#ffd9c4")
+    draw_bollard(pen)
   }
+}
+
+fn draw_bollard(pen: Pen) {
+  disc(pen, 0.02, 0.04, 0.11, "#b6432f")
+  disc(pen, 0.0, 0.0, 0.1, "#ffd9c4")
 }
 
 fn wedge(pen: Pen, radius: F64, from: F64, to: F64, color: Str) {
@@ -134,4 +138,12 @@ fn draw_parasol(pen: Pen, luck: F64) {
   for i in 0..4 {
     wedge(pen, 0.36, F64(i) * pi / 2.0, F64(i) * pi / 2.0 + pi / 4.0, color)
   }
+}
+
+// Fills a small canvas with one piece, for its button.
+pub fn draw_sample(canvas: HTMLCanvasElement, kind: Kind) {
+  pen = canvas.get_context("2d") else return
+  fill_canvas(pen, if kind.is_jetty { 1.2 + F64(kind.length) * 0.65 } else { 1.35 })
+  draw_piece(pen, one(kind, 0, 0))
+  if kind == :quay { draw_bollard(pen) }
 }

@@ -66,3 +66,10 @@ pub fn scatter(seed: Int) -> F64 {
   wide = (F64(seed) * 12.9898 + 4.1).sin() * 43758.5453
   wide - wide.floor()
 }
+
+// Puts the pen in the middle of its square canvas, which is then `tiles` wide.
+pub fn fill_canvas(pen: Pen, tiles: F64) {
+  side = F64(pen.canvas.width)
+  pen.set_transform(side / tiles, 0, 0, side / tiles, side / 2.0, side / 2.0)
+  pen.line_cap = :round
+}

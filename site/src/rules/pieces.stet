@@ -2,8 +2,8 @@
 import ./grid { Area, Direction, Tile }
 
 pub table Kind | label: Str     | length: Int | is_jetty: Bool {
-  quay         | "Quay block"   | 1           | false
-  sponge       | "Sponge beach" | 1           | false
+  quay         | "Quay"         | 1           | false
+  sponge       | "Sponge"       | 1           | false
   dinghy_jetty | "Dinghy jetty" | 1           | true
   tug_jetty    | "Tug jetty"    | 2           | true
   ferry_jetty  | "Ferry jetty"  | 3           | true

@@ -7,7 +7,7 @@ import ./pieces { Kind, Piece }
 pub type Tool = build(Kind) | lift
 
 // A stroke lasts from a press until it's let go, and is undone as a whole.
-type Stroke { tool: Tool, last_tile: Tile, before: Harbor }
+type Stroke { tool: Tool, last_tile: Tile?, before: Harbor }
 
 pub type Workbench {
   pub readonly harbor: Harbor,
@@ -35,17 +35,18 @@ pub fn Workbench.press(edit self, tool: Tool, tile: Tile, facing: Direction) -> 
   @harbor.place(fitted(@harbor, Piece { kind, tile, facing }))
 }
 
-// Carries a stroke on to another tile, with no gaps however fast the pointer went.
-pub fn Workbench.drag(edit self, to: Tile) {
+// Carries a stroke on to another tile, with no gaps however fast the pointer went. While the
+// pointer is outside the bath, `to` is none.
+pub fn Workbench.drag(edit self, to: Tile?) {
   stroke = copy @stroke else return
-  for tile in line_between(stroke.last_tile, to) {
+  @stroke = Stroke { ..stroke, last_tile: to }
+  end = to else return
+  for tile in line_between(stroke.last_tile else end, end) {
     match stroke.tool {
       :build(kind) => if not kind.is_jetty { _ = @harbor.place(Piece { kind, tile }) }
       :lift => _ = @harbor.lift(tile)
     }
   }
-
-  @stroke = Stroke { ..stroke, last_tile: to }
 }
 
 pub fn Workbench.release(edit self) {

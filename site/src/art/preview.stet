@@ -1,0 +1,35 @@
+// Shows what a press would do, before it's made.
+import browser
+import ../rules/grid { Area, Direction, Tile }
+import ../rules/pieces { Piece }
+import ../rules/workbench { Tool, Workbench, fitted }
+import ./port { at_piece, draw_piece }
+import ./shapes { Pen, ink, outline }
+
+pub fn draw_preview(pen: Pen, bench: Workbench, tool: Tool, tile: Tile, facing: Direction) {
+  if bench.harbor.piece_at(tile) is some(there) {
+    draw_frame(pen, there.footprint(), "#ffffff")
+    return
+  }
+
+  :build(kind) = tool else {
+    draw_frame(pen, tile.square(1), "#ffffff")
+    return
+  }
+
+  piece = fitted(bench.harbor, Piece { kind, tile, facing })
+  is_allowed = bench.harbor.refusal(piece) is none
+  at_piece(pen, piece, 0.0, () => {
+    pen.global_alpha = if is_allowed { 0.75 } else { 0.25 }
+    draw_piece(pen, piece)
+  })
+
+  draw_frame(pen, piece.footprint(), if is_allowed { "#ffffff" } else { "#ff5a5a" })
+}
+
+fn draw_frame(pen: Pen, area: Area, color: Str) {
+  pen.begin_path()
+  pen.round_rect(area.x, area.y, area.width, area.height, 0.15)
+  outline(pen, 0.13, ink)
+  outline(pen, 0.07, color)
+}

@@ -1,0 +1,75 @@
+// What the player is holding, and where over the bath it is.
+import widgets/toasts
+import ./art/stage { Stage }
+import ./play
+import ./rules/grid { Direction, Tile }
+import ./rules/harbor { Refusal }
+import ./rules/pieces { Kind }
+import ./rules/workbench { Tool }
+
+const main_button = 0
+const right_button = 2
+
+pub live kinds = Kind.all.filter(kind => play.level.toy_box.count(kind) > 0)
+
+var chosen = Tool.build(:quay)
+
+// A level may not have the piece that was chosen in another.
+pub live tool = if @chosen is :build(kind) and not @kinds.has(kind) {
+  Tool.build(@kinds[0])
+} else {
+  @chosen
+}
+
+pub var facing = Direction.west
+pub var over: Tile? = none
+
+// The pointer that's drawing. Other fingers are ignored until it lifts.
+var pointer: Int? = none
+
+pub fn choose(wanted: Tool) { @chosen = wanted }
+
+pub fn pointer_down(event: PointerEvent) {
+  if @pointer is some(id) and id != event.id { return }
+  if event.button != main_button and event.button != right_button { return }
+  tile = tile_under(event) else return
+  @pointer = event.id
+  @over = tile
+  press(if event.button == right_button { Tool.lift } else { @tool }, tile)
+}
+
+pub fn pointer_move(event: PointerEvent) {
+  if @pointer is some(id) and id != event.id { return }
+  under = tile_under(event)
+  if under == @over { return }
+  @over = under
+  if @pointer is not none { play.drag(under) }
+}
+
+pub fn pointer_up(event: PointerEvent) {
+  if @pointer != event.id { return }
+  @pointer = none
+  play.release()
+}
+
+pub fn withdraw() {
+  if @pointer is none { @over = none }
+}
+
+fn tile_under(event: PointerEvent) -> Tile? {
+  Stage { width: event.width, height: event.height }.tile_under(event.x, event.y)
+}
+
+fn press(held: Tool, tile: Tile) {
+  if play.press(held, tile, @facing) is some(refusal) {
+    toasts.show(explain(refusal), duration: 3s)
+  }
+}
+
+table explain(refusal: Refusal) -> Str {
+  :too_near_bather => "That’s open water. Build on the other side of the buoys."
+  :over_the_side   => "That would stick out over the side of the bath."
+  :no_room         => "There’s no room. Every berth has to stay clear."
+  :none_left       => "You’ve used all of those. Lift one out to move it."
+  :stuck_down      => "That one is stuck to the bath."
+}

@@ -1,0 +1,72 @@
+import test_tabs { css, wait }
+import ./helpers { bath, look_of, open_game, pieces_left, pixel_of, point_at, stroke }
+
+with test_tabs
+
+test "a drag lays a wall, which is undone and redone as one" {
+  tab = open_game()
+  expect tab.is_disabled("Undo") and tab.is_disabled("Start over")
+  stroke(tab, [(10, 0), (10, 3)])
+  tab.hover(css("h1"))
+  wait(1s)
+  expect [0, 1, 2, 4].map(y => look_of(tab, 10, y)) == ["quay", "quay", "quay", "water"]
+  expect pieces_left(tab) == ["8 left"]
+  tab.click("Undo")
+  wait(500ms)
+  expect pieces_left(tab) == ["12 left"] and look_of(tab, 10, 1) == "water"
+  tab.click("Redo")
+  tab.click("Start over")
+  expect pieces_left(tab) == ["12 left"]
+  tab.click("Undo")
+  expect pieces_left(tab) == ["8 left"]
+}
+
+test "pieces are lifted out by the tool, or by a right click" {
+  tab = open_game()
+  stroke(tab, [(10, 0), (10, 3)])
+  tab.right_click(bath())
+  expect pieces_left(tab) == ["9 left"]
+  tab.click("Lift out")
+  stroke(tab, [(10, 0), (10, 1)])
+  expect pieces_left(tab) == ["11 left"]
+  stroke(tab, [(13, 1)])
+  expect tab.is_visible("That one is stuck to the bath.")
+}
+
+test "a piece that can't be placed says why" {
+  tab = open_game()
+  stroke(tab, [(6, 3)])
+  expect tab.is_visible("That’s open water. Build on the other side of the buoys.")
+  stroke(tab, [(7, 0), (7, 11)])
+  stroke(tab, [(9, 3)])
+  expect tab.is_visible("You’ve used all of those. Lift one out to move it.")
+  expect pieces_left(tab) == ["0 left"]
+}
+
+test "a drag that leaves the bath lays nothing on its way back in" {
+  tab = open_game()
+  stroke(tab, [(8, 0), (8, -1), (11, -1), (11, 0)])
+  point_at(tab, 11, 5)
+  expect pieces_left(tab) == ["10 left"]
+}
+
+test "a second finger doesn't join a wall, and a touch that's cut short ends it" {
+  tab = open_game()
+  (first, second) = (pixel_of(tab, 9.5, 1.5), pixel_of(tab, 16.5, 5.5))
+  tab.finger_down(bath(), first.0, first.1)
+  tab.finger_down(bath(), second.0, second.1, finger: 2)
+  tab.finger_move(bath(), second.0, first.1, finger: 2)
+  tab.cancel_touch()
+  expect pieces_left(tab) == ["11 left"] and not tab.is_disabled("Undo")
+  stroke(tab, [(16, 5)])
+  expect pieces_left(tab) == ["10 left"]
+}
+
+test "a level without quay blocks hands over its sponges" {
+  tab = open_game()
+  tab.click("2")
+  expect tab.attribute(css("#tool-sponge"), "aria-pressed") == "true"
+  stroke(tab, [(20, 1)])
+  wait(1s)
+  expect look_of(tab, 20, 1) == "sponge" and pieces_left(tab) == ["6 left"]
+}
