@@ -7,7 +7,7 @@ import ./play
 import ./rules/levels { levels }
 import ./toy_box { ToyBox }
 
-const config = site.Config { base: "./", wasm: ["site/src/art/ripples"] }
+const config = site.Config { base: "./", wasm: ["site/src/rules/survey", "site/src/art/ripples"] }
 
 view Page() {
   <main class="light">

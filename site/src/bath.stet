@@ -1,5 +1,6 @@
 // The canvas, and the loop that paints it.
 import browser
+import ./art/fleet { draw_fleet, draw_tags }
 import ./art/picture { draw_bath, draw_port }
 import ./art/preview { draw_preview }
 import ./art/stage { Stage }
@@ -29,18 +30,24 @@ pub view Bath() {
 fn animate(canvas: HTMLCanvasElement) {
   pen = canvas.get_context("2d") else return
   easel = new_easel()
-  var scene = Scene(play.harbor, play.level.rhythm)
+  var scene = Scene(play.harbor, play.rhythm, play.verdict)
   var last_frame = await Window.next_frame()
   loop {
     now = await Window.next_frame()
-    if scene.harbor != play.harbor { scene.rebuild(play.harbor) }
+    if scene.harbor != play.harbor { scene.rebuild(play.harbor, play.rhythm, play.verdict) }
     scene.advance(min((now - last_frame) / 1000.0, longest_frame_seconds))
     last_frame = now
-    fit(canvas).begin(pen)
-    draw_bath(pen, easel, scene)
-    draw_port(pen, scene)
-    if hand.over is some(tile) { draw_preview(pen, play.bench, hand.tool, tile, hand.facing) }
+    paint(pen, easel, fit(canvas), scene)
   }
+}
+
+fn paint(pen: CanvasRenderingContext2D, easel: OffscreenCanvas, stage: Stage, scene: Scene) {
+  stage.begin(pen)
+  draw_bath(pen, easel, scene)
+  draw_port(pen, scene)
+  draw_fleet(pen, scene)
+  if hand.over is some(tile) { draw_preview(pen, play.bench, hand.tool, tile, hand.facing) }
+  draw_tags(pen, stage, scene)
 }
 
 // Gives the canvas as many pixels as the screen has for it, up to twice its size on the page.

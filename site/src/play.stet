@@ -2,12 +2,17 @@
 import ./rules/grid { Direction, Tile }
 import ./rules/harbor { Harbor, Refusal }
 import ./rules/levels { Level, levels }
+import ./rules/verdict { judge }
 import ./rules/workbench { Tool, Workbench }
 
 pub var level_number = 0
 pub live level = levels[@level_number]
 pub var bench = bench_for(levels[0])
 pub live harbor = @bench.harbor
+pub live rhythm = @level.rhythm
+
+// This follows the harbor, so the waves are run again after every change to it.
+pub live verdict = judge(@harbor, @rhythm, @level.guests)
 
 fn bench_for(chosen: Level) -> Workbench { Workbench(Harbor(chosen.fixtures, chosen.toy_box)) }
 

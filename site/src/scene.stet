@@ -4,7 +4,9 @@ import ./rules/grid { columns, rows }
 import ./rules/harbor { Harbor }
 import ./rules/pieces { Piece }
 import ./rules/rhythm { Rhythm }
+import ./rules/verdict { Verdict }
 import ./rules/water { Water }
+import ./voyage { Voyage, at_anchor }
 
 const ticks_per_second = 60.0
 
@@ -14,6 +16,8 @@ const head_start_seconds = 6.0
 // Each piece comes with the seconds since it was put in.
 pub data Scene {
   harbor: Harbor,
+  verdict: Verdict,
+  voyages: List<Voyage>,
   water: Water,
   rhythm: Rhythm,
   pieces: List<(Piece, F64)> = [],
@@ -21,16 +25,25 @@ pub data Scene {
   seconds: F64 = 0.0,
 }
 
-pub fn Scene.new(harbor: Harbor, rhythm: Rhythm) -> Scene {
-  var scene = Scene { harbor, water: Water(harbor.ground()), rhythm }
-  scene.rebuild(harbor)
+pub fn Scene.new(harbor: Harbor, rhythm: Rhythm, verdict: Verdict) -> Scene {
+  var scene = Scene {
+    harbor,
+    verdict,
+    voyages: at_anchor(verdict.stays),
+    water: Water(verdict.ground),
+    rhythm,
+  }
+
+  scene.pieces = harbor.pieces().map(piece => (piece, 0.0))
   scene.advance(head_start_seconds)
+  scene.rebuild(harbor, rhythm, verdict)
   scene
 }
 
-pub fn Scene.rebuild(edit self, harbor: Harbor) {
-  @harbor = harbor
-  @water.reshape(harbor.ground())
+pub fn Scene.rebuild(edit self, harbor: Harbor, rhythm: Rhythm, verdict: Verdict) {
+  (@harbor, @rhythm, @verdict) = (harbor, rhythm, verdict)
+  @water.reshape(verdict.ground)
+  for i, stay in verdict.stays { @voyages[i].steer(stay, verdict.ground, verdict.stays) }
   ages = Map.of(@pieces, ((piece, age)) => (piece, age))
 
   // Pieces are drawn from the top down, so that each one covers the edge of the one above.
@@ -41,6 +54,7 @@ pub fn Scene.rebuild(edit self, harbor: Harbor) {
 pub fn Scene.advance(edit self, seconds: F64) {
   @seconds += seconds
   for edit entry in @pieces { entry.1 += seconds }
+  for edit voyage in @voyages { voyage.advance(seconds) }
   while F64(@tick) < (@seconds * ticks_per_second).round() {
     @water.step(@rhythm, @tick)
     @tick += 1

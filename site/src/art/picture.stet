@@ -1,4 +1,4 @@
-// Paints a whole frame, from the bottom up.
+// Paints the bath and the port in it, from the bottom up.
 import browser
 import math { tau }
 import ../rules/grid { first_harbor_column, rows }

@@ -12,8 +12,11 @@ import ./survey { survey }
 pub data Verdict { ground: Grid<Ground>, waves: Grid<Int>, berths: List<Berth>, stays: List<Stay> }
 
 pub fn judge(harbor: Harbor, rhythm: Rhythm, guests: [Guest]) -> Verdict {
+  settle(harbor, survey(harbor.ground(), rhythm), guests)
+}
+
+pub fn settle(harbor: Harbor, waves: Grid<Int>, guests: [Guest]) -> Verdict {
   ground = harbor.ground()
-  waves = survey(ground, rhythm)
   berths = harbor.berths().map(area => Berth.measure(area, waves))
   surf = surfable_tiles(Chart(ground, 1, open_water), harbor.berths())
   boats = boat_stays(guests.filter(guest => guest.toy != :surfer), ground, berths)

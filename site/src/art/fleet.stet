@@ -1,0 +1,84 @@
+// The guests as they ride the waves, and the tags that say how high those are.
+import browser
+import math { pi }
+import ../rules/guests { Stay }
+import ../scene { Scene }
+import ../voyage { Voyage }
+import ./shapes { Pen, disc, ink, outline, oval, placed_at, scatter, shadow, slab }
+import ./stage { Stage }
+import ./toys { draw_toy }
+
+pub fn draw_fleet(pen: Pen, scene: Scene) {
+  for voyage in scene.voyages {
+    (x, y) = scene.swayed(voyage.x, voyage.y)
+    placed_at(pen, x, y, () => draw_afloat(pen, voyage, scene))
+  }
+}
+
+// A toy on a crest is nearer the eye, so it's drawn larger.
+fn draw_afloat(pen: Pen, voyage: Voyage, scene: Scene) {
+  guest = voyage.stay.guest
+  size = F64(guest.toy.beam)
+  rise = scene.height_at(voyage.x, voyage.y).clamp(-70.0, 70.0) / size
+  is_surfing = guest.toy == :surfer and voyage.has_arrived() and voyage.stay.is_happy()
+  angle = voyage.heading + rise * 0.016 + if is_surfing { scene.seconds * 2.5 } else { 0.0 }
+  placed_at(pen, 0.08 + voyage.lift() * 0.5, 0.13 + voyage.lift(), () => {
+    pen.rotate(angle)
+    oval(pen, 0.0, 0.0, size * 0.5, size * 0.36, shadow)
+  })
+
+  pen.rotate(angle)
+  zoom = 1.0 + max(rise * 0.006, -0.15) + voyage.lift() * 0.6
+  pen.scale(zoom, zoom)
+  if is_surfing or not voyage.route.is_empty() { draw_wake(pen, size, scene.seconds) }
+  draw_toy(pen, guest, voyage.has_arrived() and not voyage.stay.is_happy())
+}
+
+fn draw_wake(pen: Pen, size: F64, seconds: F64) {
+  for i in 0..12 {
+    phase = seconds * 2.0 + F64(i) / 12.0
+    age = phase - phase.floor()
+    spread = (scatter(i) - 0.5) * size * (0.4 + age * 0.7)
+    disc(pen, -size * 0.45 - age * 0.8, spread, 0.15 * (1.0 - age), "rgb(255 255 255 / 0.9)")
+  }
+}
+
+pub fn draw_tags(pen: Pen, stage: Stage, scene: Scene) {
+  for berth in scene.verdict.berths {
+    holder =
+      scene.verdict.stays.first_where(stay => stay.outcome == :settled(berth.area, berth.waves))
+    color = if holder is some(stay) { color_for(stay) } else { ink }
+    draw_tag(pen, stage, F64(berth.area.x) - 0.1, F64(berth.area.y) - 0.1, "{berth.waves}", color)
+  }
+
+  for voyage in scene.voyages {
+    if not voyage.has_arrived() { continue }
+    reach = F64(voyage.stay.guest.toy.beam) / 2.0 + 0.4
+    match voyage.stay.outcome {
+      :settled(_, waves) if voyage.stay.guest.toy == :surfer =>
+        draw_tag(pen, stage, voyage.x - reach, voyage.y - reach, "{waves}", color_for(voyage.stay))
+      :settled(_, _) => {}
+      else => draw_tag(pen, stage, voyage.x + reach, voyage.y, "?", ink)
+    }
+  }
+}
+
+fn color_for(stay: Stay) -> Str {
+  if stay.is_happy() { "#14804f" } else { "#c9302c" }
+}
+
+fn draw_tag(pen: Pen, stage: Stage, x: F64, y: F64, text: Str, color: Str) {
+  width = 0.34 + F64(text.size) * 0.26
+  placed_at(pen, x, y, () => {
+    if stage.is_on_end() { pen.rotate(-pi / 2.0) }
+    slab(pen, -width / 2.0, -0.3, width, 0.6, 0.3, color)
+    outline(pen, 0.06, "#ffffff")
+
+    // Browsers don't draw a font of under a pixel well, however much it's enlarged.
+    pen.scale(0.02, 0.02)
+    pen.font = "bold 20px system-ui, sans-serif"
+    pen.text_align = :center
+    pen.fill_style = "#ffffff"
+    pen.fill_text(text, 0, 7)
+  })
+}

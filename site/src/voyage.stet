@@ -1,0 +1,103 @@
+// Sails a toy to the place that the verdict gave it, along a channel that's wide enough.
+import math { pi, tau }
+import ./rules/channels { Chart }
+import ./rules/grid { Area, Grid, Tile, first_open_column, rows }
+import ./rules/guests { Stay }
+import ./rules/harbor { Ground }
+
+const tiles_per_second = 6.0
+const hop_seconds = 0.9
+
+// `spot` is the last one that the toy passed, and `progress` is how far it is toward the next on
+// its route. It's drawn at x and y, which trail a little behind so as to round the corners.
+pub data Voyage {
+  stay: Stay,
+  anchorage: Tile,
+  spot: Tile,
+  route: List<Tile> = [],
+  progress: F64 = 0.0,
+  x: F64,
+  y: F64,
+  heading: F64 = 0.0,
+  hop_left: F64 = 0.0,
+}
+
+// Lines the toys up across the open water.
+pub fn at_anchor(stays: [Stay]) -> List<Voyage> {
+  var voyages = List<Voyage>(), row = (rows - stays.sum(stay => Int(stay.guest.toy.beam))) / 2
+  for stay in stays {
+    beam = stay.guest.toy.beam
+    anchorage = Tile { x: first_open_column + (3 - beam) / 2, y: row }
+    (x, y) = anchorage.square(beam).middle()
+    voyages.push(Voyage { stay, anchorage, spot: anchorage, x, y })
+    row += beam
+  }
+
+  voyages
+}
+
+fn Voyage.destination(self) -> Area {
+  if @stay.outcome is :settled(area, _) { area } else { @anchorage.square(@stay.guest.toy.beam) }
+}
+
+pub fn Voyage.has_arrived(self) -> Bool { @route.is_empty() and @hop_left == 0.0 }
+
+// How high it's being lifted, from 0 to 1.
+pub fn Voyage.lift(self) -> F64 { (@hop_left / hop_seconds * pi).sin() }
+
+// It goes round the others' places if it can. If it has been walled in or built on, it's lifted
+// back to its anchorage and sets out again.
+pub fn Voyage.steer(edit self, stay: Stay, ground: Grid<Ground>, everyone: [Stay]) {
+  @stay = stay
+  beam = stay.guest.toy.beam
+  goal = Tile { x: @destination().x, y: @destination().y }
+  chart = Chart(ground, beam, goal)
+  if not chart.reaches(@spot) {
+    @spot = @anchorage
+    @hop_left = hop_seconds
+  }
+
+  others = everyone.filter(other => other.guest != stay.guest)
+  crowded = Grid.of(tile => if is_taken(tile, others) { Ground.deck } else { ground.at(tile) })
+  route = Chart(crowded, beam, goal).route_from(@spot)
+    else chart.route_from(@spot)
+    else panic("a guest was given a place that it can't reach")
+  if route.get(1) != @route.first() { @progress = 0.0 }
+  @route = route[1..]
+}
+
+fn is_taken(tile: Tile, stays: [Stay]) -> Bool {
+  stays.any(stay => stay.outcome is :settled(area, _) and area.has(tile))
+}
+
+pub fn Voyage.advance(edit self, seconds: F64) {
+  @hop_left = max(@hop_left - seconds, 0.0)
+  if @hop_left == 0.0 { @sail(seconds * tiles_per_second) }
+  (x, y) = @lead()
+  if (x - @x).abs() + (y - @y).abs() > 0.05 { @turn_to((y - @y).atan2(x - @x), seconds) }
+  pull = 1.0 - (-seconds * if @hop_left > 0.0 { 5.0 } else { 12.0 }).exp()
+  @x += (x - @x) * pull
+  @y += (y - @y) * pull
+}
+
+fn Voyage.sail(edit self, tiles: F64) {
+  @progress += tiles
+  while @progress >= 1.0 and not @route.is_empty() {
+    @spot = @route.remove(0)
+    @progress -= 1.0
+  }
+
+  if @route.is_empty() { @progress = 0.0 }
+}
+
+// The point on the route that the toy is trailing.
+fn Voyage.lead(self) -> (F64, F64) {
+  next = @route.first() else return @destination().middle()
+  (x, y) = @spot.square(@stay.guest.toy.beam).middle()
+  (x + F64(next.x - @spot.x) * @progress, y + F64(next.y - @spot.y) * @progress)
+}
+
+fn Voyage.turn_to(edit self, bearing: F64, seconds: F64) {
+  turn = bearing - @heading
+  @heading += (turn - (turn / tau).round() * tau) * min(seconds * 10.0, 1.0)
+}
