@@ -13,6 +13,7 @@
 
 /* The bathroom floor. */
 body {
+  min-height: 100dvh;
   color: var(--ink);
   background:
     linear-gradient(90deg, #dcf1ea 3px, transparent 0) 0 0 / 72px 72px,
@@ -48,7 +49,7 @@ h1 { margin: 0 auto 0 0; font-size: 1.7rem; font-weight: 800; color: #0f5f82; te
   grid-template:
     "brief guests" auto
     "bath guests" auto
-    "toys guests" 1fr / minmax(0, 1fr) 272px;
+    "toys guests" 1fr / minmax(0, 1fr) 280px;
   gap: 10px 18px;
   margin: 0;
   padding: 14px 0 0;
@@ -94,3 +95,46 @@ h1 { margin: 0 auto 0 0; font-size: 1.7rem; font-weight: 800; color: #0f5f82; te
 .tool svg { width: 26px; height: 26px; margin: 3px }
 .tool small { display: block; color: var(--soft-ink); font-weight: 400 }
 .tool.used-up canvas { opacity: 0.35 }
+
+aside { grid-area: guests; display: flex; flex-direction: column; gap: 8px }
+.guests { display: grid; gap: 8px; margin: 0; padding: 0; list-style: none }
+
+.guest {
+  --mood: #c9302c;
+  display: grid;
+  grid-template-columns: 48px 1fr;
+  align-items: center;
+  gap: 9px;
+  margin: 0;
+  padding: 8px 11px 8px 8px;
+  border-radius: 16px;
+  background: white;
+  box-shadow: var(--lip);
+}
+
+.guest.happy { --mood: #14804f }
+.guest canvas { width: 48px; height: 48px; border-radius: 50%; background: #a8e0f0 }
+.guest > div { display: grid; grid-template-columns: 1fr auto; align-items: baseline; gap: 3px 4px }
+.guest h3 { margin: 0; font-size: 0.9rem; font-weight: 700 }
+.guest h3 small { color: var(--soft-ink); font-size: 0.72rem; font-weight: 400 }
+.guest p { grid-column: 1 / -1; margin: 0; color: var(--soft-ink); font-size: 0.76rem }
+.waves { color: var(--mood); font-size: 0.9rem; font-variant-numeric: tabular-nums; white-space: nowrap }
+
+.gauge { grid-column: 1 / -1; position: relative; height: 12px; border-radius: 6px; background: #e9f0f2; overflow: hidden }
+.wish { position: absolute; inset: 0 75% 0 0; background: #a9e5c3 }
+.wish.high { inset: 0 0 0 75% }
+.reading { position: absolute; inset: 3px auto 3px 0; border-radius: 3px; background: var(--mood); transition: width 0.3s }
+
+.score { display: grid; gap: 6px; padding: 12px 14px; border-radius: 16px; background: rgb(255 255 255 / 0.65) }
+.score h3 { display: flex; align-items: center; gap: 8px; margin: 0; font-size: 1.05rem; font-weight: 800 }
+.score p { margin: 0; color: var(--soft-ink); font-size: 0.8rem }
+.score.won { background: #fff6d6; box-shadow: var(--lip); animation: pop 0.45s }
+.score button { height: 40px; font-weight: 700 }
+
+.medal { display: grid; place-items: center; width: 22px; height: 22px; border: 2px solid white; border-radius: 50%; background: #14804f; color: white }
+.medal svg { width: 12px; height: 12px; stroke-width: 3.5 }
+.medal.gold { background: #ffc21f; color: #7a4d00 }
+.medal.gold svg { fill: currentColor; stroke-width: 1 }
+[role="tab"] .medal { position: absolute; top: -7px; right: -5px }
+
+@keyframes pop { 40% { scale: 1.05 } }

@@ -3,8 +3,10 @@ import widgets/tabs
 import widgets/toasts
 import widgets/tooltips
 import ./bath { Bath }
+import ./guest_list { GuestList }
 import ./play
 import ./rules/levels { levels }
+import ./score { MedalBadge, Score }
 import ./toy_box { ToyBox }
 
 const config = site.Config { base: "./", wasm: ["site/src/rules/survey", "site/src/art/ripples"] }
@@ -22,6 +24,7 @@ view Page() {
       </hgroup>
       <Bath key={play.level_number}/>
       <ToyBox/>
+      <aside><GuestList/><Score/></aside>
     </tabs.Panel>
     <toasts.ToastList/>
     <tooltips.Tooltips/>
@@ -38,6 +41,7 @@ view LevelTabs() {
   >
     view label(number) {
       if levels[number].par is none { {levels[number].title} } else { "{number + 1}" }
+      <MedalBadge medal={play.progress.medal_in(levels[number])}/>
     }
   </tabs.Tabs>
 }

@@ -1,5 +1,6 @@
 // The canvas, and the loop that paints it.
 import browser
+import ./art/bubbles { draw_bubbles }
 import ./art/fleet { draw_fleet, draw_tags }
 import ./art/picture { draw_bath, draw_port }
 import ./art/preview { draw_preview }
@@ -48,6 +49,7 @@ fn paint(pen: CanvasRenderingContext2D, easel: OffscreenCanvas, stage: Stage, sc
   draw_fleet(pen, scene)
   if hand.over is some(tile) { draw_preview(pen, play.bench, hand.tool, tile, hand.facing) }
   draw_tags(pen, stage, scene)
+  if scene.solved_at is some(moment) { draw_bubbles(pen, scene.seconds - moment) }
 }
 
 // Gives the canvas as many pixels as the screen has for it, up to twice its size on the page.

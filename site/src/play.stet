@@ -1,25 +1,30 @@
 // The level that's being played, and the harbor that's being built in it.
+import storage
 import ./rules/grid { Direction, Tile }
-import ./rules/harbor { Harbor, Refusal }
-import ./rules/levels { Level, levels }
+import ./rules/harbor { Refusal }
+import ./rules/levels { levels }
+import ./rules/progress { Progress }
 import ./rules/verdict { judge }
 import ./rules/workbench { Tool, Workbench }
 
-pub var level_number = 0
+live saved = storage.slot("bathtub-harbor", Progress {}, on.outside_change: follow_other_tab())
+pub live progress = @saved.value
+
+pub var level_number: Int = levels.find_where(each => each.id == @progress.last_level) else 0
 pub live level = levels[@level_number]
-pub var bench = bench_for(levels[0])
+pub var bench = Workbench(@progress.harbor_in(@level))
 pub live harbor = @bench.harbor
 pub live rhythm = @level.rhythm
 
 // This follows the harbor, so the waves are run again after every change to it.
 pub live verdict = judge(@harbor, @rhythm, @level.guests)
 
-fn bench_for(chosen: Level) -> Workbench { Workbench(Harbor(chosen.fixtures, chosen.toy_box)) }
-
 pub fn open_level(number: Int) {
   if number == @level_number { return }
+  release()
   @level_number = number
-  @bench = bench_for(@level)
+  @bench = Workbench(@progress.harbor_in(@level))
+  save()
 }
 
 pub fn press(tool: Tool, tile: Tile, facing: Direction) -> Refusal? {
@@ -27,7 +32,34 @@ pub fn press(tool: Tool, tile: Tile, facing: Direction) -> Refusal? {
 }
 
 pub fn drag(tile: Tile?) { @bench.drag(tile) }
-pub fn release() { @bench.release() }
-pub fn undo() { @bench.undo() }
-pub fn redo() { @bench.redo() }
-pub fn start_over() { @bench.start_over() }
+
+pub fn release() {
+  @bench.release()
+  save()
+}
+
+pub fn undo() {
+  @bench.undo()
+  save()
+}
+
+pub fn redo() {
+  @bench.redo()
+  save()
+}
+
+pub fn start_over() {
+  @bench.start_over()
+  save()
+}
+
+fn save() {
+  (played, built, is_solved) = (@level, @harbor, @verdict.is_everyone_happy())
+  @saved.change(it => it.keep(played, built, is_solved))
+}
+
+// A new bench has no history, so Undo can't erase what the other tab built.
+fn follow_other_tab() {
+  theirs = @progress.harbor_in(@level)
+  if theirs != @harbor { @bench = Workbench(theirs) }
+}

@@ -23,6 +23,7 @@ pub data Scene {
   pieces: List<(Piece, F64)> = [],
   tick: Int = 0,
   seconds: F64 = 0.0,
+  solved_at: F64? = none,
 }
 
 pub fn Scene.new(harbor: Harbor, rhythm: Rhythm, verdict: Verdict) -> Scene {
@@ -41,6 +42,7 @@ pub fn Scene.new(harbor: Harbor, rhythm: Rhythm, verdict: Verdict) -> Scene {
 }
 
 pub fn Scene.rebuild(edit self, harbor: Harbor, rhythm: Rhythm, verdict: Verdict) {
+  if verdict.is_everyone_happy() and not @verdict.is_everyone_happy() { @solved_at = @seconds }
   (@harbor, @rhythm, @verdict) = (harbor, rhythm, verdict)
   @water.reshape(verdict.ground)
   for i, stay in verdict.stays { @voyages[i].steer(stay, verdict.ground, verdict.stays) }

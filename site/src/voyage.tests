@@ -1,10 +1,8 @@
 import ./rules/harbor { Harbor, ToyBox }
-import ./rules/guests { Guest }
+import ./rules/guests { Guest, tuck }
 import ./rules/levels { levels }
 import ./rules/pieces { Piece, line_of, one }
 import ./rules/verdict { Verdict, judge, settle }
-
-const tug = Guest { name: "Tuck", toy: :tug, wish: 12 }
 
 fn verdict_among(pieces: [Piece], visitors: [Guest]) -> Verdict {
   judge(Harbor(pieces, ToyBox {}), :steady, visitors)
@@ -23,14 +21,14 @@ fn sail_on(edit voyage: Voyage, ground: Grid<Ground>) {
 
 test "a tug sails round a wall to its berth, and is lifted out when the gap is closed" {
   pieces = line_of(:quay, (12, 0), (12, 9)) + [one(:tug_jetty, 13, 0, :east)]
-  open = verdict_among(pieces, [tug])
+  open = verdict_among(pieces, [tuck])
   var voyage = copy at_anchor(open.stays)[0]
   voyage.steer(open.stays[0], open.ground, open.stays)
   expect voyage.hop_left == 0.0
   sail_on(edit voyage, open.ground)
   expect (voyage.x.to_fixed(1), voyage.y.to_fixed(1)) == ("15.0", "1.0")
 
-  closed = verdict_among(pieces + [one(:quay, 12, 10)], [tug])
+  closed = verdict_among(pieces + [one(:quay, 12, 10)], [tuck])
   voyage.steer(closed.stays[0], closed.ground, closed.stays)
   expect voyage.hop_left > 0.0
   sail_on(edit voyage, closed.ground)

@@ -28,10 +28,10 @@ fn draw_afloat(pen: Pen, voyage: Voyage, scene: Scene) {
   })
 
   pen.rotate(angle)
-  zoom = 1.0 + max(rise * 0.006, -0.15) + voyage.lift() * 0.6
+  zoom = 1.0 + (rise * 0.006).clamp(-0.15, 0.2) + voyage.lift() * 0.6
   pen.scale(zoom, zoom)
   if is_surfing or not voyage.route.is_empty() { draw_wake(pen, size, scene.seconds) }
-  draw_toy(pen, guest, voyage.has_arrived() and not voyage.stay.is_happy())
+  draw_toy(pen, guest, voyage.has_arrived() and voyage.stay.is_upset())
 }
 
 fn draw_wake(pen: Pen, size: F64, seconds: F64) {

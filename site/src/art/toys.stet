@@ -1,21 +1,27 @@
 // The boats and the surfers. Each is drawn round the pen's origin, heading east.
 import browser
-import ../rules/guests { Guest }
-import ./shapes { Pen, curve, disc, ink, line, outline, oval, slab }
+import ../rules/guests { Guest, Stay }
+import ./shapes { Pen, curve, disc, fill_canvas, ink, line, outline, oval, slab }
 
-const paints: List<Text> = ["#e8433a", "#8d5bd0", "#159a6c", "#f2782a", "#e2489a"]
 const seasick_green = "#b5dd6a"
 const cream = "#fffaf0"
 
 pub fn draw_toy(pen: Pen, guest: Guest, is_upset: Bool) {
-  paint = paints[guest.name.bytes.sum(byte => Int(byte)) % paints.size]
   deck = if is_upset { seasick_green } else { cream }
   match guest.toy {
-    :dinghy => draw_dinghy(pen, paint, deck)
-    :tug => draw_tug(pen, deck)
-    :ferry => draw_ferry(pen, deck)
-    :surfer => draw_surfer(pen, paint, is_upset)
+    :dinghy => draw_dinghy(pen, guest.paint, deck)
+    :tug => draw_tug(pen, guest.paint, deck)
+    :ferry => draw_ferry(pen, guest.paint, deck)
+    :surfer => draw_surfer(pen, guest.paint, is_upset)
   }
+}
+
+// Fills a small canvas with one guest, for its card.
+pub fn draw_portrait(canvas: HTMLCanvasElement, stay: Stay) {
+  pen = canvas.get_context("2d") else return
+  fill_canvas(pen, F64(stay.guest.toy.beam) + 0.45)
+  pen.rotate(-0.6)
+  draw_toy(pen, stay.guest, stay.is_upset())
 }
 
 fn draw_hull(pen: Pen, half_length: F64, half_width: F64, paint: Str, deck: Str) {
@@ -46,20 +52,20 @@ fn draw_dinghy(pen: Pen, paint: Str, deck: Str) {
   draw_eyes(pen, 0.13, 0.09)
 }
 
-fn draw_tug(pen: Pen, deck: Str) {
+fn draw_tug(pen: Pen, paint: Str, deck: Str) {
   for x in [-0.5, -0.1, 0.3] {
     for y in [-0.66, 0.66] { oval(pen, x, y, 0.16, 0.12, ink) }
   }
 
-  draw_hull(pen, 0.86, 0.6, "#ffb81f", deck)
+  draw_hull(pen, 0.86, 0.6, paint, deck)
   slab(pen, -0.5, -0.31, 0.7, 0.62, 0.14, "#e8433a")
   slab(pen, 0.07, -0.22, 0.09, 0.44, 0.03, "#c9efff")
   draw_funnel(pen, -0.22, 0.2, "#ffffff")
   draw_eyes(pen, 0.43, 0.12)
 }
 
-fn draw_ferry(pen: Pen, deck: Str) {
-  draw_hull(pen, 1.34, 0.92, "#2f66ad", deck)
+fn draw_ferry(pen: Pen, paint: Str, deck: Str) {
+  draw_hull(pen, 1.34, 0.92, paint, deck)
   slab(pen, -0.96, -0.53, 1.42, 1.06, 0.22, "#27507f")
   slab(pen, -0.92, -0.42, 1.26, 0.84, 0.16, "#e4eff7")
   for x in [-0.6, -0.02] {

@@ -1,4 +1,5 @@
 // The bath is a grid of tiles. The bather sits at its west end, and the taps are at its east end.
+import json { Json }
 
 pub const columns = 24
 pub const rows = 12
@@ -20,6 +21,8 @@ pub table Direction | dx: Int | dy: Int {
   south             | 0       | 1
 }
 
+pub Direction is Json
+
 pub fn Direction.turned(self) -> Direction {
   match self {
     :west => :north
@@ -30,6 +33,7 @@ pub fn Direction.turned(self) -> Direction {
 }
 
 pub data Tile { x: Column, y: Row }
+pub Tile is Json
 
 // Returns none for a place outside the bath.
 pub fn Tile.at(x: Int, y: Int) -> Tile? { Tile { x: try Column.of(x), y: try Row.of(y) } }

@@ -10,7 +10,14 @@ pub table Toy | beam: Beam {
 }
 
 // A boat wants waves of at most `wish` millimeters, and a surfer wants at least that.
-pub data Guest { name: Text, toy: Toy, wish: Int }
+pub data Guest { name: Text, toy: Toy, wish: Int, paint: Text }
+
+pub const pip = Guest { name: "Pip", toy: :dinghy, wish: 9, paint: "#e8433a" }
+pub const minnow = Guest { name: "Minnow", toy: :dinghy, wish: 10, paint: "#8d5bd0" }
+pub const tuck = Guest { name: "Tuck", toy: :tug, wish: 12, paint: "#ffb81f" }
+pub const duchess = Guest { name: "Duchess", toy: :ferry, wish: 12, paint: "#2f66ad" }
+pub const kai = Guest { name: "Kai", toy: :surfer, wish: 80, paint: "#159a6c" }
+pub const luna = Guest { name: "Luna", toy: :surfer, wish: 60, paint: "#e2489a" }
 
 pub type Outcome = settled(area: Area, waves: Int) | nothing_fits | no_channel | all_taken
 
@@ -20,3 +27,6 @@ pub fn Stay.is_happy(self) -> Bool {
   :settled(_, waves) = @outcome else return false
   if @guest.toy == :surfer { waves >= @guest.wish } else { waves <= @guest.wish }
 }
+
+// It has a place, and doesn't like the waves there.
+pub fn Stay.is_upset(self) -> Bool { @outcome is :settled(_, _) and not @is_happy() }

@@ -1,11 +1,11 @@
 // The baths to play, each of which teaches one thing about waves or boats.
-import ./guests { Guest }
+import ./guests { Guest, duchess, kai, luna, minnow, pip, tuck }
 import ./harbor { ToyBox }
 import ./pieces { Piece, line_of, one }
 import ./rhythm { Rhythm }
 
 // Saved harbors are kept under `id`. Pleasing everyone with `par` pieces or fewer earns a gold
-// duck, and free play has no par.
+// star, and free play has no par.
 pub data Level {
   id: Text,
   title: Text,
@@ -40,7 +40,7 @@ const first_berth = Level {
     + line_of(:quay, (16, 11), (20, 11))
     + [one(:dinghy_jetty, 20, 9)],
   toy_box: ToyBox { quays: 12 },
-  guests: [Guest { name: "Pip", toy: :dinghy, wish: 9 }],
+  guests: [pip],
   par: 3,
 }
 
@@ -53,7 +53,7 @@ const innocent_basin = Level {
     + line_of(:quay, (18, 4), (18, 6))
     + [one(:quay, 12, 4), one(:dinghy_jetty, 17, 4, :south)],
   toy_box: ToyBox { sponges: 7 },
-  guests: [Guest { name: "Minnow", toy: :dinghy, wish: 10 }],
+  guests: [minnow],
   par: 3,
 }
 
@@ -63,10 +63,7 @@ const room_for_a_tug = Level {
   brief: "Each jetty makes one berth, so float in both. A tug needs a channel two tiles wide, and that lets more waves in.",
   fixtures: line_of(:quay, (15, 0), (15, 2)) + line_of(:quay, (15, 9), (15, 11)),
   toy_box: ToyBox { quays: 10, sponges: 6, dinghy_jetties: 1, tug_jetties: 1 },
-  guests: [
-    Guest { name: "Tuck", toy: :tug, wish: 12 },
-    Guest { name: "Pip", toy: :dinghy, wish: 9 },
-  ],
+  guests: [tuck, pip],
   par: 9,
 }
 
@@ -78,7 +75,7 @@ const surfs_up = Level {
     + line_of(:sponge, (22, 9), (22, 11))
     + line_of(:quay, (16, 0), (16, 1)),
   toy_box: ToyBox { quays: 20 },
-  guests: [Guest { name: "Kai", toy: :surfer, wish: 80 }],
+  guests: [kai],
   par: 4,
 }
 
@@ -90,10 +87,7 @@ const first_come = Level {
     + line_of(:sponge, (23, 0), (23, 11))
     + [one(:tug_jetty, 18, 1, :east), one(:dinghy_jetty, 20, 11, :north)],
   toy_box: ToyBox { quays: 10, sponges: 5 },
-  guests: [
-    Guest { name: "Minnow", toy: :dinghy, wish: 10 },
-    Guest { name: "Tuck", toy: :tug, wish: 12 },
-  ],
+  guests: [minnow, tuck],
   par: 4,
 }
 
@@ -104,10 +98,7 @@ const long_swell = Level {
   rhythm: :lazy,
   fixtures: line_of(:quay, (12, 5), (12, 6)) + line_of(:quay, (13, 5), (13, 6)),
   toy_box: ToyBox { quays: 18, sponges: 8, dinghy_jetties: 1, ferry_jetties: 1 },
-  guests: [
-    Guest { name: "Duchess", toy: :ferry, wish: 12 },
-    Guest { name: "Pip", toy: :dinghy, wish: 9 },
-  ],
+  guests: [duchess, pip],
   par: 10,
 }
 
@@ -118,22 +109,11 @@ const hard_knocks = Level {
   rhythm: :giddy,
   fixtures: line_of(:quay, (20, 5), (23, 5)),
   toy_box: ToyBox { quays: 28, dinghy_jetties: 2 },
-  guests: [
-    Guest { name: "Pip", toy: :dinghy, wish: 9 },
-    Guest { name: "Minnow", toy: :dinghy, wish: 10 },
-    Guest { name: "Luna", toy: :surfer, wish: 60 },
-  ],
+  guests: [pip, minnow, luna],
   par: 10,
 }
 
-const whole_fleet: List<Guest> = [
-  Guest { name: "Duchess", toy: :ferry, wish: 12 },
-  Guest { name: "Tuck", toy: :tug, wish: 12 },
-  Guest { name: "Pip", toy: :dinghy, wish: 9 },
-  Guest { name: "Minnow", toy: :dinghy, wish: 10 },
-  Guest { name: "Kai", toy: :surfer, wish: 80 },
-  Guest { name: "Luna", toy: :surfer, wish: 60 },
-]
+const whole_fleet: List<Guest> = [duchess, tuck, pip, minnow, kai, luna]
 
 const regatta = Level {
   id: "regatta",

@@ -1,4 +1,5 @@
 // The toys that a harbor is built from, and the room that each one takes.
+import json { Json }
 import ./grid { Area, Direction, Tile }
 
 pub table Kind | label: Str     | length: Int | is_jetty: Bool {
@@ -9,8 +10,11 @@ pub table Kind | label: Str     | length: Int | is_jetty: Bool {
   ferry_jetty  | "Ferry jetty"  | 3           | true
 }
 
+pub Kind is Json
+
 // A jetty has a square berth on the side that it faces. Other pieces look alike from every side.
 pub data Piece { kind: Kind, tile: Tile, facing: Direction = :west }
+pub Piece is Json
 
 // The tiles that the piece itself stands on.
 pub fn Piece.body(self) -> Area { @strip(0, 1) }

@@ -1,10 +1,7 @@
 import ./grid { Area, all_tiles }
+import ./guests { kai, pip, tuck }
 import ./harbor { ToyBox }
 import ./pieces { Piece, line_of, one }
-
-const dinghy = Guest { name: "Pip", toy: :dinghy, wish: 8 }
-const tug = Guest { name: "Tuck", toy: :tug, wish: 8 }
-const surfer = Guest { name: "Kai", toy: :surfer, wish: 30 }
 
 fn outcomes(pieces: [Piece], guests: [Guest]) -> List<Outcome> {
   judge(Harbor(pieces, ToyBox {}), :steady, guests).stays.map(stay => stay.outcome)
@@ -12,29 +9,29 @@ fn outcomes(pieces: [Piece], guests: [Guest]) -> List<Outcome> {
 
 test "a boat without a berth is told why" {
   narrow_gap = line_of(:quay, (12, 0), (12, 10))
-  expect outcomes([one(:dinghy_jetty, 20, 4)], [tug]) == [:nothing_fits]
-  expect outcomes(narrow_gap + [one(:tug_jetty, 20, 4)], [tug]) == [:no_channel]
-  expect outcomes([one(:tug_jetty, 20, 4)], [dinghy, tug])[1] == :all_taken
+  expect outcomes([one(:dinghy_jetty, 20, 4)], [tuck]) == [:nothing_fits]
+  expect outcomes(narrow_gap + [one(:tug_jetty, 20, 4)], [tuck]) == [:no_channel]
+  expect outcomes([one(:tug_jetty, 20, 4)], [pip, tuck])[1] == :all_taken
 }
 
 test "a boat passes an exposed berth for a sheltered one" {
   beach = line_of(:sponge, (12, 0), (12, 10))
   [:settled(area, _)] = outcomes(beach + [one(:dinghy_jetty, 9, 4), one(:dinghy_jetty, 20, 4)], [
-    dinghy,
+    pip,
   ]) else panic("no berth")
   expect area == Area { x: 19, y: 4, width: 1, height: 1 }
 }
 
 test "a sealed berth is dead calm, and no use" {
   pieces = line_of(:quay, (12, 0), (12, 11)) + [one(:dinghy_jetty, 20, 4)]
-  verdict = judge(Harbor(pieces, ToyBox {}), :steady, [dinghy])
+  verdict = judge(Harbor(pieces, ToyBox {}), :steady, [pip])
   expect verdict.berths[0].waves == 0 and verdict.stays[0].outcome == :no_channel
   expect not verdict.is_everyone_happy()
 }
 
 test "the first surfer gets the roughest tile, and the second keeps clear" {
   pieces = line_of(:quay, (14, 0), (14, 6)) + line_of(:quay, (10, 6), (13, 6))
-  verdict = judge(Harbor(pieces, ToyBox {}), :steady, [surfer, surfer])
+  verdict = judge(Harbor(pieces, ToyBox {}), :steady, [kai, kai])
   [:settled(first, highest), :settled(second, _)] =
     verdict.stays.map(stay => stay.outcome) else panic("no surf")
   expect all_tiles().filter(tile => tile.x >= 7).map(tile => verdict.waves.at(tile)).max()
@@ -44,15 +41,15 @@ test "the first surfer gets the roughest tile, and the second keeps clear" {
 
 test "a surfer stays out of berths, and can be shut out" {
   wall = line_of(:quay, (7, 2), (7, 11)) + line_of(:quay, (8, 0), (8, 1))
-  expect outcomes(wall, [surfer, surfer]) is [:settled(_, _), :all_taken]
-  expect outcomes(wall + [one(:dinghy_jetty, 7, 0, :south)], [surfer]) == [:no_channel]
+  expect outcomes(wall, [kai, kai]) is [:settled(_, _), :all_taken]
+  expect outcomes(wall + [one(:dinghy_jetty, 7, 0, :south)], [kai]) == [:no_channel]
 }
 
 test "waves of just the height that a guest wishes for are good enough" {
   area = Area { x: 9, y: 0, width: 1, height: 1 }
-  expect [8, 9].map(waves => Stay { guest: dinghy, outcome: :settled(area, waves) }.is_happy())
+  expect [9, 10].map(waves => Stay { guest: pip, outcome: :settled(area, waves) }.is_happy())
     == [true, false]
-  expect [29, 30].map(waves => Stay { guest: surfer, outcome: :settled(area, waves) }.is_happy())
+  expect [79, 80].map(waves => Stay { guest: kai, outcome: :settled(area, waves) }.is_happy())
     == [false, true]
 }
 

@@ -78,7 +78,7 @@ fn Workbench.lift(edit self, tile: Tile) -> Refusal? {
   if @harbor.piece_at(tile) is none { none } else { :stuck_down }
 }
 
-fn Workbench.turn(edit self, take jetty: Piece) -> Refusal? {
+fn Workbench.turn(edit self, jetty: Piece) -> Refusal? {
   var changed = @harbor
   _ = changed.lift(jetty.tile)
   turned = fitted(changed, Piece { ..jetty, facing: jetty.facing.turned() })

@@ -1,0 +1,74 @@
+import test_tabs { BrowserTab, css, wait }
+import ./helpers { color_at, open_game, stroke }
+import ./rules/grid { Tile }
+import ./rules/harbor { Harbor, ToyBox }
+import ./rules/levels { levels }
+import ./rules/pieces { Piece, line_of }
+import ./rules/survey { survey }
+
+with test_tabs
+
+fn remarks(tab: BrowserTab) -> List<Text> { tab.texts(css(".guest p")) }
+
+// This runs as machine code and the page runs as Wasm, so it also shows that the two agree.
+fn waves_at_pips_berth(added: List<Piece>) -> Text {
+  ground = Harbor(levels[0].fixtures + added, ToyBox {}).ground()
+  "{survey(ground, :steady).at(Tile { x: 19, y: 9 })} mm"
+}
+
+test "a wall calms the berth, which the card and the tag both show" {
+  tab = open_game()
+  wait(1s)
+  expect tab.texts(css(".waves")) == [waves_at_pips_berth([])]
+  expect remarks(tab) == ["Seasick. Wants 9 mm or less."]
+  rough_tag = color_at(tab, 18.9, 8.68)
+  expect rough_tag.r > 2 * rough_tag.g
+
+  stroke(tab, [(16, 10), (16, 6)])
+  wait(1s)
+  expect tab.texts(css(".waves")) == [waves_at_pips_berth(line_of(:quay, (16, 10), (16, 6)))]
+  expect remarks(tab) == ["Snug! Likes 9 mm or less."]
+  calm_tag = color_at(tab, 18.9, 8.68)
+  expect calm_tag.g > 2 * calm_tag.r and calm_tag.g > calm_tag.b
+}
+
+test "the gauge ends inside its shaded part just when the guest is happy" {
+  tab = open_game()
+  expect tab.bounding_box(css(".reading")).width > tab.bounding_box(css(".wish")).width
+  stroke(tab, [(16, 10), (16, 6)])
+  expect tab.bounding_box(css(".reading")).width < tab.bounding_box(css(".wish")).width
+}
+
+test "a boat says what's keeping it out" {
+  tab = open_game()
+  tab.click("3")
+  expect remarks(tab) == ["Needs a tug jetty.", "Needs a dinghy jetty."]
+  tab.click(css("#tool-tug_jetty"))
+  stroke(tab, [(22, 0)])
+  expect remarks(tab)[1] == "Every berth that fits is taken."
+  tab.click(css("#tool-quay"))
+  stroke(tab, [(15, 3), (15, 7)])
+  expect remarks(tab)[0] == "Needs a way in, 2 tiles wide." and tab.count(css(".waves")) == 1
+  stroke(tab, [(15, 8)])
+  expect remarks(tab)[1] == "Needs a way in, 1 tile wide." and tab.count(css(".waves")) == 0
+}
+
+test "a slanting wall pleases the surfer, and one that shuts the harbor doesn't" {
+  tab = open_game()
+  tab.click("4")
+  expect remarks(tab) == ["Bored. Wants 80 mm or more."]
+  stroke(tab, [(15, 0), (8, 11)])
+  expect remarks(tab) == ["Stoked! Likes 80 mm or more."]
+  tab.click("Start over")
+  stroke(tab, [(7, 0), (7, 11)])
+  expect remarks(tab) == ["Can’t get to any surf."]
+}
+
+test "the boat is drawn in its berth once it has sailed there" {
+  tab = open_game()
+  wait(1s)
+  empty = color_at(tab, 19.5, 9.65)
+  wait(3s)
+  moored = color_at(tab, 19.5, 9.65)
+  expect empty.b > 180 and moored.b < 150
+}

@@ -1,0 +1,80 @@
+import test_tabs { BrowserTab, css, open_blank_tab, wait }
+import ./helpers { look_of, open_game, pieces_left, point_at, stroke }
+
+with test_tabs
+
+fn score(tab: BrowserTab) -> List<Text> { tab.texts(css(".score h3, .score p")) }
+
+test "solving a level leads on to the next, and making par earns a star that's kept" {
+  tab = open_game()
+  expect score(tab) == ["0 of 1 happy", "0 pieces used. Par is 3, for a star."]
+  expect not tab.is_visible("Next bath") and tab.count(css(".medal")) == 0
+  stroke(tab, [(16, 10), (16, 7)])
+  expect score(tab) == ["Everyone’s happy!", "4 pieces used. Par is 3, for a star. Your best is 4."]
+  expect tab.count(css("header .medal")) == 1 and tab.count(css(".gold")) == 0
+  tab.right_click(helpers.bath())
+  expect score(tab)[0] == "Happy, and on par!"
+  tab.click("Undo")
+  expect score(tab)[1] == "4 pieces used. Par is 3, for a star. Your best is 3."
+  tab.click("Next bath")
+  expect tab.is_visible("The innocent basin") and tab.is_disabled("Undo")
+  expect tab.count(css("header .gold")) == 1
+}
+
+test "each level's harbor is still there after a reload" {
+  tab = open_game()
+  stroke(tab, [(10, 0), (10, 1)])
+  tab.click("2")
+  stroke(tab, [(20, 1)])
+  stroke(tab, [(20, 3)])
+  tab.click("Undo")
+  tab.reload()
+  expect tab.is_visible("The innocent basin") and pieces_left(tab) == ["6 left"]
+  tab.click("1")
+  expect pieces_left(tab) == ["10 left"]
+}
+
+test "changing level in the middle of a drag keeps the wall, and builds nothing in the new level" {
+  tab = open_game()
+  point_at(tab, 10, 0)
+  tab.pointer_down()
+  point_at(tab, 10, 2)
+  tab.press_in("1", "right")
+  point_at(tab, 10, 6)
+  tab.pointer_up()
+  expect pieces_left(tab) == ["7 left"]
+  tab.click("1")
+  expect pieces_left(tab) == ["9 left"]
+}
+
+test "two tabs build on one harbor, and neither undoes the other's work" {
+  (first, second) = (open_game(), open_game())
+  stroke(first, [(10, 0)])
+  stroke(second, [(10, 5)])
+  wait(1s)
+  expect pieces_left(first) == ["10 left"] and pieces_left(second) == ["10 left"]
+  expect first.is_disabled("Undo") and look_of(first, 10, 5) == "quay"
+}
+
+fn open_with_saved(text: Str) -> BrowserTab {
+  tab = open_blank_tab()
+  tab.store(:local, "bathtub-harbor", text)
+  tab.visit("/")
+  tab
+}
+
+test "a save that breaks the rules keeps only its fair pieces" {
+  quay = `{"kind":"quay","tile":{"x":9,"y":9}}`
+  sponge = `{"kind":"sponge","tile":{"x":8,"y":8}}`
+  tab = open_with_saved(
+    `{"last_level":"gone","harbors":{"first-berth":[` + "{quay},{quay},{sponge}" + `]}}`
+  )
+  expect tab.is_visible("Pip feels sick") and score(tab)[1].starts_with("1 piece used.")
+}
+
+test "the game can be played with a save that's unreadable, or with no room to save" {
+  tab = open_with_saved("soap")
+  tab.set_storage_full(true)
+  stroke(tab, [(16, 10), (16, 7)])
+  expect tab.is_visible("Next bath")
+}

@@ -1,0 +1,52 @@
+// How the level is going, and the way on to the next one.
+import icons { Icon }
+import ./play
+import ./rules/levels { levels }
+import ./rules/progress { Medal, medal_for }
+
+pub view Score() {
+  live stays = play.verdict.stays
+  live used = play.harbor.placed.size
+  live medal = if play.verdict.is_everyone_happy() {
+    medal_for(play.level, @used)
+  } else {
+    Medal.unsolved
+  }
+
+  <section class="score" class.won={@medal != :unsolved} aria-label="Score">
+    <h3 role="status">
+      <MedalBadge medal={@medal}/>
+      match @medal {
+        :unsolved => "{@stays.count(stay => stay.is_happy())} of {@stays.size} happy"
+        :solved => "Everyone’s happy!"
+        :gold => "Happy, and on par!"
+      }
+    </h3>
+    <p>{tally(@used)}</p>
+    if @medal != :unsolved and play.level_number + 1 < levels.size {
+      <button class="primary" on.click={play.open_level(play.level_number + 1)}>
+        "Next bath"<Icon name={icons.arrow_right}/>
+      </button>
+    }
+  </section>
+}
+
+fn tally(used: Int) -> Text {
+  var text = "{used.with_noun("piece", "pieces")} used."
+  if play.level.par is some(par) { text.add(" Par is {par}, for a star.") }
+  if play.progress.fewest_pieces.get(play.level.id) is some(best) {
+    text.add(" Your best is {best}.")
+  }
+
+  text
+}
+
+pub view MedalBadge(medal: Medal) {
+  match medal {
+    :unsolved => {}
+    :solved => <span class="medal" role="img" aria-label="solved"><Icon name={icons.check}/></span>
+    :gold => <span class="medal gold" role="img" aria-label="gold star">
+      <Icon name={icons.star}/>
+    </span>
+  }
+}
