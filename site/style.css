@@ -138,3 +138,9 @@ aside { grid-area: guests; display: flex; flex-direction: column; gap: 8px }
 [role="tab"] .medal { position: absolute; top: -7px; right: -5px }
 
 @keyframes pop { 40% { scale: 1.05 } }
+
+.options { display: grid; gap: 8px; padding: 10px 14px; border-radius: 16px; background: rgb(255 255 255 / 0.65) }
+.options label { font-weight: 700 }
+.options p { margin: 0; color: var(--soft-ink); font-size: 0.8rem }
+.options .segmented { display: flex; width: 100% }
+.options .segmented button { flex: 1 }

@@ -4,6 +4,7 @@ import widgets/toasts
 import widgets/tooltips
 import ./bath { Bath }
 import ./guest_list { GuestList }
+import ./options { Options }
 import ./play
 import ./rules/levels { levels }
 import ./score { MedalBadge, Score }
@@ -24,7 +25,7 @@ view Page() {
       </hgroup>
       <Bath key={play.level_number}/>
       <ToyBox/>
-      <aside><GuestList/><Score/></aside>
+      <aside><GuestList/><Score/><Options/></aside>
     </tabs.Panel>
     <toasts.ToastList/>
     <tooltips.Tooltips/>
@@ -40,7 +41,7 @@ view LevelTabs() {
     on.select={play.open_level(value)}
   >
     view label(number) {
-      if levels[number].par is none { {levels[number].title} } else { "{number + 1}" }
+      if levels[number].is_free_play() { {levels[number].title} } else { "{number + 1}" }
       <MedalBadge medal={play.progress.medal_in(levels[number])}/>
     }
   </tabs.Tabs>

@@ -2,11 +2,13 @@
 import browser
 import ./art/bubbles { draw_bubbles }
 import ./art/fleet { draw_fleet, draw_tags }
+import ./art/overlays { draw_out_of_reach, draw_wave_map }
 import ./art/picture { draw_bath, draw_port }
 import ./art/preview { draw_preview }
 import ./art/stage { Stage }
 import ./art/tub { new_easel }
 import ./hand
+import ./options
 import ./play
 import ./scene { Scene }
 
@@ -35,7 +37,10 @@ fn animate(canvas: HTMLCanvasElement) {
   var last_frame = await Window.next_frame()
   loop {
     now = await Window.next_frame()
-    if scene.harbor != play.harbor { scene.rebuild(play.harbor, play.rhythm, play.verdict) }
+    if scene.harbor != play.harbor or scene.rhythm != play.rhythm {
+      scene.rebuild(play.harbor, play.rhythm, play.verdict)
+    }
+
     scene.advance(min((now - last_frame) / 1000.0, longest_frame_seconds))
     last_frame = now
     paint(pen, easel, fit(canvas), scene)
@@ -45,6 +50,8 @@ fn animate(canvas: HTMLCanvasElement) {
 fn paint(pen: CanvasRenderingContext2D, easel: OffscreenCanvas, stage: Stage, scene: Scene) {
   stage.begin(pen)
   draw_bath(pen, easel, scene)
+  if options.shows_wave_map { draw_wave_map(pen, stage, scene.verdict) }
+  draw_out_of_reach(pen, play.out_of_reach)
   draw_port(pen, scene)
   draw_fleet(pen, scene)
   if hand.over is some(tile) { draw_preview(pen, play.bench, hand.tool, tile, hand.facing) }

@@ -4,6 +4,7 @@ import ./rules/grid { Direction, Tile }
 import ./rules/harbor { Refusal }
 import ./rules/levels { levels }
 import ./rules/progress { Progress }
+import ./rules/rhythm { Rhythm }
 import ./rules/verdict { judge }
 import ./rules/workbench { Tool, Workbench }
 
@@ -14,16 +15,22 @@ pub var level_number: Int = levels.find_where(each => each.id == @progress.last_
 pub live level = levels[@level_number]
 pub var bench = Workbench(@progress.harbor_in(@level))
 pub live harbor = @bench.harbor
-pub live rhythm = @level.rhythm
+pub live rhythm = if @level.is_free_play() { @progress.free_play_rhythm } else { @level.rhythm }
 
 // This follows the harbor, so the waves are run again after every change to it.
 pub live verdict = judge(@harbor, @rhythm, @level.guests)
+pub live out_of_reach = @verdict.out_of_reach()
 
 pub fn open_level(number: Int) {
   if number == @level_number { return }
   release()
   @level_number = number
   @bench = Workbench(@progress.harbor_in(@level))
+  save()
+}
+
+pub fn choose_rhythm(chosen: Rhythm) {
+  @saved.change(it => it.free_play_rhythm = chosen)
   save()
 }
 

@@ -1,10 +1,9 @@
 // The guests as they ride the waves, and the tags that say how high those are.
 import browser
-import math { pi }
 import ../rules/guests { Stay }
 import ../scene { Scene }
 import ../voyage { Voyage }
-import ./shapes { Pen, disc, ink, outline, oval, placed_at, scatter, shadow, slab }
+import ./shapes { Pen, disc, ink, outline, oval, placed_at, scatter, shadow, slab, write }
 import ./stage { Stage }
 import ./toys { draw_toy }
 
@@ -70,15 +69,9 @@ fn color_for(stay: Stay) -> Str {
 fn draw_tag(pen: Pen, stage: Stage, x: F64, y: F64, text: Str, color: Str) {
   width = 0.34 + F64(text.size) * 0.26
   placed_at(pen, x, y, () => {
-    if stage.is_on_end() { pen.rotate(-pi / 2.0) }
+    stage.turn_upright(pen)
     slab(pen, -width / 2.0, -0.3, width, 0.6, 0.3, color)
     outline(pen, 0.06, "#ffffff")
-
-    // Browsers don't draw a font of under a pixel well, however much it's enlarged.
-    pen.scale(0.02, 0.02)
-    pen.font = "bold 20px system-ui, sans-serif"
-    pen.text_align = :center
-    pen.fill_style = "#ffffff"
-    pen.fill_text(text, 0, 7)
+    write(pen, text, 0.4, "#ffffff")
   })
 }

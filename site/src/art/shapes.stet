@@ -53,6 +53,19 @@ pub fn curve(
   outline(pen, width, color)
 }
 
+// Centers text on the pen's origin.
+pub fn write(pen: Pen, text: Str, size: F64, color: Str) {
+  pen.save()
+
+  // Browsers don't draw a font of under a pixel well, however much it's enlarged.
+  pen.scale(size / 20.0, size / 20.0)
+  pen.font = "bold 20px system-ui, sans-serif"
+  pen.text_align = :center
+  pen.fill_style = color
+  pen.fill_text(text, 0, 7)
+  pen.restore()
+}
+
 // Draws with the pen moved to a point, and puts the pen back as it was.
 pub fn placed_at(pen: Pen, x: F64, y: F64, draw: fn()) {
   pen.save()

@@ -1,6 +1,7 @@
 // Everything is drawn in tiles, measured from the water's top left corner. The stage maps those to
 // the canvas, and stands the bath on end if the canvas is tall, as it is on a phone.
 import browser
+import math { pi }
 import ../rules/grid { Tile, columns, rows }
 
 // The room round the water, for the bath's rim. style.css gives the canvas the same proportions.
@@ -10,7 +11,7 @@ const length = F64(columns) + 2.0 * end_margin
 
 pub data Stage { width: F64, height: F64 }
 
-pub fn Stage.is_on_end(self) -> Bool { @height > @width }
+fn Stage.is_on_end(self) -> Bool { @height > @width }
 
 fn Stage.scale(self) -> F64 { max(@width, @height) / length }
 
@@ -30,6 +31,11 @@ pub fn Stage.begin(self, pen: CanvasRenderingContext2D) {
   pen.translate(end_margin, side_margin)
   pen.line_cap = :round
   pen.line_join = :round
+}
+
+// Undoes the turn of a bath that's on end, so that text can be read.
+pub fn Stage.turn_upright(self, pen: CanvasRenderingContext2D) {
+  if @is_on_end() { pen.rotate(-pi / 2.0) }
 }
 
 expect Stage { width: 280.0, height: 145.0 }.tile_under(21.0, 13.0) == Tile { x: 0, y: 0 }

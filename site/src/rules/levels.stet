@@ -17,6 +17,8 @@ pub data Level {
   par: Int?,
 }
 
+pub fn Level.is_free_play(self) -> Bool { @par is none }
+
 pub const levels: List<Level> = [
   first_berth,
   innocent_basin,

@@ -3,9 +3,11 @@ import json { Json }
 import ./harbor { Harbor }
 import ./levels { Level }
 import ./pieces { Piece }
+import ./rhythm { Rhythm }
 
 pub data Progress {
   last_level: Text = "",
+  free_play_rhythm: Rhythm = :steady,
   harbors: Map<Text, List<Piece>> = Map(),
   fewest_pieces: Map<Text, Int> = Map(),
 }

@@ -1,6 +1,6 @@
 // Judges a harbor: it runs the waves, and then lets each guest choose a place.
-import ./channels { Beam, Chart, open_water }
-import ./grid { Grid, Tile }
+import ./channels { Beam, Chart, fits, open_water }
+import ./grid { Grid, Tile, all_tiles }
 import ./guests { Guest, Outcome, Stay }
 import ./harbor { Ground, Harbor }
 import ./moorings { Berth, moor }
@@ -25,6 +25,16 @@ pub fn settle(harbor: Harbor, waves: Grid<Int>, guests: [Guest]) -> Verdict {
 }
 
 pub fn Verdict.is_everyone_happy(self) -> Bool { @stays.all(stay => stay.is_happy()) }
+
+// The water that the narrowest guest who's shut out can't get to. It's empty if nobody is.
+pub fn Verdict.out_of_reach(self) -> List<Tile> {
+  shut_out = @stays.filter(stay => stay.outcome == :no_channel)
+  beam = shut_out.map(stay => stay.guest.toy.beam).min() else return []
+  chart = Chart(@ground, beam, open_water)
+  water = all_tiles().filter(tile => fits(@ground, 1, tile))
+  reached = water.filter(spot => chart.reaches(spot)).map(spot => spot.square(beam))
+  water.filter(tile => not reached.any(area => area.has(tile)))
+}
 
 fn boat_stays(boats: [Guest], ground: Grid<Ground>, berths: [Berth]) -> List<Stay> {
   choices = moor(ground, berths, boats.map(boat => boat.toy.beam))

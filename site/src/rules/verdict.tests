@@ -61,3 +61,11 @@ test "the waves don't depend on how a harbor came to be built" {
   _ = harbor.lift(Tile { x: 9, y: 9 })
   expect judge(harbor, :steady, []).waves == judge(Harbor(pieces, ToyBox {}), :steady, []).waves
 }
+
+test "the water that's out of reach is what lies past a gap that's too narrow" {
+  harbor = Harbor(line_of(:quay, (20, 0), (20, 10)) + [one(:tug_jetty, 23, 4)], ToyBox {})
+  expect settle(harbor, Grid.filled(0), [pip]).out_of_reach().is_empty()
+
+  // That's the gap and the three columns behind it, less the jetty's two tiles.
+  expect settle(harbor, Grid.filled(0), [tuck]).out_of_reach().size == 1 + 3 * 12 - 2
+}

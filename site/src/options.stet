@@ -1,0 +1,25 @@
+// The switches for how the bath is shown, and for how the bather slides in free play.
+import ./play
+import ./rules/rhythm { Rhythm }
+
+pub var shows_wave_map = false
+
+pub view Options() {
+  <section class="options" aria-label="Options">
+    <label><input type="checkbox" role="switch" checked={edit @shows_wave_map}/>"Wave map"</label>
+    if @shows_wave_map { <p>"The highest wave on each tile, in millimeters."</p> }
+    if play.level.is_free_play() {
+      <div class="segmented" role="group" aria-label="How the bather slides">
+        for rhythm in Rhythm.all {
+          <button
+            aria-pressed={play.rhythm == rhythm}
+            data-tip="How the bather slides"
+            on.click={play.choose_rhythm(rhythm)}
+          >
+            {rhythm.label}
+          </button>
+        }
+      </div>
+    }
+  </section>
+}

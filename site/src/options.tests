@@ -1,0 +1,35 @@
+import test_tabs { css, wait }
+import ./helpers { color_at, open_game }
+
+with test_tabs
+
+test "the wave map is red in the sloshing basin, and green behind a breakwater" {
+  tab = open_game()
+  tab.click("2")
+  tab.click("Wave map")
+  wait(500ms)
+  rough = color_at(tab, 17.2, 5.8)
+  expect rough.r > 2 * rough.g
+  tab.click("1")
+  wait(500ms)
+  calm = color_at(tab, 15.5, 0.15)
+  expect calm.g > calm.b and calm.g > calm.r
+  tab.click("Wave map")
+  wait(500ms)
+  water = color_at(tab, 15.5, 0.15)
+  expect water.b > water.g
+}
+
+test "the rhythm is chosen only in free play, where it changes the surf and is remembered" {
+  tab = open_game()
+  first_level = tab.texts(css(".waves"))
+  expect not tab.is_visible("Lazy")
+  tab.click("Free play")
+  steady = tab.texts(css(".waves"))
+  tab.click("Lazy")
+  lazy = tab.texts(css(".waves"))
+  tab.reload()
+  expect lazy != steady and tab.texts(css(".waves")) == lazy
+  tab.click("1")
+  expect tab.texts(css(".waves")) == first_level
+}
