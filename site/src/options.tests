@@ -3,17 +3,17 @@ import ./helpers { color_at, open_game }
 
 with test_tabs
 
-test "the wave map is red in the sloshing basin, and green behind a breakwater" {
+test "the wave map is purple in the sloshing basin, and pale behind a breakwater" {
   tab = open_game()
   tab.click("2")
   tab.click("Wave map")
   wait(500ms)
-  rough = color_at(tab, 17.2, 5.8)
-  expect rough.r > 2 * rough.g
+  rough = color_at(tab, 12.2, 6.2)
+  expect rough.r > rough.g + 40
   tab.click("1")
   wait(500ms)
   calm = color_at(tab, 15.5, 0.15)
-  expect calm.g > calm.b and calm.g > calm.r
+  expect calm.g > calm.b and calm.r > 150
   tab.click("Wave map")
   wait(500ms)
   water = color_at(tab, 15.5, 0.15)

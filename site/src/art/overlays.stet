@@ -13,22 +13,22 @@ pub fn draw_wave_map(pen: Pen, stage: Stage, verdict: Verdict) {
     placed_at(pen, x, y, () => {
       stage.turn_upright(pen)
       slab(pen, -0.48, -0.48, 0.96, 0.96, 0.12, heat_color(waves))
-      write(pen, "{waves}", 0.34, if waves < 45 { ink } else { "#ffffff" })
+      write(pen, "{waves}", 0.34, if waves < 30 { ink } else { "#ffffff" })
     })
   }
 }
 
 fn heat_color(waves: Int) -> Str {
   match waves {
-    0..=4 => "#dffbf0e6"
-    5..=9 => "#a9e5c3e6"
-    10..=12 => "#d8eda0e6"
-    13..=19 => "#ffe58ae6"
-    20..=29 => "#ffbf69e6"
-    30..=44 => "#fa8c5ce6"
-    45..=59 => "#d63e46e6"
-    60..=79 => "#a3205ce6"
-    else => "#5e1466e6"
+    0..=4 => "#f6fff8e6"
+    5..=9 => "#c9f2d9e6"
+    10..=12 => "#a6e3d4e6"
+    13..=19 => "#8ccbe8e6"
+    20..=29 => "#86a8e8e6"
+    30..=44 => "#6a6fd6e6"
+    45..=59 => "#7444b8e6"
+    60..=79 => "#7a2288e6"
+    else => "#4d0d4fe6"
   }
 }
 

@@ -49,11 +49,12 @@ const first_berth = Level {
 const innocent_basin = Level {
   id: "innocent-basin",
   title: "The innocent basin",
-  brief: "It looks snug, but each wave arrives just in time to join the last one’s echo. Put sponges where the water piles up.",
-  fixtures: line_of(:quay, (12, 3), (18, 3))
-    + line_of(:quay, (12, 7), (18, 7))
+  brief: "It looks snug, but each wave arrives just in time to join the last one’s echo. Catch them with sponges on their way in.",
+  fixtures: line_of(:quay, (11, 3), (18, 3))
+    + line_of(:quay, (11, 7), (18, 7))
     + line_of(:quay, (18, 4), (18, 6))
-    + [one(:quay, 12, 4), one(:dinghy_jetty, 17, 4, :south)],
+    + line_of(:sponge, (23, 0), (23, 11))
+    + [one(:quay, 11, 6), one(:dinghy_jetty, 17, 5, :north)],
   toy_box: ToyBox { sponges: 7 },
   guests: [minnow],
   par: 3,

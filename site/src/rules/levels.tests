@@ -14,7 +14,7 @@ fn each_at(kind: pieces.Kind, places: [(Int, Int)]) -> List<Piece> {
 // A way to make par in each level, in order.
 const solutions: List<List<Piece>> = [
   line_of(:quay, (16, 8), (16, 10)),
-  each_at(:sponge, [(13, 6), (14, 5), (16, 4)]),
+  line_of(:sponge, (11, 5), (12, 5)),
   each_at(:quay, [(15, 7), (16, 3), (16, 4), (16, 8)])
     + [one(:sponge, 14, 7), one(:dinghy_jetty, 17, 3, :east), one(:tug_jetty, 21, 5, :south)],
   each_at(:quay, [(22, 7), (23, 6)]),
@@ -45,9 +45,13 @@ test "every par can be made" {
   expect play(levels[i], solutions[i]).is_everyone_happy()
 }
 
-test "the innocent basin is far rougher than no basin at all" {
-  jetty_alone = Level { ..innocent_basin, fixtures: [one(:dinghy_jetty, 17, 4, :south)] }
-  expect play(innocent_basin, []).berths[0].waves * 2 >= play(jetty_alone, []).berths[0].waves * 3
+test "the innocent basin is three times as rough as no basin at all" {
+  jetty_alone = Level {
+    ..innocent_basin,
+    fixtures: innocent_basin.fixtures.filter(piece => piece.kind != :quay),
+  }
+
+  expect play(innocent_basin, []).berths[0].waves >= play(jetty_alone, []).berths[0].waves * 3
 }
 
 test "the dinghy starts out in the tug's berth, as the brief says" {
