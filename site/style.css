@@ -144,3 +144,9 @@ aside { grid-area: guests; display: flex; flex-direction: column; gap: 8px }
 .options p { margin: 0; color: var(--soft-ink); font-size: 0.8rem }
 .options .segmented { display: flex; width: 100% }
 .options .segmented button { flex: 1 }
+
+main > header > button { color: var(--ink) }
+main > header > button svg { width: 22px; height: 22px }
+dialog.help { width: min(42rem, 100vw - 2rem); max-width: none }
+.help header { display: flex; align-items: center; justify-content: space-between }
+.help li + li { margin-top: 6px }

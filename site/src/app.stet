@@ -3,6 +3,7 @@ import widgets/tabs
 import widgets/toasts
 import widgets/tooltips
 import ./bath { Bath }
+import ./commands { Help }
 import ./guest_list { GuestList }
 import ./options { Options }
 import ./play
@@ -13,10 +14,11 @@ import ./toy_box { ToyBox }
 const config = site.Config { base: "./", wasm: ["site/src/rules/survey", "site/src/art/ripples"] }
 
 view Page() {
-  <main class="light">
+  <main class="light" on.keydown={commands.hear(event)}>
     <header>
       <h1>"Bathtub Harbor"</h1>
       <LevelTabs/>
+      <Help/>
     </header>
     <tabs.Panel id="levels" class="level">
       <hgroup>

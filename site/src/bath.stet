@@ -10,6 +10,7 @@ import ./art/tub { new_easel }
 import ./hand
 import ./options
 import ./play
+import ./rules/grid { Tile }
 import ./scene { Scene }
 
 // A hidden tab gets no frames, so the bath doesn't try to catch up on more than this.
@@ -18,8 +19,10 @@ const longest_frame_seconds = 0.25
 pub view Bath() {
   <canvas
     id="bath"
-    role="img"
-    aria-label="The bath"
+    role="application"
+    tabindex="0"
+    aria-label="The bath. Move with the arrow keys, and press Enter to place a piece."
+    on.keydown={hand.key_down(event, is_on_end())}
     on.mount={await animate(element)}
     on.pointerdown={hand.pointer_down(event)}
     on.pointermove={hand.pointer_move(event)}
@@ -28,6 +31,25 @@ pub view Bath() {
     on.pointerleave={hand.withdraw()}
     on.contextmenu.prevent={}
   ></canvas>
+  <p id="cursor" class="sr-only" role="status">
+    if hand.over is some(tile) { {describe(tile)} }
+  </p>
+}
+
+fn is_on_end() -> Bool {
+  canvas = document.element("canvas#bath")
+  canvas.client_height > canvas.client_width
+}
+
+fn describe(tile: Tile) -> Text {
+  what = match play.verdict.ground.at(tile) {
+    :water => "waves of {play.verdict.waves.at(tile)} mm"
+    :quay => "quay"
+    :sponge => "sponge"
+    :deck => "jetty"
+  }
+
+  "Column {tile.x + 1}, row {tile.y + 1}: {what}."
 }
 
 fn animate(canvas: HTMLCanvasElement) {

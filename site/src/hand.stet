@@ -9,6 +9,7 @@ import ./rules/workbench { Tool }
 
 const main_button = 0
 const right_button = 2
+const cursor_start = Tile { x: 15, y: 6 }
 
 pub live kinds = Kind.all.filter(kind => play.level.toy_box.count(kind) > 0)
 
@@ -28,6 +29,8 @@ pub var over: Tile? = none
 var pointer: Int? = none
 
 pub fn choose(wanted: Tool) { @chosen = wanted }
+
+pub fn turn() { @facing = @facing.turned() }
 
 pub fn pointer_down(event: PointerEvent) {
   if @pointer is some(id) and id != event.id { return }
@@ -54,6 +57,35 @@ pub fn pointer_up(event: PointerEvent) {
 
 pub fn withdraw() {
   if @pointer is none { @over = none }
+}
+
+// The arrows follow the screen, so they're turned when the bath is on end.
+pub fn key_down(event: KeyEvent, is_on_end: Bool) {
+  if event.ctrl or event.meta or event.alt { return }
+  match event.key {
+    "ArrowLeft" => step(if is_on_end { :south } else { :west })
+    "ArrowUp" => step(if is_on_end { :west } else { :north })
+    "ArrowRight" => step(if is_on_end { :north } else { :east })
+    "ArrowDown" => step(if is_on_end { :east } else { :south })
+    "Enter" | " " => if not event.repeat { tap(@tool) }
+    "Delete" | "Backspace" => if not event.repeat { tap(:lift) }
+    else => return
+  }
+
+  event.prevent_default()
+}
+
+fn step(direction: Direction) {
+  @over = if @over is some(tile) { tile.next(direction) else tile } else { cursor_start }
+}
+
+fn tap(held: Tool) {
+  if @over is some(tile) {
+    press(held, tile)
+    play.release()
+  } else {
+    @over = cursor_start
+  }
 }
 
 fn tile_under(event: PointerEvent) -> Tile? {

@@ -4,6 +4,8 @@ import ./rules/rhythm { Rhythm }
 
 pub var shows_wave_map = false
 
+pub fn toggle_wave_map() { @shows_wave_map = not @shows_wave_map }
+
 pub view Options() {
   <section class="options" aria-label="Options">
     <label><input type="checkbox" role="switch" checked={edit @shows_wave_map}/>"Wave map"</label>
