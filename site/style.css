@@ -150,3 +150,35 @@ main > header > button svg { width: 22px; height: 22px }
 dialog.help { width: min(42rem, 100vw - 2rem); max-width: none }
 .help header { display: flex; align-items: center; justify-content: space-between }
 .help li + li { margin-top: 6px }
+
+@media (max-width: 1000px) {
+  .level { grid-template: "brief" "bath" "toys" "guests" / minmax(0, 1fr) }
+  .guests { grid-template-columns: repeat(auto-fit, minmax(260px, 1fr)) }
+}
+
+/* On a phone the bath stands on end, with the toy box down its side. */
+@media (max-width: 620px) {
+  main { padding: 8px 8px 76px }
+  main > header { gap: 0 }
+  h1 { font-size: 1.3rem }
+  [role="tablist"] { order: 1; width: 100%; gap: 3px; padding-inline: 0 5px }
+  [role="tab"] { flex: 1 0 auto; min-width: 30px; height: 34px; min-height: 0; padding: 0 7px; font-size: 0.8rem }
+
+  .level { grid-template: "brief brief" "bath toys" "guests guests" / minmax(0, 1fr) 58px; gap: 6px 4px; padding-top: 6px }
+  .level > hgroup h2 { font-size: 1.05rem }
+  .level > hgroup p { font-size: 0.85rem }
+  #bath { width: min(100%, 96dvh * 14.5 / 28); aspect-ratio: 14.5 / 28 }
+
+  .toy-box, .tools, .history { flex-direction: column; flex-wrap: nowrap; gap: 5px }
+  .toy-box { align-self: center }
+  .history { gap: 0 }
+  .tool { flex-direction: column; gap: 0; width: 58px; height: auto; padding: 2px 0; font-size: 0.66rem; text-align: center; white-space: normal }
+  .tool canvas { width: 26px; height: 26px }
+  .tool small { font-size: inherit }
+
+  /* The cards are below the fold, so a win comes up to meet the player. */
+  .score.won { position: fixed; z-index: 1; inset: auto 8px 8px; grid-template-columns: 1fr auto; gap: 0 8px; padding: 8px 10px }
+  .score.won h3 { font-size: 0.9rem }
+  .score.won p { grid-row: 2; font-size: 0.7rem }
+  .score.won button { grid-area: 1 / 2 / 3; align-self: center }
+}
