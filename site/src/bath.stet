@@ -28,6 +28,7 @@ pub view Bath() {
     on.pointermove={hand.pointer_move(event)}
     on.pointerup={hand.pointer_up(event)}
     on.pointercancel={hand.pointer_up(event)}
+    on.blur={play.release()}
     on.pointerleave={hand.withdraw()}
     on.contextmenu.prevent={}
   ></canvas>

@@ -72,3 +72,11 @@ test "the boat is drawn in its berth once it has sailed there" {
   moored = color_at(tab, 19.5, 9.65)
   expect empty.b > 180 and moored.b < 150
 }
+
+test "a portrait is green only while its boat is seasick" {
+  tab = open_game()
+  seasick = tab.color_at(css(".guest canvas"), 23.0, 25.0)
+  tab.click("3")
+  waiting = tab.color_at(css(".guest:last-child canvas"), 23.0, 25.0)
+  expect seasick.g > seasick.r and waiting.g <= waiting.r
+}

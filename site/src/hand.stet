@@ -25,15 +25,15 @@ pub live tool = if @chosen is :build(kind) and not @kinds.has(kind) {
 pub var facing = Direction.west
 pub var over: Tile? = none
 
-// The pointer that's drawing. Other fingers are ignored until it lifts.
-var pointer: Int? = none
+// The pointer that began the latest stroke.
+var pointer = 0
 
 pub fn choose(wanted: Tool) { @chosen = wanted }
 
 pub fn turn() { @facing = @facing.turned() }
 
 pub fn pointer_down(event: PointerEvent) {
-  if @pointer is some(id) and id != event.id { return }
+  if is_another_finger(event) { return }
   if event.button != main_button and event.button != right_button { return }
   tile = tile_under(event) else return
   @pointer = event.id
@@ -42,22 +42,22 @@ pub fn pointer_down(event: PointerEvent) {
 }
 
 pub fn pointer_move(event: PointerEvent) {
-  if @pointer is some(id) and id != event.id { return }
+  if is_another_finger(event) { return }
   under = tile_under(event)
   if under == @over { return }
   @over = under
-  if @pointer is not none { play.drag(under) }
+  if play.bench.is_stroking() { play.drag(under) }
 }
 
 pub fn pointer_up(event: PointerEvent) {
-  if @pointer != event.id { return }
-  @pointer = none
-  play.release()
+  if not is_another_finger(event) { play.release() }
 }
 
-pub fn withdraw() {
-  if @pointer is none { @over = none }
+fn is_another_finger(event: PointerEvent) -> Bool {
+  play.bench.is_stroking() and event.id != @pointer
 }
+
+pub fn withdraw() { @over = none }
 
 // The arrows follow the screen, so they're turned when the bath is on end.
 pub fn key_down(event: KeyEvent, is_on_end: Bool) {

@@ -70,3 +70,12 @@ test "a level without quay blocks hands over its sponges" {
   wait(1s)
   expect look_of(tab, 20, 1) == "sponge" and pieces_left(tab) == ["6 left"]
 }
+
+test "a finger that was down as the level changed doesn't lock the others out" {
+  tab = open_game()
+  (x, y) = pixel_of(tab, 9.5, 1.5)
+  tab.finger_down(bath(), x, y)
+  tab.press_in("1", "right")
+  stroke(tab, [(20, 1)])
+  expect pieces_left(tab) == ["6 left"]
+}

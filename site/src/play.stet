@@ -41,6 +41,7 @@ pub fn press(tool: Tool, tile: Tile, facing: Direction) -> Refusal? {
 pub fn drag(tile: Tile?) { @bench.drag(tile) }
 
 pub fn release() {
+  if not @bench.is_stroking() { return }
   @bench.release()
   save()
 }

@@ -6,7 +6,7 @@ import ./rules/pieces { Piece }
 import ./rules/rhythm { Rhythm }
 import ./rules/verdict { Verdict }
 import ./rules/water { Water }
-import ./voyage { Voyage, at_anchor }
+import ./voyage { Voyage, at_anchor, steer_all }
 
 const ticks_per_second = 60.0
 
@@ -45,7 +45,7 @@ pub fn Scene.rebuild(edit self, harbor: Harbor, rhythm: Rhythm, verdict: Verdict
   if verdict.is_everyone_happy() and not @verdict.is_everyone_happy() { @solved_at = @seconds }
   (@harbor, @rhythm, @verdict) = (harbor, rhythm, verdict)
   @water.reshape(verdict.ground)
-  for i, stay in verdict.stays { @voyages[i].steer(stay, verdict.ground, verdict.stays) }
+  steer_all(edit @voyages, verdict)
   ages = Map.of(@pieces, ((piece, age)) => (piece, age))
 
   // Pieces are drawn from the top down, so that each one covers the edge of the one above.

@@ -4,6 +4,7 @@ import ./rules/channels { Chart }
 import ./rules/grid { Area, Grid, Tile, first_open_column, rows }
 import ./rules/guests { Stay }
 import ./rules/harbor { Ground }
+import ./rules/verdict { Verdict }
 
 const tiles_per_second = 6.0
 const hop_seconds = 0.9
@@ -36,6 +37,15 @@ pub fn at_anchor(stays: [Stay]) -> List<Voyage> {
   voyages
 }
 
+pub fn steer_all(edit voyages: List<Voyage>, verdict: Verdict) {
+  for i, edit voyage in voyages { voyage.stay = verdict.stays[i] }
+  places = voyages.map(voyage => voyage.destination())
+  for edit voyage in voyages {
+    others = places.filter(place => place != voyage.destination())
+    voyage.steer(verdict.ground, others)
+  }
+}
+
 fn Voyage.destination(self) -> Area {
   if @stay.outcome is :settled(area, _) { area } else { @anchorage.square(@stay.guest.toy.beam) }
 }
@@ -47,9 +57,8 @@ pub fn Voyage.lift(self) -> F64 { (@hop_left / hop_seconds * pi).sin() }
 
 // It goes round the others' places if it can. If it has been walled in or built on, it's lifted
 // back to its anchorage and sets out again.
-pub fn Voyage.steer(edit self, stay: Stay, ground: Grid<Ground>, everyone: [Stay]) {
-  @stay = stay
-  beam = stay.guest.toy.beam
+fn Voyage.steer(edit self, ground: Grid<Ground>, others: [Area]) {
+  beam = @stay.guest.toy.beam
   goal = Tile { x: @destination().x, y: @destination().y }
   chart = Chart(ground, beam, goal)
   if not chart.reaches(@spot) {
@@ -57,17 +66,13 @@ pub fn Voyage.steer(edit self, stay: Stay, ground: Grid<Ground>, everyone: [Stay
     @hop_left = hop_seconds
   }
 
-  others = everyone.filter(other => other.guest != stay.guest)
-  crowded = Grid.of(tile => if is_taken(tile, others) { Ground.deck } else { ground.at(tile) })
+  crowded =
+    Grid.of(tile => if others.any(area => area.has(tile)) { Ground.deck } else { ground.at(tile) })
   route = Chart(crowded, beam, goal).route_from(@spot)
     else chart.route_from(@spot)
     else panic("a guest was given a place that it can't reach")
   if route.get(1) != @route.first() { @progress = 0.0 }
   @route = route[1..]
-}
-
-fn is_taken(tile: Tile, stays: [Stay]) -> Bool {
-  stays.any(stay => stay.outcome is :settled(area, _) and area.has(tile))
 }
 
 pub fn Voyage.advance(edit self, seconds: F64) {
