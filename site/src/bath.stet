@@ -12,6 +12,7 @@ import ./options
 import ./play
 import ./rules/grid { Tile }
 import ./scene { Scene }
+import ./sounds
 
 // A hidden tab gets no frames, so the bath doesn't try to catch up on more than this.
 const longest_frame_seconds = 0.25
@@ -60,14 +61,23 @@ fn animate(canvas: HTMLCanvasElement) {
   var last_frame = await Window.next_frame()
   loop {
     now = await Window.next_frame()
-    if scene.harbor != play.harbor or scene.rhythm != play.rhythm {
-      scene.rebuild(play.harbor, play.rhythm, play.verdict)
-    }
-
-    scene.advance(min((now - last_frame) / 1000.0, longest_frame_seconds))
+    seconds = min((now - last_frame) / 1000.0, longest_frame_seconds)
     last_frame = now
+    if scene.harbor != play.harbor or scene.rhythm != play.rhythm { show_change(edit scene) }
+    if options.is_rolling { scene.roll_waves(seconds) }
+    scene.advance(seconds)
     paint(pen, easel, fit(canvas), scene)
   }
+}
+
+fn show_change(edit scene: Scene) {
+  if play.harbor.placed.size < scene.harbor.placed.size { sounds.slurp() } else { sounds.plop() }
+  if play.verdict.is_everyone_happy() and not scene.verdict.is_everyone_happy() {
+    sounds.fanfare()
+    scene.solved_at = scene.seconds
+  }
+
+  scene.rebuild(play.harbor, play.rhythm, play.verdict)
 }
 
 fn paint(pen: CanvasRenderingContext2D, easel: OffscreenCanvas, stage: Stage, scene: Scene) {

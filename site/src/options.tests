@@ -1,5 +1,5 @@
-import test_tabs { css, wait }
-import ./helpers { color_at, open_game }
+import test_tabs { css, open_tab, wait }
+import ./helpers { color_at, open_game, stroke }
 
 with test_tabs
 
@@ -32,4 +32,25 @@ test "the rhythm is chosen only in free play, where it changes the surf and is r
   expect lazy != steady and tab.texts(css(".waves")) == lazy
   tab.click("1")
   expect tab.texts(css(".waves")) == first_level
+}
+
+test "with the water held still, the harbor is judged just the same" {
+  (moving, still) = (open_game(), open_tab("/", browser: "another"))
+  still.set_frame_rate(4)
+  still.click("Moving water")
+  for tab in [moving, still] { stroke(tab, [(16, 10), (16, 7)]) }
+  expect still.texts(css(".waves")) == moving.texts(css(".waves"))
+  moving.close()
+  wait(4s)
+  before = color_at(still, 9.5, 6.5)
+  wait(500ms)
+  expect color_at(still, 9.5, 6.5) == before
+}
+
+test "sound stays off after a reload" {
+  tab = open_game()
+  expect tab.is_checked("Sound")
+  tab.click("Sound")
+  tab.reload()
+  expect not tab.is_checked("Sound")
 }

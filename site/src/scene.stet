@@ -22,6 +22,7 @@ pub data Scene {
   rhythm: Rhythm,
   pieces: List<(Piece, F64)> = [],
   tick: Int = 0,
+  ticks_due: F64 = 0.0,
   seconds: F64 = 0.0,
   solved_at: F64? = none,
 }
@@ -35,14 +36,13 @@ pub fn Scene.new(harbor: Harbor, rhythm: Rhythm, verdict: Verdict) -> Scene {
     rhythm,
   }
 
-  scene.pieces = harbor.pieces().map(piece => (piece, 0.0))
-  scene.advance(head_start_seconds)
+  scene.pieces = harbor.pieces().map(piece => (piece, head_start_seconds))
+  scene.roll_waves(head_start_seconds)
   scene.rebuild(harbor, rhythm, verdict)
   scene
 }
 
 pub fn Scene.rebuild(edit self, harbor: Harbor, rhythm: Rhythm, verdict: Verdict) {
-  if verdict.is_everyone_happy() and not @verdict.is_everyone_happy() { @solved_at = @seconds }
   (@harbor, @rhythm, @verdict) = (harbor, rhythm, verdict)
   @water.reshape(verdict.ground)
   steer_all(edit @voyages, verdict)
@@ -57,7 +57,11 @@ pub fn Scene.advance(edit self, seconds: F64) {
   @seconds += seconds
   for edit entry in @pieces { entry.1 += seconds }
   for edit voyage in @voyages { voyage.advance(seconds) }
-  while F64(@tick) < (@seconds * ticks_per_second).round() {
+}
+
+pub fn Scene.roll_waves(edit self, seconds: F64) {
+  @ticks_due += seconds * ticks_per_second
+  while F64(@tick) < @ticks_due.round() {
     @water.step(@rhythm, @tick)
     @tick += 1
   }
