@@ -149,6 +149,7 @@ main > header > button { color: var(--ink) }
 main > header > button svg { width: 22px; height: 22px }
 dialog.help { width: min(42rem, 100vw - 2rem); max-width: none }
 .help header { display: flex; align-items: center; justify-content: space-between }
+.help .shortcuts { display: grid; grid-template-columns: repeat(auto-fit, minmax(15rem, 1fr)); column-gap: 2rem }
 .help li + li { margin-top: 6px }
 
 @media (max-width: 1000px) {
@@ -156,12 +157,16 @@ dialog.help { width: min(42rem, 100vw - 2rem); max-width: none }
   .guests { grid-template-columns: repeat(auto-fit, minmax(260px, 1fr)) }
 }
 
+@media (max-width: 880px) {
+  [role="tablist"] { order: 1; width: 100% }
+}
+
 /* On a phone the bath stands on end, with the toy box down its side. */
 @media (max-width: 620px) {
   main { padding: 8px 8px 76px }
   main > header { gap: 0 }
   h1 { font-size: 1.3rem }
-  [role="tablist"] { order: 1; width: 100%; gap: 3px; padding-inline: 0 5px }
+  [role="tablist"] { gap: 3px; padding-inline: 0 5px }
   [role="tab"] { flex: 1 0 auto; min-width: 30px; height: 34px; min-height: 0; padding: 0 7px; font-size: 0.8rem }
 
   .level { grid-template: "brief brief" "bath toys" "guests guests" / minmax(0, 1fr) 58px; gap: 6px 4px; padding-top: 6px }

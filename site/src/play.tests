@@ -78,3 +78,12 @@ test "the game can be played with a save that's unreadable, or with no room to s
   stroke(tab, [(16, 10), (16, 7)])
   expect tab.is_visible("Next bath")
 }
+
+test "free play begins with a port, which doesn't come back once it's cleared away" {
+  tab = open_game()
+  tab.click("Free play")
+  expect score(tab)[0] == "5 of 6 happy"
+  tab.click("Start over")
+  tab.reload()
+  expect score(tab) == ["0 of 6 happy", "0 pieces used."]
+}

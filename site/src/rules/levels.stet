@@ -5,13 +5,14 @@ import ./pieces { Piece, line_of, one }
 import ./rhythm { Rhythm }
 
 // Saved harbors are kept under `id`. Pleasing everyone with `par` pieces or fewer earns a gold
-// star, and free play has no par.
+// star, and free play has no par. Unlike fixtures, the pieces of a head start are the player's own.
 pub data Level {
   id: Text,
   title: Text,
   brief: Text,
   rhythm: Rhythm = :steady,
   fixtures: List<Piece> = [],
+  head_start: List<Piece> = [],
   toy_box: ToyBox,
   guests: List<Guest>,
   par: Int?,
@@ -130,7 +131,20 @@ const regatta = Level {
 const free_play = Level {
   id: "free-play",
   title: "Free play",
-  brief: "The whole toy box is yours, and the water never gets cold. How calm can you make it, and how wild?",
+  brief: "Somebody left a port in the bath. Rebuild it however you like: how calm can you make it, and how wild?",
+  head_start: line_of(:quay, (12, 0), (7, 8))
+    + line_of(:quay, (13, 8), (13, 11))
+    + line_of(:quay, (13, 0), (20, 0))
+    + line_of(:quay, (14, 11), (19, 11))
+    + line_of(:sponge, (21, 0), (23, 0))
+    + line_of(:sponge, (23, 1), (23, 11))
+    + line_of(:sponge, (22, 7), (22, 11))
+    + line_of(:sponge, (21, 10), (21, 11))
+    + [one(:sponge, 20, 11), one(:sponge, 22, 1)]
+    + [
+      one(:ferry_jetty, 15, 1, :south), one(:tug_jetty, 14, 9, :east),
+      one(:dinghy_jetty, 19, 1, :south),
+    ],
   toy_box: ToyBox { quays: 99, sponges: 99, dinghy_jetties: 9, tug_jetties: 6, ferry_jetties: 3 },
   guests: whole_fleet,
   par: none,

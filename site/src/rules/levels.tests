@@ -36,7 +36,7 @@ expect levels.count(level => level.par is not none) == solutions.size
 test "a level has room for all its fixtures, and doesn't start out solved" {
   level = levels[each(0..levels.size)]
   expect Harbor(level.fixtures, level.toy_box).fixtures == level.fixtures
-  expect not play(level, []).is_everyone_happy()
+  expect not play(level, level.head_start).is_everyone_happy()
 }
 
 test "every par can be made" {

@@ -35,10 +35,7 @@ pub fn Progress.keep(edit self, level: Level, harbor: Harbor, is_solved: Bool) {
 // Saved pieces are placed again one by one, so any that break the rules are left out.
 pub fn Progress.harbor_in(self, level: Level) -> Harbor {
   var harbor = Harbor(level.fixtures, level.toy_box)
-  if @harbors.get(level.id) is some(saved) {
-    for piece in saved { _ = harbor.place(piece) }
-  }
-
+  for piece in @harbors.get(level.id) else level.head_start { _ = harbor.place(piece) }
   harbor
 }
 
