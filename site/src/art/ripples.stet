@@ -3,7 +3,7 @@
 import random
 import ../rules/cells { cells_across, cells_down }
 
-const pixels_per_cell = 7
+const pixels_per_cell = 6
 pub const picture_width = (cells_across - 2) * pixels_per_cell
 pub const picture_height = (cells_down - 2) * pixels_per_cell
 
