@@ -76,6 +76,16 @@ pub fn Harbor.pieces(self) -> List<Piece> { @fixtures + @placed }
 
 pub fn Harbor.berths(self) -> List<Area> { @pieces().filter_map(piece => piece.berth()) }
 
+// No two berths share any water, and nothing stands in one.
+pub proof fn berths_are_clear(harbor: Harbor, jetty: Int, other: Int, tile: Tile) {
+  require 0 <= jetty < harbor.pieces().size, 0 <= other < harbor.pieces().size
+  require harbor.pieces()[jetty].berth() is some(berth) and berth.has(tile)
+  claim not harbor.pieces()[other].body().has(tile)
+  claim if other != jetty and harbor.pieces()[other].berth() is some(second) {
+    not second.has(tile)
+  }
+}
+
 pub fn Harbor.left(self, kind: Kind) -> Int {
   @toy_box.count(kind) - @placed.count(piece => piece.kind == kind)
 }

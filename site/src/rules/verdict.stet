@@ -36,10 +36,28 @@ pub fn Verdict.out_of_reach(self) -> List<Tile> {
   water.filter(tile => not reached.any(area => area.has(tile)))
 }
 
+spec fn tells_of(outcome: Outcome, choice: Int?, berths: [Berth]) -> Bool {
+  match choice {
+    some(chosen) => outcome == :settled(berths[chosen].area, berths[chosen].waves)
+    none => outcome is not :settled(_, _)
+  }
+}
+
 fn boat_stays(boats: [Guest], ground: Grid<Ground>, berths: [Berth]) -> List<Stay> {
+  spec picks = moor(ground, berths, boats.map(boat => boat.toy.beam))
+  claim result.size == boats.size
+  claim every i in 0..boats.size {
+    result[i].guest == boats[i] and tells_of(result[i].outcome, picks[i], berths)
+  }
+
   choices = moor(ground, berths, boats.map(boat => boat.toy.beam))
   var stays = List<Stay>()
   for i, guest in boats {
+    invariant stays.size == i
+    invariant every j in 0..i {
+      stays[j].guest == boats[j] and tells_of(stays[j].outcome, choices[j], berths)
+    }
+
     outcome = match choices[i] {
       some(chosen) => Outcome.settled(berths[chosen].area, berths[chosen].waves)
       none => why_no_berth(guest.toy.beam, berths, choices[..i])
@@ -52,6 +70,8 @@ fn boat_stays(boats: [Guest], ground: Grid<Ground>, berths: [Berth]) -> List<Sta
 }
 
 fn why_no_berth(beam: Beam, berths: [Berth], taken: [Int?]) -> Outcome {
+  claim result is not :settled(_, _)
+
   var outcome = Outcome.nothing_fits
   for i, berth in berths {
     if berth.area.width < beam { continue }
