@@ -83,7 +83,7 @@ pub fn Chart.new(ground: Grid<Ground>, beam: Beam, goal: Tile) -> Chart {
   steps.set(goal, 0)
   queue.push(goal)
   while not queue.is_empty() {
-    invariant steps.at(goal) is not none and every tile in queue { steps.at(tile) is not none }
+    // Every spot on the chart leads to the goal, and only those in the queue are left to explore.
     invariant every tile: Tile { leads_on(ground, beam, goal, steps, tile) }
     invariant every tile: Tile { queue.has(tile) or is_explored(ground, beam, steps, tile) }
 
@@ -101,13 +101,7 @@ fn mark(edit steps: Grid<Size?>, spots: [Tile], count: Size) {
     steps.at(tile) == if spots.has(tile) { some(count) } else { old steps.at(tile) }
   }
 
-  for i, spot in spots {
-    invariant every tile: Tile {
-      steps.at(tile) == if spots[..i].has(tile) { some(count) } else { old steps.at(tile) }
-    }
-
-    steps.set(spot, count)
-  }
+  for spot in spots { steps.set(spot, count) }
 }
 
 pub fn Chart.reaches(self, spot: Tile) -> Bool { @steps.at(spot) is not none }

@@ -61,8 +61,6 @@ fn are_apart(a: Piece, b: Piece) -> Bool { not a.footprint().overlaps(b.footprin
 pub fn Harbor.new(wanted: [Piece], toy_box: ToyBox) -> Harbor {
   var fixtures = List<Piece>()
   for piece in wanted {
-    invariant is_sound(fixtures)
-
     if building_area.contains(piece.footprint())
         and fixtures.all(other => are_apart(other, piece)) {
       fixtures.push(piece)

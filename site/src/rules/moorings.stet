@@ -75,8 +75,6 @@ fn choose(chart: Chart, berths: [Berth], taken: [Int?]) -> Int? {
 
   var calmest: Int? = none
   for i, berth in berths {
-    invariant is_calmest_choice(chart, berths[..i], taken, calmest)
-
     if taken.has(i) or not can_enter(chart, berth.area) { continue }
     if calmest is some(best) and berths[best].waves <= berth.waves { continue }
     calmest = i

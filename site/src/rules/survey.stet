@@ -37,7 +37,6 @@ fn peaks_of_run(ground: Grid<Ground>, rhythm: Rhythm) -> List<F32> {
 
   var water = Water(ground), peaks = List.filled(cell_count, F32(0.0))
   for tick in 0..run_ticks {
-    invariant identical(water.ground, ground) and peaks.size == cell_count
     invariant every basin: Grid<Bool> {
       if is_sealed(basin, ground) { water.is_still_in(basin) and is_flat_in(basin, peaks) }
     }

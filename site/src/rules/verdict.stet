@@ -54,9 +54,6 @@ fn boat_stays(boats: [Guest], ground: Grid<Ground>, berths: [Berth]) -> List<Sta
   var stays = List<Stay>()
   for i, guest in boats {
     invariant stays.size == i
-    invariant every j in 0..i {
-      stays[j].guest == boats[j] and tells_of(stays[j].outcome, choices[j], berths)
-    }
 
     outcome = match choices[i] {
       some(chosen) => Outcome.settled(berths[chosen].area, berths[chosen].waves)

@@ -109,6 +109,7 @@ fn Water.speed_up_flows(edit self) {
   for cell in 0..cell_count - cells_across {
     invariant lets_nothing_in(old self, self)
 
+    // Each of these two sides is within a basin, outside it, or has quay on one hand.
     prove every basin: Grid<Bool> {
       if is_sealed(basin, @ground) {
         is_tight(basin, @ground, cell, cell + 1)
