@@ -1,0 +1,53 @@
+import test_tabs { BrowserTab, wait }
+import ./helpers { color_at, open_game, stroke }
+
+with test_tabs
+
+// How much the water's shade changes at a point, over one slide.
+fn swing_at(tab: BrowserTab, x: F64, y: F64) -> Int {
+  var shades = List<Int>()
+  for _ in 0..4 {
+    wait(250ms)
+    shades.push(color_at(tab, x, y).r)
+  }
+
+  shades.sort()
+  shades[3] - shades[0]
+}
+
+test "the waves on the screen stop at a wall that has just been built" {
+  tab = open_game()
+  expect swing_at(tab, 18.5, 6.5) > 20
+  stroke(tab, [(15, 0), (15, 11)])
+  wait(8s)
+  expect swing_at(tab, 18.5, 6.5) < 8 and swing_at(tab, 14.8, 6.5) > 20
+}
+
+test "the water is hatched once the last gap to it is closed" {
+  tab = open_game()
+  tab.click("Moving water")
+  stroke(tab, [(15, 1), (15, 11)])
+  wait(500ms)
+  (inside, outside) = (color_at(tab, 21.5, 6.5), color_at(tab, 9.5, 11.5))
+  stroke(tab, [(15, 0)])
+  wait(500ms)
+  expect color_at(tab, 21.5, 6.5).g < inside.g - 15 and color_at(tab, 9.5, 11.5) == outside
+}
+
+// The stripes of the bathing suit show where the bather is.
+fn stripes(tab: BrowserTab) -> List<Int> {
+  List.filled_by(6, i => color_at(tab, 1.0 + F64(i) * 0.1, 3.8).r)
+}
+
+test "a lazy slide takes a second and a half" {
+  tab = open_game()
+  tab.click("Free play")
+  wait(500ms)
+  tab.click("Lazy")
+  wait(500ms)
+  start = stripes(tab)
+  wait(750ms)
+  expect stripes(tab) != start
+  wait(750ms)
+  expect stripes(tab) == start
+}
