@@ -19,6 +19,9 @@ pub fn tile_of(cell: Int) -> Tile? {
 
 pub fn cells_of(tile: Tile) -> List<Int> {
   claim every cell in result { 0 <= cell < cell_count and tile_of(cell) == tile }
+  claim every cell in 0..cell_count {
+    if tile_of(cell) == tile { result.has(cell) }
+  }
 
   (left, top) = (tile.x * cells_per_tile, tile.y * cells_per_tile)
   List.filled_by(
