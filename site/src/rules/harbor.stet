@@ -59,6 +59,8 @@ fn are_apart(a: Piece, b: Piece) -> Bool { not a.footprint().overlaps(b.footprin
 
 // A fixture that there's no room for is left out.
 pub fn Harbor.new(wanted: [Piece], toy_box: ToyBox) -> Harbor {
+  claim result.placed.is_empty() and result.toy_box == toy_box
+
   var fixtures = List<Piece>()
   for piece in wanted {
     if building_area.contains(piece.footprint())
@@ -72,7 +74,12 @@ pub fn Harbor.new(wanted: [Piece], toy_box: ToyBox) -> Harbor {
 
 pub fn Harbor.pieces(self) -> List<Piece> { @fixtures + @placed }
 
-pub fn Harbor.berths(self) -> List<Area> { @pieces().filter_map(piece => piece.berth()) }
+// These are in the order that their jetties took their places, which is what settles a tie.
+pub fn Harbor.berths(self) -> List<Area> {
+  claim result == (@fixtures + @placed).filter_map(piece => piece.berth())
+
+  @pieces().filter_map(piece => piece.berth())
+}
 
 // No two berths share any water, and nothing stands in one.
 pub proof fn berths_are_clear(harbor: Harbor, jetty: Int, other: Int, tile: Tile) {
@@ -107,16 +114,24 @@ pub fn Harbor.refusal(self, piece: Piece) -> Refusal? {
 pub fn Harbor.place(edit self, piece: Piece) -> Refusal? {
   claim result == old @refusal(piece)
   claim if result is none { @placed == old @placed + [piece] } else { @placed == old @placed }
-  claim @fixtures == old @fixtures
+  claim @fixtures == old @fixtures and @toy_box == old @toy_box
 
   refusal = @refusal(piece)
   if refusal is none { @placed.push(piece) }
   refusal
 }
 
-// Takes out the player's piece at a tile, if there is one.
+// A harbor can be built again, piece by piece, with none refused.
+pub proof fn takes_next_piece(part: Harbor, whole: Harbor) {
+  require part.fixtures == whole.fixtures, part.toy_box == whole.toy_box
+  require part.placed.size < whole.placed.size, part.placed == whole.placed[..part.placed.size]
+  claim part.refusal(whole.placed[part.placed.size]) is none
+}
+
+// Takes out the player's piece at a tile, if there is one. The others keep their order.
 pub fn Harbor.lift(edit self, tile: Tile) -> Piece? {
-  claim @fixtures == old @fixtures
+  claim @fixtures == old @fixtures and @toy_box == old @toy_box
+  claim @placed == (old @placed).filter(piece => not piece.footprint().has(tile))
   claim every piece in @placed { not piece.footprint().has(tile) }
   claim @placed.size == old @placed.size - if result is none { 0 } else { 1 }
 

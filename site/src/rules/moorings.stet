@@ -33,13 +33,16 @@ pub fn can_enter(chart: Chart, area: Area) -> Bool {
 }
 
 // A choice is a position in `berths`, and `taken` has the choices of the boats that came earlier.
-// A boat goes without only if it can enter no free berth.
+// A tie goes to the berth that's listed first. A boat goes without only if it can enter no free
+// one.
 pub spec fn is_calmest_choice(chart: Chart, berths: [Berth], taken: [Int?], choice: Int?) -> Bool {
   match choice {
     some(chosen) => 0 <= chosen < berths.size
       and is_open(chart, berths, taken, chosen)
       and every other in 0..berths.size {
-        if is_open(chart, berths, taken, other) { berths[chosen].waves <= berths[other].waves }
+        if is_open(chart, berths, taken, other) {
+          (berths[chosen].waves, chosen) <= (berths[other].waves, other)
+        }
       }
     none => every other in 0..berths.size { not is_open(chart, berths, taken, other) }
   }
@@ -69,7 +72,6 @@ pub fn moor(ground: Grid<Ground>, berths: [Berth], beams: [Beam]) -> List<Int?> 
   choices
 }
 
-// Of berths that are equally calm, a boat takes the first.
 fn choose(chart: Chart, berths: [Berth], taken: [Int?]) -> Int? {
   claim is_calmest_choice(chart, berths, taken, result)
 

@@ -1,6 +1,6 @@
 // What's kept between visits. Levels are named by their ids.
 import json { Json }
-import ./harbor { Harbor }
+import ./harbor { Harbor, takes_next_piece }
 import ./levels { Level }
 import ./pieces { Piece }
 import ./rhythm { Rhythm }
@@ -34,9 +34,36 @@ pub fn Progress.keep(edit self, level: Level, harbor: Harbor, is_solved: Bool) {
 
 // Saved pieces are placed again one by one, so any that break the rules are left out.
 pub fn Progress.harbor_in(self, level: Level) -> Harbor {
+  claim is_built_in(result, level)
+
+  // A harbor that was built in this level comes back whole, with its pieces in the same order.
+  claim every built: Harbor {
+    if is_built_in(built, level) and @harbors.get(level.id) == built.placed { result == built }
+  }
+
+  pieces = @harbors.get(level.id) else level.head_start
   var harbor = Harbor(level.fixtures, level.toy_box)
-  for piece in @harbors.get(level.id) else level.head_start { _ = harbor.place(piece) }
+  for done, piece in pieces {
+    invariant is_built_in(harbor, level)
+    invariant every built: Harbor {
+      if is_built_in(built, level) and pieces == built.placed { harbor.placed == pieces[..done] }
+    }
+
+    prove every built: Harbor {
+      if is_built_in(built, level) and pieces == built.placed { harbor.refusal(piece) is none }
+    } by {
+      takes_next_piece(harbor, built)
+    }
+
+    _ = harbor.place(piece)
+  }
+
   harbor
+}
+
+pub spec fn is_built_in(harbor: Harbor, level: Level) -> Bool {
+  harbor.fixtures == Harbor(level.fixtures, level.toy_box).fixtures
+    and harbor.toy_box == level.toy_box
 }
 
 pub fn Progress.medal_in(self, level: Level) -> Medal {

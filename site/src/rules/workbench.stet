@@ -78,7 +78,16 @@ fn Workbench.lift(edit self, tile: Tile) -> Refusal? {
   if @harbor.piece_at(tile) is none { none } else { :stuck_down }
 }
 
+// A jetty that's turned has a new place, so it goes to the back of the line for a tie.
 fn Workbench.turn(edit self, jetty: Piece) -> Refusal? {
+  spec others = old @harbor.placed.filter(piece => not piece.footprint().has(jetty.tile))
+  claim if result is not none { @harbor == old @harbor }
+  claim if result is none {
+    any facing: Direction {
+      facing != jetty.facing and @harbor.placed == others + [Piece { ..jetty, facing }]
+    }
+  }
+
   var changed = @harbor
   _ = changed.lift(jetty.tile)
   turned = fitted(changed, Piece { ..jetty, facing: jetty.facing.turned() })
@@ -89,6 +98,8 @@ fn Workbench.turn(edit self, jetty: Piece) -> Refusal? {
 
 // The piece, turned clockwise until there's room for it. If there never is, it's as it was.
 pub fn fitted(harbor: Harbor, piece: Piece) -> Piece {
+  claim result.kind == piece.kind and result.tile == piece.tile
+
   var turned = piece
   for _ in Direction.all {
     if harbor.refusal(turned) is none { break }

@@ -1,0 +1,74 @@
+import ./grid { Tile }
+import ./guests { pip }
+import ./harbor { ToyBox }
+import ./pieces { one }
+import ./verdict { judge, settle }
+import ./workbench { Tool, Workbench }
+
+const marina = Level {
+  id: "marina",
+  title: "Marina",
+  brief: "",
+  toy_box: ToyBox { quays: 3, dinghy_jetties: 4 },
+  guests: [pip],
+  par: 2,
+}
+
+fn click(edit bench: Workbench, tool: Tool, x: Int, y: Int) {
+  expect bench.press(tool, Tile { x, y }, :west) is none
+  bench.release()
+}
+
+fn reloaded(harbor: Harbor, level: Level) -> Harbor {
+  var progress = Progress {}
+  progress.keep(level, harbor, false)
+  json.decode<Progress>(json.encode(progress)).harbor_in(level)
+}
+
+// On flat water every berth ties, so this gives the berths in the order that a tie takes them.
+fn tie_order(harbor: Harbor) -> List<(Int, Int)> {
+  stays = settle(harbor, grid.Grid.filled(0), [pip, pip, pip, pip]).stays
+  stays.filter_map(stay => if stay.outcome is :settled(area, _) { (area.x, area.y) } else { none })
+}
+
+test "a tie goes to the jetty that has been in its place longest, however it got there" {
+  level = Level { ..marina, fixtures: [one(:dinghy_jetty, 16, 6)] }
+  var bench = Workbench(Progress {}.harbor_in(level))
+  for (x, y) in [(20, 9), (10, 2), (14, 11)] { click(edit bench, :build(:dinghy_jetty), x, y) }
+  as_built: List<(Int, Int)> = [(15, 6), (19, 9), (9, 2), (13, 11)]
+  expect tie_order(bench.harbor) == as_built
+  expect tie_order(reloaded(bench.harbor, level)) == as_built
+
+  // Lifting one leaves the others in order, and putting it back makes it the newest.
+  click(edit bench, :lift, 20, 9)
+  expect tie_order(bench.harbor) == [(15, 6), (9, 2), (13, 11)]
+  click(edit bench, :build(:dinghy_jetty), 20, 9)
+  expect tie_order(bench.harbor) == [(15, 6), (9, 2), (13, 11), (19, 9)]
+
+  // So does turning one.
+  click(edit bench, :build(:dinghy_jetty), 10, 2)
+  after_turn: List<(Int, Int)> = [(15, 6), (13, 11), (19, 9), (10, 1)]
+  expect tie_order(bench.harbor) == after_turn
+  expect tie_order(reloaded(bench.harbor, level)) == after_turn
+
+  for _ in 0..3 { bench.undo() }
+  expect tie_order(bench.harbor) == as_built
+  for _ in 0..3 { bench.redo() }
+  expect tie_order(bench.harbor) == after_turn
+}
+
+test "of two berths that mirror each other in real waves, a boat takes the older" {
+  (older, newer) = each((2, 9), (9, 2))
+  var bench = Workbench(Progress {}.harbor_in(marina))
+  for y in [older, newer] { click(edit bench, :build(:dinghy_jetty), 15, y) }
+  verdict = judge(reloaded(bench.harbor, marina), :steady, [pip])
+  expect verdict.berths[0].waves == verdict.berths[1].waves > 0
+  expect verdict.stays[0].outcome is :settled(area, _) and area.y == older
+}
+
+test "a harbor comes back from its saved text just as it was" (pieces: List<Piece>) {
+  level = levels.levels[each(0..levels.levels.size)]
+  var harbor = Harbor(level.fixtures, level.toy_box)
+  for piece in pieces { _ = harbor.place(piece) }
+  expect reloaded(harbor, level) == harbor
+}
