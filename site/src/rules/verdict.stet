@@ -1,5 +1,6 @@
 // Judges a harbor: it runs the waves, and then lets each guest choose a place.
 import ./channels { Beam, Chart, fits, open_water }
+import ./fair_play { are_surfing_fairly, has_elbow_room, has_roughest_spot }
 import ./grid { Grid, Tile, all_tiles }
 import ./guests { Guest, Outcome, Stay }
 import ./harbor { Ground, Harbor }
@@ -80,8 +81,16 @@ fn why_no_berth(beam: Beam, berths: [Berth], taken: [Int?]) -> Outcome {
 }
 
 fn surfer_stays(surfers: [Guest], surf: [Tile], waves: Grid<Int>) -> List<Stay> {
+  claim result.size == surfers.size and every i in 0..surfers.size { result[i].guest == surfers[i] }
+  claim are_surfing_fairly(result, surf, waves)
+
   var stays = List<Stay>(), taken = List<Tile>()
   for guest in surfers {
+    invariant are_surfing_fairly(stays, surf, waves)
+    invariant every tile: Tile {
+      has_elbow_room(tile, stays) == every other in taken { other.steps_to(tile) >= 3 }
+    }
+
     if roughest_spot(surf, waves, taken) is some(spot) {
       taken.push(spot)
       stays.push(Stay { guest, outcome: :settled(spot.square(1), waves.at(spot)) })

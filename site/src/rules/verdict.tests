@@ -69,3 +69,19 @@ test "the water that's out of reach is what lies past a gap that's too narrow" {
   // That's the gap and the three columns behind it, less the jetty's two tiles.
   expect settle(harbor, Grid.filled(0), [tuck]).out_of_reach().size == 1 + 3 * 12 - 2
 }
+
+test "a surfer may come within three steps of another, and no closer" {
+  (dx, dy) = (each(-4..=4), each(-4..=4))
+  (best, next_best, third) =
+    (Tile { x: 15, y: 6 }, Tile { x: 15 + dx, y: 6 + dy }, Tile { x: 23, y: 0 })
+  var waves = Grid.filled(0)
+  for (tile, height) in [(third, 70), (next_best, 80), (best, 90)] { waves.set(tile, height) }
+  second = if dx.abs() + dy.abs() >= 3 {
+    Outcome.settled(next_best.square(1), 80)
+  } else {
+    Outcome.settled(third.square(1), 70)
+  }
+
+  stays = settle(Harbor([], ToyBox {}), waves, [kai, kai]).stays
+  expect stays.map(stay => stay.outcome) == [:settled(best.square(1), 90), second]
+}
