@@ -40,6 +40,16 @@ pub spec fn is_route(
     and every i in 1..route.size { route[i - 1].steps_to(route[i]) == 1 }
 }
 
+pub spec data Route { spots: [Tile] }
+
+pub spec fn has_route(ground: Grid<Ground>, beam: Beam, from: Tile, to: Tile) -> Bool {
+  opaque
+
+  claim if result { fits(ground, beam, from) }
+
+  any route: Route { is_route(ground, beam, route.spots, from, to) }
+}
+
 // How many steps a boat needs to get to one goal from each spot, or none where it can't.
 pub type Chart {
   pub readonly ground: Grid<Ground>,
@@ -104,7 +114,11 @@ fn mark(edit steps: Grid<Size?>, spots: [Tile], count: Size) {
   for spot in spots { steps.set(spot, count) }
 }
 
-pub fn Chart.reaches(self, spot: Tile) -> Bool { @steps.at(spot) is not none }
+pub fn Chart.reaches(self, spot: Tile) -> Bool {
+  claim result == has_route(@ground, @beam, spot, @goal) by { is_exact(self, spot) }
+
+  @steps.at(spot) is not none
+}
 
 // A shortest route to the goal.
 pub fn Chart.route_from(self, start: Tile) -> List<Tile>? {
@@ -127,7 +141,38 @@ pub fn Chart.route_from(self, start: Tile) -> List<Tile>? {
 // A chart misses no spot that has a route.
 pub proof fn finds_every_route(chart: Chart, route: [Tile], start: Tile) {
   require is_route(chart.ground, chart.beam, route, start, chart.goal)
-  claim chart.reaches(start)
+  claim chart.steps.at(start) is not none
 
   if route.size > 1 { finds_every_route(chart, route[1..], route[1]) }
+}
+
+// The route that a chart gives, by following its counts down.
+spec fn way_down(chart: Chart, spot: Tile) -> [Tile] {
+  decreases chart.steps.at(spot) else 0
+  claim if chart.steps.at(spot) is not none {
+    is_route(chart.ground, chart.beam, result, spot, chart.goal)
+  }
+
+  count = chart.steps.at(spot) else return []
+  if spot == chart.goal { return [spot] }
+  next = spot.neighbors().first_where(next => chart.steps.at(next) is some(fewer) and fewer < count)
+    else return []
+  [spot] + way_down(chart, next)
+}
+
+proof fn is_exact(chart: Chart, spot: Tile) {
+  claim (chart.steps.at(spot) is not none) == has_route(chart.ground, chart.beam, spot, chart.goal)
+
+  found = Route { spots: way_down(chart, spot) }
+  prove if chart.steps.at(spot) is not none {
+    is_route(chart.ground, chart.beam, found.spots, spot, chart.goal)
+  }
+
+  prove every route: Route {
+    if is_route(chart.ground, chart.beam, route.spots, spot, chart.goal) {
+      chart.steps.at(spot) is not none
+    }
+  } by {
+    finds_every_route(chart, route.spots, spot)
+  }
 }

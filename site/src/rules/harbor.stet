@@ -78,7 +78,63 @@ pub fn Harbor.pieces(self) -> List<Piece> { @fixtures + @placed }
 pub fn Harbor.berths(self) -> List<Area> {
   claim result == (@fixtures + @placed).filter_map(piece => piece.berth())
 
-  @pieces().filter_map(piece => piece.berth())
+  // Each is a square of water that shares none with another.
+  claim are_separate(result)
+  claim every berth in result {
+    1 <= berth.width == berth.height and building_area.contains(berth)
+  }
+
+  claim every berth in result {
+    every tile: Tile {
+      if berth.has(tile) { @ground_at(tile) == :water }
+    }
+  }
+
+  pieces = @pieces()
+  prove is_sound(pieces)
+  proof have_separate_berths(pieces)
+  prove every piece in pieces {
+    every tile: Tile {
+      if piece.berth() is some(berth) and berth.has(tile) { @ground_at(tile) == :water }
+    }
+  } by {
+    berth_is_water(self, piece, tile)
+  }
+
+  pieces.filter_map(piece => piece.berth())
+}
+
+pub spec fn are_separate(areas: [Area]) -> Bool {
+  every later in 0..areas.size {
+    every earlier in 0..later { not areas[earlier].overlaps(areas[later]) }
+  }
+}
+
+proof fn have_separate_berths(pieces: [Piece]) {
+  require is_sound(pieces)
+  claim are_separate(pieces.filter_map(piece => piece.berth()))
+
+  if pieces.size > 0 {
+    (before, last) = (pieces[..pieces.size - 1], pieces[pieces.size - 1])
+    have_separate_berths(before)
+    prove every piece in before { are_apart(piece, last) }
+    prove every berth in before.filter_map(piece => piece.berth()) {
+      not berth.overlaps(last.footprint())
+    }
+  }
+}
+
+proof fn berth_is_water(harbor: Harbor, jetty: Piece, tile: Tile) {
+  require harbor.pieces().has(jetty), jetty.berth() is some(berth) and berth.has(tile)
+  claim harbor.ground_at(tile) == :water
+
+  prove every i, one in harbor.pieces() {
+    every j, other in harbor.pieces() {
+      if one == jetty { not other.body().has(tile) }
+    }
+  } by {
+    berths_are_clear(harbor, i, j, tile)
+  }
 }
 
 // No two berths share any water, and nothing stands in one.

@@ -1,5 +1,5 @@
 // Which boat gets which berth.
-import ./channels { Beam, Chart, open_water }
+import ./channels { Beam, Chart, has_route, open_water }
 import ./grid { Area, Grid, Tile, all_tiles }
 import ./harbor { Ground }
 
@@ -7,26 +7,38 @@ import ./harbor { Ground }
 pub data Berth { area: Area, waves: Int }
 
 pub fn Berth.measure(area: Area, waves: Grid<Int>) -> Berth {
-  claim result.area == area
-  claim every tile: Tile {
-    if area.has(tile) { waves.at(tile) <= result.waves }
-  }
-
-  claim result.waves == 0 or any tile: Tile { area.has(tile) and waves.at(tile) == result.waves }
+  claim result.area == area and result.is_measured_on(waves)
 
   roughest = all_tiles().filter(tile => area.has(tile)).max_by(tile => waves.at(tile))
   Berth { area, waves: if roughest is some(tile) { waves.at(tile) } else { 0 } }
 }
 
+// A berth is as rough as its roughest tile. Only an area outside the bath has no tiles.
+pub spec fn Berth.is_measured_on(self, waves: Grid<Int>) -> Bool {
+  (every tile: Tile {
+    if @area.has(tile) { waves.at(tile) <= @waves }
+  })
+    and if any tile: Tile { @area.has(tile) } {
+      any tile: Tile { @area.has(tile) and waves.at(tile) == @waves }
+    } else {
+      @waves == 0
+    }
+}
+
 // Whether a boat fits in the berth, and has a wide enough channel between there and the open water.
 // A berth is all water, so a boat that can get to any part of it can get to its top left.
-pub fn can_enter(chart: Chart, area: Area) -> Bool {
-  claim result == any spot: Tile {
+pub spec fn has_way_in(ground: Grid<Ground>, beam: Beam, area: Area) -> Bool {
+  any spot: Tile {
     spot.x == area.x
       and spot.y == area.y
-      and area.contains(spot.square(chart.beam))
-      and chart.reaches(spot)
+      and area.contains(spot.square(beam))
+      and has_route(ground, beam, spot, open_water)
   }
+}
+
+fn can_enter(chart: Chart, area: Area) -> Bool {
+  proved require chart.goal == open_water
+  claim result == has_way_in(chart.ground, chart.beam, area)
 
   corner = Tile.at(area.x, area.y) else return false
   chart.beam <= min(area.width, area.height) and chart.reaches(corner)
@@ -35,28 +47,40 @@ pub fn can_enter(chart: Chart, area: Area) -> Bool {
 // A choice is a position in `berths`, and `taken` has the choices of the boats that came earlier.
 // A tie goes to the berth that's listed first. A boat goes without only if it can enter no free
 // one.
-pub spec fn is_calmest_choice(chart: Chart, berths: [Berth], taken: [Int?], choice: Int?) -> Bool {
+pub spec fn is_calmest_choice(
+  ground: Grid<Ground>,
+  beam: Beam,
+  berths: [Berth],
+  taken: [Int?],
+  choice: Int?,
+) -> Bool {
   match choice {
     some(chosen) => 0 <= chosen < berths.size
-      and is_open(chart, berths, taken, chosen)
+      and is_open(ground, beam, berths, taken, chosen)
       and every other in 0..berths.size {
-        if is_open(chart, berths, taken, other) {
+        if is_open(ground, beam, berths, taken, other) {
           (berths[chosen].waves, chosen) <= (berths[other].waves, other)
         }
       }
-    none => every other in 0..berths.size { not is_open(chart, berths, taken, other) }
+    none => every other in 0..berths.size { not is_open(ground, beam, berths, taken, other) }
   }
 }
 
-spec fn is_open(chart: Chart, berths: [Berth], taken: [Int?], berth: Int) -> Bool {
-  not taken.has(berth) and can_enter(chart, berths[berth].area)
+spec fn is_open(
+  ground: Grid<Ground>,
+  beam: Beam,
+  berths: [Berth],
+  taken: [Int?],
+  berth: Int,
+) -> Bool {
+  not taken.has(berth) and has_way_in(ground, beam, berths[berth].area)
 }
 
 // The boats choose in turn. Returns each one's berth, as a position in `berths`.
 pub fn moor(ground: Grid<Ground>, berths: [Berth], beams: [Beam]) -> List<Int?> {
   claim result.size == beams.size
   claim every boat in 0..beams.size {
-    is_calmest_choice(Chart(ground, beams[boat], open_water), berths, result[..boat], result[boat])
+    is_calmest_choice(ground, beams[boat], berths, result[..boat], result[boat])
   }
 
   // Each berth holds one boat.
@@ -73,7 +97,8 @@ pub fn moor(ground: Grid<Ground>, berths: [Berth], beams: [Beam]) -> List<Int?> 
 }
 
 fn choose(chart: Chart, berths: [Berth], taken: [Int?]) -> Int? {
-  claim is_calmest_choice(chart, berths, taken, result)
+  proved require chart.goal == open_water
+  claim is_calmest_choice(chart.ground, chart.beam, berths, taken, result)
 
   var calmest: Int? = none
   for i, berth in berths {

@@ -21,6 +21,11 @@ pub fn Piece.body(self) -> Area { @strip(0, 1) }
 
 // The water that a jetty keeps for its boat.
 pub fn Piece.berth(self) -> Area? {
+  claim (result is not none) == @kind.is_jetty
+  claim if result is some(berth) {
+    berth.width == berth.height == @kind.length and @footprint().contains(berth)
+  }
+
   if @kind.is_jetty { @strip(1, @kind.length) } else { none }
 }
 

@@ -1,7 +1,8 @@
 // Judges a harbor: it runs the waves, and then lets each guest choose a place.
 import ./channels { Beam, Chart, fits, open_water }
-import ./fair_play { are_surfing_fairly, has_elbow_room, has_roughest_spot }
-import ./grid { Grid, Tile, all_tiles }
+import ./fair_play { are_moored_fairly, are_surfing_fairly, has_elbow_room, is_free, is_surf }
+import ./fixed_run { is_height_of }
+import ./grid { Area, Grid, Tile, all_tiles }
 import ./guests { Guest, Outcome, Stay }
 import ./harbor { Ground, Harbor }
 import ./moorings { Berth, moor }
@@ -13,16 +14,69 @@ import ./survey { survey }
 pub data Verdict { ground: Grid<Ground>, waves: Grid<Int>, berths: List<Berth>, stays: List<Stay> }
 
 pub fn judge(harbor: Harbor, rhythm: Rhythm, guests: [Guest]) -> Verdict {
+  claim every tile: Tile {
+    is_height_of(tile, harbor.ground(), rhythm, result.waves.at(tile))
+  }
+
+  claim result.waves == survey(harbor.ground(), rhythm)
+  claim result.is_fair(harbor, guests)
+  claim result.is_safe()
+
   settle(harbor, survey(harbor.ground(), rhythm), guests)
 }
 
 pub fn settle(harbor: Harbor, waves: Grid<Int>, guests: [Guest]) -> Verdict {
+  claim result.waves == waves
+  claim result.is_fair(harbor, guests)
+  claim result.is_safe()
+
   ground = harbor.ground()
   berths = harbor.berths().map(area => Berth.measure(area, waves))
-  surf = surfable_tiles(Chart(ground, 1, open_water), harbor.berths())
   boats = boat_stays(guests.filter(guest => guest.toy != :surfer), ground, berths)
-  surfers = surfer_stays(guests.filter(guest => guest.toy == :surfer), surf, waves)
+  surfers =
+    surfer_stays(guests.filter(guest => guest.toy == :surfer), ground, harbor.berths(), waves)
+  prove every stay in boats {
+    if stay.outcome is :settled(area, _) {
+      harbor.berths().has(area) and stay.guest.toy.beam <= area.width
+    }
+  }
+
+  prove every stay in surfers {
+    if stay.outcome is :settled(area, _) {
+      any spot: Tile {
+        area == spot.square(1) and is_surf(spot, ground, harbor.berths())
+      }
+    }
+  }
+
   Verdict { ground, waves, berths, stays: boats + surfers }
+}
+
+// The berths are this harbor's, measured on these waves, and every guest chose by the rules.
+pub spec fn Verdict.is_fair(self, harbor: Harbor, guests: [Guest]) -> Bool {
+  boats = guests.filter(guest => guest.toy != :surfer)
+  surfers = guests.filter(guest => guest.toy == :surfer)
+  @ground == harbor.ground()
+    and @berths.map(berth => berth.area) == harbor.berths()
+    and (every berth in @berths { berth.is_measured_on(@waves) })
+    and @stays.map(stay => stay.guest) == boats + surfers
+    and are_moored_fairly(@stays[..boats.size], @ground, @berths)
+    and are_surfing_fairly(@stays[boats.size..], @ground, harbor.berths(), @waves)
+}
+
+// Whatever the rules say, no guest is put on a piece, in too small a place, or in another's water.
+pub spec fn Verdict.is_safe(self) -> Bool {
+  every turn, stay in @stays {
+    if stay.outcome is :settled(area, _) {
+      stay.guest.toy.beam <= min(area.width, area.height)
+        and (every tile: Tile {
+          if area.has(tile) { @ground.at(tile) == :water }
+        })
+        and every other in @stays[..turn] {
+          if other.outcome is :settled(theirs, _) { not theirs.overlaps(area) }
+        }
+    }
+  }
 }
 
 pub fn Verdict.is_everyone_happy(self) -> Bool { @stays.all(stay => stay.is_happy()) }
@@ -37,24 +91,20 @@ pub fn Verdict.out_of_reach(self) -> List<Tile> {
   water.filter(tile => not reached.any(area => area.has(tile)))
 }
 
-spec fn tells_of(outcome: Outcome, choice: Int?, berths: [Berth]) -> Bool {
-  match choice {
-    some(chosen) => outcome == :settled(berths[chosen].area, berths[chosen].waves)
-    none => outcome is not :settled(_, _)
-  }
-}
-
 fn boat_stays(boats: [Guest], ground: Grid<Ground>, berths: [Berth]) -> List<Stay> {
-  spec picks = moor(ground, berths, boats.map(boat => boat.toy.beam))
-  claim result.size == boats.size
-  claim every i in 0..boats.size {
-    result[i].guest == boats[i] and tells_of(result[i].outcome, picks[i], berths)
+  proved require every later in 0..berths.size {
+    every earlier in 0..later { berths[earlier].area != berths[later].area }
   }
+
+  claim result.size == boats.size and every i in 0..boats.size { result[i].guest == boats[i] }
+  claim are_moored_fairly(result, ground, berths)
 
   choices = moor(ground, berths, boats.map(boat => boat.toy.beam))
   var stays = List<Stay>()
   for i, guest in boats {
     invariant stays.size == i
+    invariant every b, berth in berths { is_free(berth.area, stays) == not choices[..i].has(b) }
+    invariant are_moored_fairly(stays, ground, berths)
 
     outcome = match choices[i] {
       some(chosen) => Outcome.settled(berths[chosen].area, berths[chosen].waves)
@@ -69,6 +119,9 @@ fn boat_stays(boats: [Guest], ground: Grid<Ground>, berths: [Berth]) -> List<Sta
 
 fn why_no_berth(beam: Beam, berths: [Berth], taken: [Int?]) -> Outcome {
   claim result is not :settled(_, _)
+  claim (result == :nothing_fits) == every berth in berths { berth.area.width < beam }
+  claim (result == :no_channel)
+    == any i, berth in berths { berth.area.width >= beam and not taken.has(i) }
 
   var outcome = Outcome.nothing_fits
   for i, berth in berths {
@@ -80,13 +133,20 @@ fn why_no_berth(beam: Beam, berths: [Berth], taken: [Int?]) -> Outcome {
   outcome
 }
 
-fn surfer_stays(surfers: [Guest], surf: [Tile], waves: Grid<Int>) -> List<Stay> {
+fn surfer_stays(
+  surfers: [Guest],
+  ground: Grid<Ground>,
+  berths: [Area],
+  waves: Grid<Int>,
+) -> List<Stay> {
   claim result.size == surfers.size and every i in 0..surfers.size { result[i].guest == surfers[i] }
-  claim are_surfing_fairly(result, surf, waves)
+  claim are_surfing_fairly(result, ground, berths, waves)
 
+  surf = surfable_tiles(Chart(ground, 1, open_water), berths)
+  prove every tile: Tile { surf.has(tile) == is_surf(tile, ground, berths) }
   var stays = List<Stay>(), taken = List<Tile>()
   for guest in surfers {
-    invariant are_surfing_fairly(stays, surf, waves)
+    invariant are_surfing_fairly(stays, ground, berths, waves)
     invariant every tile: Tile {
       has_elbow_room(tile, stays) == every other in taken { other.steps_to(tile) >= 3 }
     }
