@@ -57,13 +57,13 @@ fn describe(tile: Tile) -> Text {
 fn animate(canvas: HTMLCanvasElement) {
   pen = canvas.get_context("2d") else return
   easel = new_easel()
-  var scene = Scene(play.harbor, play.rhythm, play.verdict)
+  var scene = Scene(play.rhythm, play.verdict)
   var last_frame = await Window.next_frame()
   loop {
     now = await Window.next_frame()
     seconds = min((now - last_frame) / 1000.0, longest_frame_seconds)
     last_frame = now
-    if scene.harbor != play.harbor or scene.rhythm != play.rhythm { show_change(edit scene) }
+    if scene.verdict != play.verdict or scene.rhythm != play.rhythm { show_change(edit scene) }
     if options.is_rolling { scene.roll_waves(seconds) }
     scene.advance(seconds)
     paint(pen, easel, fit(canvas), scene)
@@ -71,13 +71,18 @@ fn animate(canvas: HTMLCanvasElement) {
 }
 
 fn show_change(edit scene: Scene) {
-  if play.harbor.placed.size < scene.harbor.placed.size { sounds.slurp() } else { sounds.plop() }
+  if play.harbor.placed.size < scene.verdict.harbor.placed.size {
+    sounds.slurp()
+  } else {
+    sounds.plop()
+  }
+
   if play.verdict.is_everyone_happy() and not scene.verdict.is_everyone_happy() {
     sounds.fanfare()
     scene.solved_at = scene.seconds
   }
 
-  scene.rebuild(play.harbor, play.rhythm, play.verdict)
+  scene.rebuild(play.rhythm, play.verdict)
 }
 
 fn paint(pen: CanvasRenderingContext2D, easel: OffscreenCanvas, stage: Stage, scene: Scene) {

@@ -21,6 +21,10 @@ pub live rhythm = if @level.is_free_play() { @progress.free_play_rhythm } else {
 pub live verdict = judge(@harbor, @rhythm, @level.guests)
 pub live out_of_reach = @verdict.out_of_reach()
 
+// Every page test checks these after each event.
+tested claim @verdict.harbor == @bench.harbor
+tested claim @bench.is_stroking() or @progress.harbor_in(@level) == @bench.harbor
+
 pub fn open_level(number: Int) {
   if number == @level_number { return }
   release()
@@ -62,8 +66,8 @@ pub fn start_over() {
 }
 
 fn save() {
-  (played, built, is_solved) = (@level, @harbor, @verdict.is_everyone_happy())
-  @saved.change(it => it.keep(played, built, is_solved))
+  (played, judged) = (@level, @verdict)
+  @saved.change(it => it.keep(played, judged))
 }
 
 // A new bench has no history, so Undo can't erase what the other tab built.

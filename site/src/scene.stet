@@ -1,7 +1,6 @@
 // What's moving in the bath. It's only for show, and has no say in how a harbor is judged.
 import ./rules/cells { cell_at, cells_per_tile }
 import ./rules/grid { columns, rows }
-import ./rules/harbor { Harbor }
 import ./rules/pieces { Piece }
 import ./rules/rhythm { Rhythm }
 import ./rules/verdict { Verdict }
@@ -15,7 +14,6 @@ const head_start_seconds = 6.0
 
 // Each piece comes with the seconds since it was put in.
 pub data Scene {
-  harbor: Harbor,
   verdict: Verdict,
   voyages: List<Voyage>,
   water: Water,
@@ -27,29 +25,28 @@ pub data Scene {
   solved_at: F64? = none,
 }
 
-pub fn Scene.new(harbor: Harbor, rhythm: Rhythm, verdict: Verdict) -> Scene {
+pub fn Scene.new(rhythm: Rhythm, verdict: Verdict) -> Scene {
   var scene = Scene {
-    harbor,
     verdict,
     voyages: at_anchor(verdict.stays),
     water: Water(verdict.ground),
     rhythm,
   }
 
-  scene.pieces = harbor.pieces().map(piece => (piece, head_start_seconds))
+  scene.pieces = verdict.harbor.pieces().map(piece => (piece, head_start_seconds))
   scene.roll_waves(head_start_seconds)
-  scene.rebuild(harbor, rhythm, verdict)
+  scene.rebuild(rhythm, verdict)
   scene
 }
 
-pub fn Scene.rebuild(edit self, harbor: Harbor, rhythm: Rhythm, verdict: Verdict) {
-  (@harbor, @rhythm, @verdict) = (harbor, rhythm, verdict)
+pub fn Scene.rebuild(edit self, rhythm: Rhythm, verdict: Verdict) {
+  (@rhythm, @verdict) = (rhythm, verdict)
   @water.reshape(verdict.ground)
   steer_all(edit @voyages, verdict)
   ages = Map.of(@pieces, ((piece, age)) => (piece, age))
 
   // Pieces are drawn from the top down, so that each one covers the edge of the one above.
-  in_order = harbor.pieces().sorted_by(piece => (piece.tile.y, piece.tile.x))
+  in_order = verdict.harbor.pieces().sorted_by(piece => (piece.tile.y, piece.tile.x))
   @pieces = in_order.map(piece => (piece, ages.get(piece) else 0.0))
 }
 

@@ -4,6 +4,7 @@ import ./harbor { Harbor, takes_next_piece }
 import ./levels { Level }
 import ./pieces { Piece }
 import ./rhythm { Rhythm }
+import ./verdict { Verdict }
 
 pub data Progress {
   last_level: Text = "",
@@ -16,18 +17,34 @@ pub Progress is Json
 
 pub type Medal = unsolved | solved | gold
 
-pub fn Progress.keep(edit self, level: Level, harbor: Harbor, is_solved: Bool) {
-  // A best score is never lost or made worse.
+pub fn Progress.keep(edit self, level: Level, verdict: Verdict) {
+  // The harbor that's saved is the one that was judged, and it's the only one that can earn a
+  // score.
+  spec pieces = verdict.harbor.placed
+  claim @harbors.get(level.id) == pieces and @last_level == level.id
+  claim if verdict.is_everyone_happy() {
+    @fewest_pieces.get(level.id)
+      == min(pieces.size, old @fewest_pieces.get(level.id) else pieces.size)
+  } else {
+    identical(@fewest_pieces, old @fewest_pieces)
+  }
+
+  // A best score is never lost or made worse, and nothing of another level's changes.
   claim every id, fewest in old @fewest_pieces {
     @fewest_pieces.get(id) is some(now) and now <= fewest
   }
 
-  claim is_solved or identical(@fewest_pieces, old @fewest_pieces)
+  claim @free_play_rhythm == old @free_play_rhythm
+  claim every id: Text {
+    id == level.id
+      or (@harbors.get(id) == old @harbors.get(id)
+        and @fewest_pieces.get(id) == old @fewest_pieces.get(id))
+  }
 
   @last_level = level.id
-  @harbors[level.id] = harbor.placed
-  used = harbor.placed.size
-  if is_solved {
+  @harbors[level.id] = verdict.harbor.placed
+  used = verdict.harbor.placed.size
+  if verdict.is_everyone_happy() {
     @fewest_pieces[level.id] = min(used, @fewest_pieces.get(level.id) else used)
   }
 }

@@ -21,7 +21,7 @@ fn click(edit bench: Workbench, tool: Tool, x: Int, y: Int) {
 
 fn reloaded(harbor: Harbor, level: Level) -> Harbor {
   var progress = Progress {}
-  progress.keep(level, harbor, false)
+  progress.keep(level, settle(harbor, grid.Grid.filled(0), []))
   json.decode<Progress>(json.encode(progress)).harbor_in(level)
 }
 

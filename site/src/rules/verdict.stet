@@ -10,8 +10,15 @@ import ./rhythm { Rhythm }
 import ./surf { roughest_spot, surfable_tiles }
 import ./survey { survey }
 
-// The boats' stays come first, in the order that they chose, and then the surfers'.
-pub data Verdict { ground: Grid<Ground>, waves: Grid<Int>, berths: List<Berth>, stays: List<Stay> }
+// A verdict carries the harbor that it's about, so that the two are shown and saved together. The
+// boats' stays come first, in the order that they chose, and then the surfers'.
+pub data Verdict {
+  harbor: Harbor,
+  ground: Grid<Ground>,
+  waves: Grid<Int>,
+  berths: List<Berth>,
+  stays: List<Stay>,
+}
 
 pub fn judge(harbor: Harbor, rhythm: Rhythm, guests: [Guest]) -> Verdict {
   claim every tile: Tile {
@@ -49,14 +56,15 @@ pub fn settle(harbor: Harbor, waves: Grid<Int>, guests: [Guest]) -> Verdict {
     }
   }
 
-  Verdict { ground, waves, berths, stays: boats + surfers }
+  Verdict { harbor, ground, waves, berths, stays: boats + surfers }
 }
 
 // The berths are this harbor's, measured on these waves, and every guest chose by the rules.
 pub spec fn Verdict.is_fair(self, harbor: Harbor, guests: [Guest]) -> Bool {
   boats = guests.filter(guest => guest.toy != :surfer)
   surfers = guests.filter(guest => guest.toy == :surfer)
-  @ground == harbor.ground()
+  @harbor == harbor
+    and @ground == harbor.ground()
     and @berths.map(berth => berth.area) == harbor.berths()
     and (every berth in @berths { berth.is_measured_on(@waves) })
     and @stays.map(stay => stay.guest) == boats + surfers
@@ -79,7 +87,18 @@ pub spec fn Verdict.is_safe(self) -> Bool {
   }
 }
 
-pub fn Verdict.is_everyone_happy(self) -> Bool { @stays.all(stay => stay.is_happy()) }
+pub fn Verdict.is_everyone_happy(self) -> Bool {
+  claim result == every stay in @stays {
+    stay.outcome is :settled(_, waves)
+      and if stay.guest.toy == :surfer {
+        waves >= stay.guest.wish
+      } else {
+        waves <= stay.guest.wish
+      }
+  }
+
+  @stays.all(stay => stay.is_happy())
+}
 
 // The water that the narrowest guest who's shut out can't get to. It's empty if nobody is.
 pub fn Verdict.out_of_reach(self) -> List<Tile> {
