@@ -1,0 +1,235 @@
+// Plays in two tabs. After every step, the cards, the score, the canvas's tags and the save have to
+// belong to the harbor that a plain model has on show.
+import json
+import random
+import test_tabs { BrowserTab, becomes_true, css, wait }
+import ./helpers { color_at, open_game, point_at, stroke }
+import ./rules/grid { Tile }
+import ./rules/harbor { Harbor }
+import ./rules/progress { Progress }
+import ./rules/rhythm { Rhythm }
+import ./rules/verdict { Verdict, judge }
+import ./rules/workbench { Tool, Workbench }
+
+with test_tabs
+
+table Bath | number: Int {
+  first    | 0
+  swell    | 5
+  free     | 8
+}
+
+// There are few moves, so that they often meet. Either wall solves the first bath, and the jetty
+// solves free play unless the bather is lazy. Pressing the jetty again turns it.
+table Move   | tool: Tool            | from: (Int, Int) | to: (Int, Int) {
+  long_wall  | :build(:quay)         | (16, 10)         | (16, 7)
+  short_wall | :build(:quay)         | (16, 10)         | (16, 8)
+  jetty      | :build(:dinghy_jetty) | (20, 6)          | (20, 6)
+  trim       | :lift                 | (16, 7)          | (16, 7)
+  sweep      | :lift                 | (20, 6)          | (16, 9)
+}
+
+type Step = make(Move) | undo | redo | start_over | open(Bath) | slide(Rhythm) | reload | change_tab
+
+// What one tab has open, and the harbors that its Undo and Redo would bring back.
+data Sitting {
+  tab: BrowserTab,
+  number: Int = 0,
+  past: List<Harbor> = [],
+  future: List<Harbor> = [],
+}
+
+// The first sitting is the one that's being played.
+data Model {
+  sittings: List<Sitting>,
+  harbors: List<Harbor>,
+  bests: List<Int?>,
+  rhythm: Rhythm = :steady,
+  last_saved: Int = 0,
+}
+
+fn new_model() -> Model {
+  harbors = levels.map(level => {
+    var harbor = Harbor(level.fixtures, level.toy_box)
+    for piece in level.head_start { _ = harbor.place(piece) }
+    harbor
+  })
+
+  sittings: List<Sitting> = [Sitting { tab: open_game() }, Sitting { tab: open_game() }]
+  Model { sittings, harbors, bests: List<Int?>.filled(levels.size, none) }
+}
+
+fn Model.verdict(self, number: Int) -> Verdict {
+  rhythm = if number == Bath.free.number { @rhythm } else { levels[number].rhythm }
+  judge(@harbors[number], rhythm, levels[number].guests)
+}
+
+fn Model.take_step(edit self, step: Step) {
+  Sitting { tab, number, .. } = copy @sittings[0]
+  before = copy @harbors[number]
+  match step {
+    :make(move) => {
+      if move.tool is :build(kind) and before.toy_box.count(kind) == 0 { return }
+      tab.click(if move.tool is :build(kind) { css("#tool-{kind.name}") } else { "Lift out" })
+      stroke(tab, [move.from, move.to])
+      var bench = Workbench(before)
+      _ = bench.press(move.tool, Tile { x: move.from.0, y: move.from.1 }, :west)
+      bench.drag(Tile { x: move.to.0, y: move.to.1 })
+      @build(bench.harbor)
+    }
+    :start_over => {
+      if before.placed.is_empty() { return }
+      tab.click("Start over")
+      @build(Harbor(before.fixtures, before.toy_box))
+    }
+    :undo => {
+      @harbors[number] = @sittings[0].past.pop() else return
+      @sittings[0].future.push(before)
+      tab.click("Undo")
+    }
+    :redo => {
+      @harbors[number] = @sittings[0].future.pop() else return
+      @sittings[0].past.push(before)
+      tab.click("Redo")
+    }
+    :open(bath) => {
+      if bath.number == number { return }
+      tab.click(css("[role=tab]:nth-child({bath.number + 1})"))
+      @sittings[0] = Sitting { tab, number: bath.number }
+    }
+    :slide(rhythm) => {
+      if number != Bath.free.number { return }
+      tab.click(rhythm.label)
+      @rhythm = rhythm
+    }
+    :reload => {
+      tab.reload()
+      @sittings[0] = Sitting { tab, number: @last_saved }
+      return
+    }
+    :change_tab => {
+      @sittings.reverse()
+      return
+    }
+  }
+
+  if @harbors[number] != before and @sittings[1].number == number {
+    (@sittings[1].past, @sittings[1].future) = ([], [])
+  }
+
+  @score(@sittings[0].number)
+}
+
+fn Model.build(edit self, harbor: Harbor) {
+  edit sitting = @sittings[0]
+  if harbor == @harbors[sitting.number] { return }
+  sitting.past.push(@harbors[sitting.number])
+  sitting.future.clear()
+  @harbors[sitting.number] = harbor
+}
+
+fn Model.score(edit self, number: Int) {
+  @last_saved = number
+  used = @harbors[number].placed.size
+  if @verdict(number).is_everyone_happy() and used < (@bests[number] else 9999) {
+    @bests[number] = used
+  }
+}
+
+fn Model.expect_shown_in(self, sitting: Sitting) {
+  (tab, level, verdict) = (sitting.tab, levels[sitting.number], @verdict(sitting.number))
+  expect tab.texts(css("hgroup h2")) == [level.title]
+  expect tab.texts(css(".waves"))
+    == verdict.stays.filter_map(stay => if stay.outcome is :settled(_, waves) {
+      "{waves} mm"
+    } else {
+      none
+    })
+
+  (happy, used) =
+    (verdict.stays.count(stay => stay.is_happy()), @harbors[sitting.number].placed.size)
+  headline: Text = if happy < level.guests.size {
+    "{happy} of {level.guests.size} happy"
+  } else if used <= (level.par else -1) {
+    "Happy, and on par!"
+  } else {
+    "Everyone’s happy!"
+  }
+
+  expect tab.texts(css(".score h3")) == [headline] and tab.count(css(".guest.happy")) == happy
+  tally = tab.texts(css(".score p"))[0]
+  expect tally.starts_with("{used} piece")
+  expect tally.cut_text(" Your best is ").1?.trim_chars(".").to_int() == @bests[sitting.number]
+  expect tab.is_disabled("Undo") == sitting.past.is_empty()
+  expect tab.is_disabled("Redo") == sitting.future.is_empty()
+
+  // The bubbles that greet a solved harbor may hide a tag for a few seconds.
+  expect becomes_true(5s, () => has_tags_of(tab, verdict))
+}
+
+// A berth's tag is green for a snug boat, red for a seasick one, and dark if it's empty.
+fn has_tags_of(tab: BrowserTab, verdict: Verdict) -> Bool {
+  verdict.berths.all(berth => {
+    wanted = match verdict.stays.first_where(
+      stay => stay.outcome == :settled(berth.area, berth.waves)
+    ) {
+      some(stay) => if stay.is_happy() { (0x14, 0x80, 0x4f) } else { (0xc9, 0x30, 0x2c) }
+      none => (0x17, 0x38, 0x4a)
+    }
+
+    color = color_at(tab, F64(berth.area.x) - 0.1, F64(berth.area.y) - 0.32)
+    (color.r, color.g, color.b) == wanted
+  })
+}
+
+fn Model.expect_saved(self) {
+  saved = json.decode<Progress>(@sittings[0].tab.stored(:local, "bathtub-harbor") else "\{}")
+  expect saved.free_play_rhythm == @rhythm
+  for number, level in levels {
+    expect (saved.harbors.get(level.id) else level.head_start) == @harbors[number].placed
+    expect saved.fewest_pieces.get(level.id) == @bests[number]
+  }
+}
+
+// Returns the best scores in the first bath and in free play.
+fn play_through(steps: [Step]) -> (Int?, Int?) {
+  var model = new_model()
+  for step in steps {
+    model.take_step(step)
+    wait(250ms)
+    for sitting in model.sittings { model.expect_shown_in(sitting) }
+    model.expect_saved()
+  }
+
+  (model.bests[Bath.first.number], model.bests[Bath.free.number])
+}
+
+test "the score follows drags, undo, redo, starting over and a reload" {
+  set_time_limit(3m)
+  steps: List<Step> = [
+    :make(:long_wall), :undo, :redo, :change_tab, :make(:trim), :undo, :start_over, :reload,
+    :open(:swell), :make(:jetty), :change_tab, :open(:swell), :make(:jetty), :undo,
+  ]
+  expect play_through(steps) == (some(3), none)
+}
+
+test "the score follows a turn and a change of rhythm, in both tabs" {
+  set_time_limit(3m)
+  steps: List<Step> = [
+    :open(:free), :slide(:lazy), :make(:jetty), :change_tab, :reload, :slide(:steady),
+    :make(:jetty), :change_tab, :make(:sweep), :open(:first),
+  ]
+  expect play_through(steps) is (none, some(_))
+}
+
+test "the score follows any steps" {
+  set_time_limit(3m)
+  var rng = random.new(each(1..=4))
+  choices: List<Step> = Move.all.map(move => Step.make(move))
+    + [:make(:jetty), :undo, :undo, :redo, :start_over, :reload, :change_tab, :change_tab]
+    + Bath.all.map(bath => Step.open(bath))
+    + Rhythm.all.map(rhythm => Step.slide(rhythm))
+  var steps = List<Step>()
+  for _ in 0..20 { steps.push(choices[rng.below(choices.size)]) }
+  _ = play_through(steps)
+}
