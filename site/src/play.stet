@@ -13,7 +13,10 @@ pub live progress = @saved.value
 
 pub var level_number: Int = levels.find_where(each => each.id == @progress.last_level) else 0
 pub live level = levels[@level_number]
-pub var bench = Workbench(@progress.harbor_in(@level))
+
+// This level's saved harbor, as this tab last saw it.
+var kept = @progress.harbor_in(@level)
+pub var bench = Workbench(@kept)
 pub live harbor = @bench.harbor
 pub live rhythm = if @level.is_free_play() { @progress.free_play_rhythm } else { @level.rhythm }
 
@@ -29,7 +32,7 @@ pub fn open_level(number: Int) {
   if number == @level_number { return }
   release()
   @level_number = number
-  @bench = Workbench(@progress.harbor_in(@level))
+  take_up_saved_harbor()
   save()
 }
 
@@ -65,13 +68,21 @@ pub fn start_over() {
   save()
 }
 
+// A tab that was asleep may have missed another's save, so it catches up before it writes.
 fn save() {
+  @saved.read_again()
   (played, judged) = (@level, @verdict)
   @saved.change(it => it.keep(played, judged))
+  @kept = judged.harbor
 }
 
-// A new bench has no history, so Undo can't erase what the other tab built.
+// A move that isn't saved yet gives way only if the other tab changed this very harbor.
 fn follow_other_tab() {
-  theirs = @progress.harbor_in(@level)
-  if theirs != @harbor { @bench = Workbench(theirs) }
+  if @progress.harbor_in(@level) != @kept { take_up_saved_harbor() }
+}
+
+// A new bench has no history, so Undo can't erase what another tab built.
+fn take_up_saved_harbor() {
+  @kept = @progress.harbor_in(@level)
+  @bench = Workbench(@kept)
 }

@@ -87,3 +87,99 @@ test "free play begins with a port, which doesn't come back once it's cleared aw
   tab.reload()
   expect score(tab) == ["0 of 6 happy", "0 pieces used."]
 }
+
+test "the verdict follows a drag as it goes, and only where it ends is scored" {
+  tab = open_game()
+  point_at(tab, 16, 10)
+  tab.pointer_down()
+  expect score(tab)[0] == "0 of 1 happy"
+  point_at(tab, 16, 8)
+  expect score(tab) == ["Happy, and on par!", "3 pieces used. Par is 3, for a star."]
+  point_at(tab, 16, 7)
+  tab.pointer_up()
+  tab.reload()
+  expect score(tab) == ["Everyone’s happy!", "4 pieces used. Par is 3, for a star. Your best is 4."]
+}
+
+test "a wall that's being laid outlasts another tab's save in another level" {
+  (first, second) = (open_game(), open_game())
+  point_at(first, 16, 10)
+  first.pointer_down()
+  point_at(first, 16, 9)
+  second.click("2")
+  wait(1s)
+  point_at(first, 16, 8)
+  first.pointer_up()
+  expect score(first)
+    == ["Happy, and on par!", "3 pieces used. Par is 3, for a star. Your best is 3."]
+}
+
+test "a wall that's being laid gives way to another tab's work on the same harbor" {
+  (first, second) = (open_game(), open_game())
+  point_at(first, 16, 10)
+  first.pointer_down()
+  point_at(first, 16, 9)
+  stroke(second, [(10, 0)])
+  wait(1s)
+  point_at(first, 16, 8)
+  first.pointer_up()
+  expect pieces_left(first) == ["11 left"] and pieces_left(second) == ["11 left"]
+}
+
+// As a tab that was asleep may be, this one hasn't heard of the other's save.
+test "a tab that's behind doesn't wipe out a harbor by opening its level" {
+  tab = open_game()
+  sponge = `{"kind":"sponge","tile":{"x":20,"y":1}}`
+  tab.store(
+    :local,
+    "bathtub-harbor",
+    `{"harbors":{"innocent-basin":[` + sponge + `]}}`,
+    is_heard: false,
+  )
+  tab.click("2")
+  expect pieces_left(tab) == ["6 left"]
+  tab.reload()
+  expect pieces_left(tab) == ["6 left"]
+}
+
+test "a tab that's behind doesn't wipe out a harbor by changing the rhythm" {
+  tab = open_game()
+  tab.click("Free play")
+  quay = `{"kind":"quay","tile":{"x":20,"y":1}}`
+  tab.store(
+    :local,
+    "bathtub-harbor",
+    `{"last_level":"free-play","harbors":{"free-play":[` + quay + `]}}`,
+    is_heard: false,
+  )
+  tab.click("Lazy")
+  tab.reload()
+  expect score(tab) == ["0 of 6 happy", "1 piece used."]
+}
+
+test "with no room to save, each level still keeps its harbor and score until a reload" {
+  tab = open_game()
+  tab.set_storage_full(true)
+  stroke(tab, [(16, 10), (16, 7)])
+  tab.click("2")
+  tab.click(css("[role=tab]:first-child"))
+  expect score(tab) == ["Everyone’s happy!", "4 pieces used. Par is 3, for a star. Your best is 4."]
+}
+
+test "a tab that's behind shows the harbor that ends up saved, whichever level the other built in" {
+  (theirs, left) = each(("first-berth", "11 left"), ("surfs-up", "9 left"))
+  tab = open_game()
+  quay = `{"kind":"quay","tile":{"x":20,"y":4}}`
+  tab.store(
+    :local,
+    "bathtub-harbor",
+    `{"harbors":{"` + theirs + `":[` + quay + `]}}`,
+    is_heard: false,
+  )
+  stroke(tab, [(16, 10), (16, 8)])
+  expect pieces_left(tab) == [left]
+  tab.reload()
+  expect pieces_left(tab) == [left]
+  tab.click("4")
+  expect pieces_left(tab) == [if theirs == "surfs-up" { "19 left" } else { "20 left" }]
+}
