@@ -53,7 +53,7 @@ pub fn Scene.rebuild(edit self, rhythm: Rhythm, verdict: Verdict) {
 pub fn Scene.advance(edit self, seconds: F64) {
   @seconds += seconds
   for edit entry in @pieces { entry.1 += seconds }
-  for edit voyage in @voyages { voyage.advance(seconds) }
+  for edit voyage in @voyages { voyage.advance(@verdict.ground, seconds) }
 }
 
 pub fn Scene.roll_waves(edit self, seconds: F64) {

@@ -9,6 +9,9 @@ import ./rules/verdict { Verdict }
 const tiles_per_second = 6.0
 const hop_seconds = 0.9
 
+// A hull is this much narrower than its square on each side, which leaves it room to round corners.
+const clearance = 0.15
+
 // `spot` is the last one that the toy passed, and `progress` is how far it is toward the next on
 // its route. It's drawn at x and y, which trail a little behind so as to round the corners.
 pub data Voyage {
@@ -50,6 +53,27 @@ fn Voyage.destination(self) -> Area {
   if @stay.outcome is :settled(area, _) { area } else { @anchorage.square(@stay.guest.toy.beam) }
 }
 
+// A small boat makes for the middle of a large berth, or as near to it as a spot can be.
+fn Voyage.goal(self) -> Tile {
+  place = @destination()
+  spare = (place.width - @stay.guest.toy.beam) / 2
+  Tile { x: place.x + spare, y: place.y + spare }
+}
+
+// Whether a piece touches the hull where it's drawn, which may be a little way from its spot.
+fn Voyage.is_aground(self, ground: Grid<Ground>) -> Bool {
+  radius = F64(@stay.guest.toy.beam) / 2.0 - clearance
+  for row in Int(@y - radius)..=Int(@y + radius) {
+    for column in Int(@x - radius)..=Int(@x + radius) {
+      tile = Tile.at(column, row) else continue
+      (x, y) = (@x.clamp(F64(column), F64(column + 1)), @y.clamp(F64(row), F64(row + 1)))
+      if ground.at(tile) != :water and (x - @x).hypot(y - @y) < radius { return true }
+    }
+  }
+
+  false
+}
+
 pub fn Voyage.has_arrived(self) -> Bool { @route.is_empty() and @hop_left == 0.0 }
 
 // How high it's being lifted, from 0 to 1.
@@ -58,11 +82,11 @@ pub fn Voyage.lift(self) -> F64 { (@hop_left / hop_seconds * pi).sin() }
 // It goes round the others' places if it can. If it has been walled in or built on, it's lifted
 // back to its anchorage and sets out again.
 fn Voyage.steer(edit self, ground: Grid<Ground>, others: [Area]) {
-  beam = @stay.guest.toy.beam
-  goal = Tile { x: @destination().x, y: @destination().y }
+  (beam, goal) = (@stay.guest.toy.beam, @goal())
   chart = Chart(ground, beam, goal)
-  if not chart.reaches(@spot) {
+  if not chart.reaches(@spot) or (@hop_left == 0.0 and @is_aground(ground)) {
     @spot = @anchorage
+    @progress = 0.0
     @hop_left = hop_seconds
   }
 
@@ -75,7 +99,7 @@ fn Voyage.steer(edit self, ground: Grid<Ground>, others: [Area]) {
   @route = route[1..]
 }
 
-pub fn Voyage.advance(edit self, seconds: F64) {
+pub fn Voyage.advance(edit self, ground: Grid<Ground>, seconds: F64) {
   @hop_left = max(@hop_left - seconds, 0.0)
   if @hop_left == 0.0 { @sail(seconds * tiles_per_second) }
   (x, y) = @lead()
@@ -83,6 +107,12 @@ pub fn Voyage.advance(edit self, seconds: F64) {
   pull = 1.0 - (-seconds * if @hop_left > 0.0 { 5.0 } else { 12.0 }).exp()
   @x += (x - @x) * pull
   @y += (y - @y) * pull
+
+  // Where cutting a corner would scrape a piece, the toy keeps closer to its route.
+  for _ in 0..20 {
+    if @hop_left > 0.0 or not @is_aground(ground) { break }
+    (@x, @y) = (@x + (x - @x) * 0.2, @y + (y - @y) * 0.2)
+  }
 }
 
 fn Voyage.sail(edit self, tiles: F64) {

@@ -1,22 +1,53 @@
+import random
+import ./rules/fair_play { random_harbor }
+import ./rules/grid { Direction }
 import ./rules/harbor { Harbor, ToyBox }
-import ./rules/guests { Guest, tuck }
+import ./rules/guests { Guest, duchess, pip, tuck }
 import ./rules/levels { levels }
-import ./rules/pieces { Piece, line_of, one }
+import ./rules/pieces { Kind, Piece, line_of, one }
 import ./rules/verdict { judge, settle }
+import ./rules/workbench { Workbench }
 
 fn verdict_among(pieces: [Piece], visitors: [Guest]) -> Verdict {
   judge(Harbor(pieces, ToyBox {}), :steady, visitors)
 }
 
-// Sails for half a minute, and checks that the toy is only over a piece while it's being lifted.
-fn sail_on(edit voyage: Voyage, ground: Grid<Ground>) {
-  for _ in 0..900 {
-    voyage.advance(1.0 / 30.0)
-    under = Tile { x: voyage.x.to_int_clamped(0, 23), y: voyage.y.to_int_clamped(0, 11) }
-    expect voyage.hop_left > 0.0 or ground.at(under) == :water
+// Tries points all over a disc that's as wide as the toy's hull: 0.7 of a tile for a dinghy or a
+// surfer, 1.7 for a tug and 2.7 for a ferry.
+fn is_over_water(voyage: Voyage, ground: Grid<Ground>) -> Bool {
+  radius = [0.35, 0.85, 1.35][voyage.stay.guest.toy.beam - 1] - 0.001
+  for ring in [0.0, 0.5, 1.0] {
+    for i in 0..24 {
+      angle = F64(i) / 24.0 * tau
+      (x, y) = (voyage.x + ring * radius * angle.cos(), voyage.y + ring * radius * angle.sin())
+      tile = Tile.at(Int(x.floor()), Int(y.floor())) else return false
+      if ground.at(tile) != :water { return false }
+    }
   }
 
-  expect voyage.has_arrived()
+  true
+}
+
+// A toy is only over a piece while it's being lifted. It sails at six tiles a second, and may catch
+// up a little on top of that, but doesn't jump.
+fn sail_one_frame(edit voyage: Voyage, ground: Grid<Ground>, seconds: F64) {
+  before = copy voyage
+  voyage.advance(ground, seconds)
+  expect voyage.hop_left > 0.0 or is_over_water(voyage, ground)
+  expect before.hop_left > 0.0
+    or (voyage.hop_left == 0.0
+      and (voyage.x - before.x).hypot(voyage.y - before.y) <= seconds * 15.0)
+}
+
+// Sails until the toy has come to rest in the middle of its place.
+fn sail_on(edit voyage: Voyage, ground: Grid<Ground>, seconds: F64 = 1.0 / 30.0) {
+  for _ in 0..Int(30.0 / seconds) {
+    sail_one_frame(edit voyage, ground, seconds)
+    (x, y) = voyage.destination().middle()
+    if voyage.has_arrived() and (voyage.x - x).hypot(voyage.y - y) < 0.01 { return }
+  }
+
+  panic("the toy didn't arrive in half a minute")
 }
 
 test "a tug sails round a wall to its berth, and is lifted out when the gap is closed" {
@@ -41,4 +72,99 @@ test "the whole fleet gets where it's going, in any harbor" (pieces: List<Piece>
   var voyages = at_anchor(judged.stays)
   steer_all(edit voyages, judged)
   for edit voyage in voyages { sail_on(edit voyage, judged.ground) }
+}
+
+fn fleet_verdict(harbor: Harbor, seed: Int) -> Verdict {
+  waves = Grid.of(tile => (tile.x * 7 + tile.y * 13 + seed) % 31)
+  settle(harbor, waves, levels[levels.size - 1].guests)
+}
+
+// Builds, turns or lifts something close to a toy, or swaps in another harbor as Undo might.
+fn changed_near(harbor: Harbor, voyage: Voyage, edit rng: random.Rng) -> Harbor {
+  if rng.below(8) == 0 { return random_harbor(u32(rng.below(1000))) }
+  tile =
+    Tile.at(Int(voyage.x) + rng.below(5) - 2, Int(voyage.y) + rng.below(5) - 2) else return harbor
+  var bench = Workbench(Harbor([], harbor.toy_box))
+  for piece in harbor.pieces() {
+    _ = bench.press(:build(piece.kind), piece.tile, piece.facing)
+  }
+
+  kind = [Kind.quay, :quay, :sponge, :dinghy_jetty, :tug_jetty, :ferry_jetty].get(rng.below(8))
+  _ = bench.press(
+    if kind is some(wanted) { :build(wanted) } else { :lift },
+    tile,
+    Direction.all[rng.below(4)],
+  )
+  bench.harbor
+}
+
+const frame_lengths = [1.0 / 144.0, 1.0 / 60.0, 1.0 / 30.0, 0.1, 0.25]
+
+test "toys keep their whole width over water, while the harbor changes round them" (seed: u32) {
+  set_time_limit(3m)
+  sail_through_changes(seed)
+}
+
+test "a surfer that cuts a corner in a slow frame doesn't scrape it" {
+  sail_through_changes(844408219)
+}
+
+fn sail_through_changes(seed: u32) {
+  var rng = random.new(seed)
+  var verdict = fleet_verdict(random_harbor(seed), 0)
+  var fleet = at_anchor(verdict.stays)
+  steer_all(edit fleet, verdict)
+  for _ in 0..8 {
+    usual = frame_lengths[rng.below(5)]
+    for _ in 0..rng.below(60) {
+      seconds = if rng.below(10) == 0 { frame_lengths[rng.below(5)] } else { usual }
+      for edit voyage in fleet { sail_one_frame(edit voyage, verdict.ground, seconds) }
+    }
+
+    verdict = fleet_verdict(
+      changed_near(verdict.harbor, fleet[rng.below(fleet.size)], edit rng),
+      rng.below(2),
+    )
+    steer_all(edit fleet, verdict)
+  }
+
+  for edit voyage in fleet { sail_on(edit voyage, verdict.ground) }
+}
+
+test "toys keep their whole width over water, round every corner of a harbor" (seed: u32) {
+  verdict = fleet_verdict(random_harbor(seed), 0)
+  var fleet = at_anchor(verdict.stays)
+  steer_all(edit fleet, verdict)
+  for edit voyage in fleet {
+    expect voyage.hop_left == 0.0
+    sail_on(edit voyage, verdict.ground, seconds: frame_lengths[seed % 5])
+  }
+}
+
+fn fleet_moored(verdict: Verdict) -> List<Voyage> {
+  var fleet = at_anchor(verdict.stays)
+  steer_all(edit fleet, verdict)
+  for edit voyage in fleet { sail_on(edit voyage, verdict.ground) }
+  fleet
+}
+
+// Each of these boats lies in the middle of a berth whose top left is (14, 4).
+test "a moored boat is lifted out just when a block is put under some part of it" {
+  (boat, jetty, from, to) = each(
+    (pip, one(:tug_jetty, 13, 4, :east), 0, 1),
+    (pip, one(:ferry_jetty, 13, 5, :east), 1, 1),
+    (tuck, one(:ferry_jetty, 13, 5, :east), 0, 2),
+    (duchess, one(:ferry_jetty, 13, 5, :east), 0, 2),
+  )
+
+  moored = fleet_moored(settle(Harbor([jetty], ToyBox {}), Grid.filled(0), [boat]))
+  for dx in -1..=3 {
+    for dy in -1..=3 {
+      built_on = settle(Harbor([one(:quay, 14 + dx, 4 + dy)], ToyBox {}), Grid.filled(0), [boat])
+      var fleet = copy moored
+      steer_all(edit fleet, built_on)
+      expect (fleet[0].hop_left > 0.0) == (from <= dx <= to and from <= dy <= to)
+      sail_on(edit fleet[0], built_on.ground)
+    }
+  }
 }
