@@ -13,41 +13,45 @@ const ticks_per_second = 60.0
 const head_start_seconds = 6.0
 
 // Each piece comes with the seconds since it was put in.
-pub data Scene {
-  verdict: Verdict,
-  voyages: List<Voyage>,
-  water: Water,
-  rhythm: Rhythm,
-  pieces: List<(Piece, F64)> = [],
+pub type Scene {
+  pub readonly verdict: Verdict,
+  pub readonly voyages: List<Voyage>,
+  pub readonly water: Water,
+  pub readonly rhythm: Rhythm,
+  pub readonly pieces: List<(Piece, F64)> = [],
   tick: Int = 0,
   ticks_due: F64 = 0.0,
-  seconds: F64 = 0.0,
-  solved_at: F64? = none,
+  pub readonly seconds: F64 = 0.0,
+  pub solved_at: F64? = none,
 }
+  // Every toy is bound for its place in this verdict, by a channel that's open in this harbor.
+  claim @voyages.size == @verdict.stays.size and every i, voyage in @voyages {
+    voyage.stay == @verdict.stays[i] and voyage.is_on_course(@verdict.ground)
+  }
+  claim @water.ground == @verdict.ground
 
 pub fn Scene.new(rhythm: Rhythm, verdict: Verdict) -> Scene {
-  var scene = Scene {
-    verdict,
-    voyages: at_anchor(verdict.stays),
-    water: Water(verdict.ground),
-    rhythm,
-  }
-
-  scene.pieces = verdict.harbor.pieces().map(piece => (piece, head_start_seconds))
+  var voyages = at_anchor(verdict.stays)
+  steer_all(edit voyages, verdict)
+  var scene = Scene { verdict, voyages, water: Water(verdict.ground), rhythm }
+  scene.pieces = top_down(verdict).map(piece => (piece, head_start_seconds))
   scene.roll_waves(head_start_seconds)
-  scene.rebuild(rhythm, verdict)
   scene
 }
 
 pub fn Scene.rebuild(edit self, rhythm: Rhythm, verdict: Verdict) {
+  claim @rhythm == rhythm and @verdict == verdict
+
   (@rhythm, @verdict) = (rhythm, verdict)
   @water.reshape(verdict.ground)
   steer_all(edit @voyages, verdict)
   ages = Map.of(@pieces, ((piece, age)) => (piece, age))
+  @pieces = top_down(verdict).map(piece => (piece, ages.get(piece) else 0.0))
+}
 
-  // Pieces are drawn from the top down, so that each one covers the edge of the one above.
-  in_order = verdict.harbor.pieces().sorted_by(piece => (piece.tile.y, piece.tile.x))
-  @pieces = in_order.map(piece => (piece, ages.get(piece) else 0.0))
+// Pieces are drawn from the top down, so that each one covers the edge of the one above.
+fn top_down(verdict: Verdict) -> List<Piece> {
+  verdict.harbor.pieces().sorted_by(piece => (piece.tile.y, piece.tile.x))
 }
 
 pub fn Scene.advance(edit self, seconds: F64) {

@@ -1,6 +1,6 @@
 // Sails a toy to the place that the verdict gave it, along a channel that's wide enough.
 import math { pi, tau }
-import ./rules/channels { Chart }
+import ./rules/channels { Chart, is_route }
 import ./rules/grid { Area, Grid, Tile, first_open_column, rows }
 import ./rules/guests { Stay }
 import ./rules/harbor { Ground }
@@ -26,6 +26,13 @@ pub data Voyage {
   hop_left: F64 = 0.0,
 }
 
+// From its spot to the middle of its place, every step has a square of water as wide as the toy.
+pub spec fn Voyage.is_on_course(self, ground: Grid<Ground>) -> Bool {
+  (beam, place, end) = (@stay.guest.toy.beam, @destination(), @route.last() else @spot)
+  is_route(ground, beam, [@spot] + @route, @spot, end)
+    and end.x - place.x == end.y - place.y == (place.width - beam) / 2
+}
+
 // Lines the toys up across the open water.
 pub fn at_anchor(stays: [Stay]) -> List<Voyage> {
   var voyages = List<Voyage>(), row = (rows - stays.sum(stay => Int(stay.guest.toy.beam))) / 2
@@ -41,6 +48,12 @@ pub fn at_anchor(stays: [Stay]) -> List<Voyage> {
 }
 
 pub fn steer_all(edit voyages: List<Voyage>, verdict: Verdict) {
+  require voyages.size == verdict.stays.size
+  claim voyages.size == verdict.stays.size
+  claim every i, voyage in voyages {
+    voyage.stay == verdict.stays[i] and voyage.is_on_course(verdict.ground)
+  }
+
   for i, edit voyage in voyages { voyage.stay = verdict.stays[i] }
   places = voyages.map(voyage => voyage.destination())
   for edit voyage in voyages {
@@ -82,6 +95,8 @@ pub fn Voyage.lift(self) -> F64 { (@hop_left / hop_seconds * pi).sin() }
 // It goes round the others' places if it can. If it has been walled in or built on, it's lifted
 // back to its anchorage and sets out again.
 fn Voyage.steer(edit self, ground: Grid<Ground>, others: [Area]) {
+  claim @stay == old @stay and @is_on_course(ground)
+
   (beam, goal) = (@stay.guest.toy.beam, @goal())
   chart = Chart(ground, beam, goal)
   if not chart.reaches(@spot) or (@hop_left == 0.0 and @is_aground(ground)) {
@@ -100,6 +115,9 @@ fn Voyage.steer(edit self, ground: Grid<Ground>, others: [Area]) {
 }
 
 pub fn Voyage.advance(edit self, ground: Grid<Ground>, seconds: F64) {
+  claim @stay == old @stay
+  claim if (old self).is_on_course(ground) { @is_on_course(ground) }
+
   @hop_left = max(@hop_left - seconds, 0.0)
   if @hop_left == 0.0 { @sail(seconds * tiles_per_second) }
   (x, y) = @lead()
@@ -116,6 +134,10 @@ pub fn Voyage.advance(edit self, ground: Grid<Ground>, seconds: F64) {
 }
 
 fn Voyage.sail(edit self, tiles: F64) {
+  claim every ground: Grid<Ground> {
+    if (old self).is_on_course(ground) { @is_on_course(ground) }
+  }
+
   @progress += tiles
   while @progress >= 1.0 and not @route.is_empty() {
     @spot = @route.remove(0)
