@@ -176,3 +176,15 @@ proof fn is_exact(chart: Chart, spot: Tile) {
     finds_every_route(chart, route.spots, spot)
   }
 }
+
+pub proof fn extends_route(ground: Grid<Ground>, beam: Beam, from: Tile, next: Tile, to: Tile) {
+  require fits(ground, beam, from), from.steps_to(next) == 1, has_route(ground, beam, next, to)
+  claim has_route(ground, beam, from, to)
+
+  prove every route: Route {
+    if is_route(ground, beam, route.spots, next, to) { has_route(ground, beam, from, to) }
+  } by {
+    longer = Route { spots: [from] + route.spots }
+    prove is_route(ground, beam, longer.spots, from, to)
+  }
+}

@@ -201,8 +201,9 @@ pub fn Harbor.ground(self) -> Grid<Ground> {
 }
 
 pub fn Harbor.ground_at(self, tile: Tile) -> Ground {
-  // A tile is quay just where there's a quay block, and water just where no piece stands.
+  // A tile is quay or sponge just where there's such a piece, and water just where none stands.
   claim (result == :quay) == @pieces().any(piece => piece.kind == :quay and piece.tile == tile)
+  claim (result == :sponge) == @pieces().any(piece => piece.kind == :sponge and piece.tile == tile)
   claim (result == :water) == @pieces().all(piece => not piece.body().has(tile))
 
   piece = @piece_at(tile) else return :water

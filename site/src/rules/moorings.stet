@@ -1,6 +1,6 @@
 // Which boat gets which berth.
-import ./channels { Beam, Chart, has_route, open_water }
-import ./grid { Area, Grid, Tile, all_tiles }
+import ./channels { Beam, Chart, extends_route, fits, has_route, open_water }
+import ./grid { Area, Grid, Tile, all_tiles, columns, first_open_column, rows }
 import ./harbor { Ground }
 
 // `waves` is the highest that the survey found anywhere in the berth.
@@ -26,13 +26,35 @@ pub spec fn Berth.is_measured_on(self, waves: Grid<Int>) -> Bool {
 }
 
 // Whether a boat fits in the berth, and has a wide enough channel between there and the open water.
-// A berth is all water, so a boat that can get to any part of it can get to its top left.
 pub spec fn has_way_in(ground: Grid<Ground>, beam: Beam, area: Area) -> Bool {
   any spot: Tile {
     spot.x == area.x
       and spot.y == area.y
       and area.contains(spot.square(beam))
       and has_route(ground, beam, spot, open_water)
+  }
+}
+
+// A berth is all water, so a boat that can get to any part of it can get to its top left.
+pub proof fn any_part_will_do(ground: Grid<Ground>, beam: Beam, area: Area, spot: Tile) {
+  require area.x >= first_open_column, area.y >= 0
+  require every tile: Tile {
+    if area.has(tile) { ground.at(tile) == :water }
+  }
+
+  require area.contains(spot.square(beam)), has_route(ground, beam, spot, open_water)
+  decreases spot.x + spot.y
+  claim has_way_in(ground, beam, area)
+
+  if spot.x > area.x or spot.y > area.y {
+    nearer = if spot.x > area.x {
+      Tile { ..spot, x: spot.x - 1 }
+    } else {
+      Tile { ..spot, y: spot.y - 1 }
+    }
+
+    extends_route(ground, beam, nearer, spot, open_water)
+    any_part_will_do(ground, beam, area, nearer)
   }
 }
 
