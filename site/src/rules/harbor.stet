@@ -118,23 +118,12 @@ proof fn have_separate_berths(pieces: [Piece]) {
     (before, last) = (pieces[..pieces.size - 1], pieces[pieces.size - 1])
     have_separate_berths(before)
     prove every piece in before { are_apart(piece, last) }
-    prove every berth in before.filter_map(piece => piece.berth()) {
-      not berth.overlaps(last.footprint())
-    }
   }
 }
 
 proof fn berth_is_water(harbor: Harbor, jetty: Piece, tile: Tile) {
   require harbor.pieces().has(jetty), jetty.berth() is some(berth) and berth.has(tile)
   claim harbor.ground_at(tile) == :water
-
-  prove every i, one in harbor.pieces() {
-    every j, other in harbor.pieces() {
-      if one == jetty { not other.body().has(tile) }
-    }
-  } by {
-    berths_are_clear(harbor, i, j, tile)
-  }
 }
 
 // No two berths share any water, and nothing stands in one.

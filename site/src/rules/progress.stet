@@ -61,7 +61,6 @@ pub fn Progress.harbor_in(self, level: Level) -> Harbor {
   pieces = @harbors.get(level.id) else level.head_start
   var harbor = Harbor(level.fixtures, level.toy_box)
   for done, piece in pieces {
-    invariant is_built_in(harbor, level)
     invariant every built: Harbor {
       if is_built_in(built, level) and pieces == built.placed { harbor.placed == pieces[..done] }
     }

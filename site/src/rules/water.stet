@@ -107,6 +107,7 @@ fn Water.speed_up_flows(edit self) {
   claim lets_nothing_in(old self, self)
 
   for cell in 0..cell_count - cells_across {
+    // A sealed basin stays still after each side, and not just at the end.
     invariant lets_nothing_in(old self, self)
 
     // Each of these two sides is within a basin, outside it, or has quay on one hand.
@@ -116,6 +117,7 @@ fn Water.speed_up_flows(edit self) {
           and is_tight(basin, @ground, cell, cell + cells_across)
       }
     } by {
+      // That follows from its being sealed tile by tile.
       has_no_leak(basin, @ground, cell)
     }
 
@@ -137,6 +139,7 @@ fn Water.follow_flows(edit self) {
   claim lets_nothing_in(old self, self)
 
   for cell in cells_across..cell_count {
+    // Nothing flows at a still cell, so its height stays 0.
     invariant lets_nothing_in(old self, self)
 
     inflow = @east_flows[cell - 1] + @south_flows[cell - cells_across]
