@@ -50,6 +50,12 @@ test "a drag that leaves the bath lays nothing on its way back in" {
   expect pieces_left(tab) == ["10 left"]
 }
 
+test "a quick drag over the rim lays its wall right up to the side" {
+  tab = open_game()
+  stroke(tab, [(10, 0), (10, 6), (10, 12)])
+  expect pieces_left(tab) == ["0 left"]
+}
+
 test "a second finger doesn't join a wall, and a touch that's cut short ends it" {
   tab = open_game()
   (first, second) = (pixel_of(tab, 9.5, 1.5), pixel_of(tab, 16.5, 5.5))
