@@ -1,5 +1,8 @@
-import test_tabs { css, wait }
+import json
+import random
+import test_tabs { BrowserTab, css, wait }
 import ./helpers { bath, look_of, open_game, pieces_left, pixel_of, point_at, stroke }
+import ./rules/progress { Progress }
 
 with test_tabs
 
@@ -54,6 +57,63 @@ test "a quick drag over the rim lays its wall right up to the side" {
   tab = open_game()
   stroke(tab, [(10, 0), (10, 6), (10, 12)])
   expect pieces_left(tab) == ["0 left"]
+}
+
+// The corners of a drag along rows and columns. It starts in the harbor, and about half of its legs
+// end over the rim.
+fn random_corners(edit rng: random.Rng) -> List<(Int, Int)> {
+  var (x, y) = (7 + rng.below(17), rng.below(12))
+  var corners: List<(Int, Int)> = [(x, y)]
+  for leg in 0..5 {
+    if leg % 2 == 0 {
+      y = [-1, 12, rng.below(12)][rng.below(3)]
+    } else {
+      x = [25, 7 + rng.below(17)][rng.below(2)]
+    }
+
+    corners.push((x, y))
+  }
+
+  corners
+}
+
+fn tiles_crossed(corners: [(Int, Int)]) -> List<(Int, Int)> {
+  var tiles = Set<(Int, Int)>()
+  for leg in 1..corners.size {
+    (from, to) = (corners[leg - 1], corners[leg])
+    for x in min(from.0, to.0)..=max(from.0, to.0) {
+      for y in min(from.1, to.1)..=max(from.1, to.1) {
+        if x < 24 and 0 <= y < 12 { tiles.add((x, y)) }
+      }
+    }
+  }
+
+  tiles.keys().sorted()
+}
+
+fn tiles_built_on(tab: BrowserTab) -> List<(Int, Int)> {
+  saved = json.decode<Progress>(tab.stored(:local, "bathtub-harbor") else "")
+  (saved.harbors.get("free-play") else panic("nothing was saved"))
+    .map(piece => (Int(piece.tile.x), Int(piece.tile.y)))
+    .sorted()
+}
+
+test "a drag builds on just the tiles that it crosses, and lifts from them, however fast it goes" {
+  set_time_limit(3m)
+  var rng = random.new(each(1..=2))
+  tab = open_game()
+  tab.click("Free play")
+  for _ in 0..3 {
+    (laid, swept) = (random_corners(edit rng), random_corners(edit rng))
+    tab.click("Start over")
+    tab.click(css("#tool-quay"))
+    stroke(tab, laid)
+    expect tiles_built_on(tab) == tiles_crossed(laid)
+    tab.click("Lift out")
+    stroke(tab, swept)
+    expect tiles_built_on(tab)
+      == tiles_crossed(laid).filter(tile => not tiles_crossed(swept).has(tile))
+  }
 }
 
 test "a second finger doesn't join a wall, and a touch that's cut short ends it" {
