@@ -2,7 +2,7 @@
 import widgets/toasts
 import ./art/stage { Stage }
 import ./play
-import ./rules/grid { Direction, Tile }
+import ./rules/grid { Direction, Point, Tile }
 import ./rules/harbor { Refusal }
 import ./rules/pieces { Kind }
 import ./rules/workbench { Tool }
@@ -35,7 +35,7 @@ pub fn turn() { @facing = @facing.turned() }
 pub fn pointer_down(event: PointerEvent) {
   if is_another_finger(event) { return }
   if event.button != main_button and event.button != right_button { return }
-  tile = tile_under(event) else return
+  tile = point_under(event)?.tile() else return
   @pointer = event.id
   @over = tile
   press(if event.button == right_button { Tool.lift } else { @tool }, tile)
@@ -43,9 +43,8 @@ pub fn pointer_down(event: PointerEvent) {
 
 pub fn pointer_move(event: PointerEvent) {
   if is_another_finger(event) { return }
-  under = tile_under(event)
-  if under == @over { return }
-  @over = under
+  under = point_under(event) else return
+  @over = under.tile()
   if play.bench.is_stroking() { play.drag(under) }
 }
 
@@ -88,8 +87,8 @@ fn tap(held: Tool) {
   }
 }
 
-fn tile_under(event: PointerEvent) -> Tile? {
-  Stage { width: event.width, height: event.height }.tile_under(event.x, event.y)
+fn point_under(event: PointerEvent) -> Point? {
+  Stage { width: event.width, height: event.height }.point_under(event.x, event.y)
 }
 
 fn press(held: Tool, tile: Tile) {

@@ -46,7 +46,7 @@ test "a piece that can't be placed says why" {
   expect pieces_left(tab) == ["0 left"]
 }
 
-test "a drag that leaves the bath lays nothing on its way back in" {
+test "a drag lays nothing while it runs along the rim" {
   tab = open_game()
   stroke(tab, [(8, 0), (8, -1), (11, -1), (11, 0)])
   point_at(tab, 11, 5)

@@ -1,6 +1,6 @@
 // The level that's being played, and the harbor that's being built in it.
 import storage
-import ./rules/grid { Direction, Tile }
+import ./rules/grid { Direction, Point, Tile }
 import ./rules/harbor { Refusal }
 import ./rules/levels { levels }
 import ./rules/progress { Progress }
@@ -45,7 +45,7 @@ pub fn press(tool: Tool, tile: Tile, facing: Direction) -> Refusal? {
   @bench.press(tool, tile, facing)
 }
 
-pub fn drag(tile: Tile?) { @bench.drag(tile) }
+pub fn drag(to: Point) { @bench.drag(to) }
 
 pub fn release() {
   if not @bench.is_stroking() { return }

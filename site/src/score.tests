@@ -4,7 +4,7 @@ import json
 import random
 import test_tabs { BrowserTab, becomes_true, css, wait }
 import ./helpers { color_at, open_game, point_at, stroke }
-import ./rules/grid { Tile }
+import ./rules/grid { Point, Tile }
 import ./rules/harbor { Harbor }
 import ./rules/progress { Progress }
 import ./rules/rhythm { Rhythm }
@@ -74,7 +74,7 @@ fn Model.take_step(edit self, step: Step) {
       stroke(tab, [move.from, move.to])
       var bench = Workbench(before)
       _ = bench.press(move.tool, Tile { x: move.from.0, y: move.from.1 }, :west)
-      bench.drag(Tile { x: move.to.0, y: move.to.1 })
+      bench.drag(Point { x: move.to.0, y: move.to.1 })
       @build(bench.harbor)
     }
     :start_over => {

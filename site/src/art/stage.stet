@@ -2,7 +2,7 @@
 // the canvas, and stands the bath on end if the canvas is tall, as it is on a phone.
 import browser
 import math { pi }
-import ../rules/grid { Tile, columns, rows }
+import ../rules/grid { Point, columns }
 
 // The room round the water, for the bath's rim. style.css gives the canvas the same proportions.
 const end_margin = 2.0
@@ -15,11 +15,12 @@ fn Stage.is_on_end(self) -> Bool { @height > @width }
 
 fn Stage.scale(self) -> F64 { max(@width, @height) / length }
 
-pub fn Stage.tile_under(self, x: F64, y: F64) -> Tile? {
+// Returns none only for a canvas that has no size.
+pub fn Stage.point_under(self, x: F64, y: F64) -> Point? {
   (along, across) = if @is_on_end() { (y, @width - x) } else { (x, y) }
   column = try (along / @scale() - end_margin).floor().to_int()
   row = try (across / @scale() - side_margin).floor().to_int()
-  Tile.at(column, row)
+  Point { x: column, y: row }
 }
 
 // Wipes the canvas, and sets the pen to draw in tiles.
@@ -38,7 +39,7 @@ pub fn Stage.turn_upright(self, pen: CanvasRenderingContext2D) {
   if @is_on_end() { pen.rotate(-pi / 2.0) }
 }
 
-expect Stage { width: 280.0, height: 145.0 }.tile_under(21.0, 13.0) == Tile { x: 0, y: 0 }
-expect Stage { width: 280.0, height: 145.0 }.tile_under(19.0, 13.0) is none
-expect Stage { width: 145.0, height: 280.0 }.tile_under(13.0, 259.0) == Tile { x: 23, y: 11 }
-expect Stage { width: 0.0, height: 0.0 }.tile_under(0.0, 0.0) is none
+expect Stage { width: 280.0, height: 145.0 }.point_under(21.0, 13.0) == Point { x: 0, y: 0 }
+expect Stage { width: 280.0, height: 145.0 }.point_under(19.0, 13.0) == Point { x: -1, y: 0 }
+expect Stage { width: 145.0, height: 280.0 }.point_under(13.0, 259.0) == Point { x: 23, y: 11 }
+expect Stage { width: 0.0, height: 0.0 }.point_under(0.0, 0.0) is none

@@ -59,11 +59,16 @@ pub fn all_tiles() -> List<Tile> {
   tiles
 }
 
-// The tiles along a line, with both its ends. Each shares a side with the last, so that pieces laid
-// along it lock together.
-pub fn line_between(from: Tile, to: Tile) -> List<Tile> {
+// A column and a row, which may be outside the bath.
+pub data Point { x: Int, y: Int }
+
+pub fn Point.tile(self) -> Tile? { Tile.at(@x, @y) }
+
+// The tiles along as much of a line as is in the bath, with its ends. Each shares a side with the
+// last, so that pieces laid along it lock together.
+pub fn line_between(from: Point, to: Point) -> List<Tile> {
   (across, down) = ((to.x - from.x).abs(), (to.y - from.y).abs())
-  var line: List<Tile> = [from], here = from
+  var line: List<Point> = [from], here = from
   while here != to {
     (gone_across, gone_down) = ((here.x - from.x).abs(), (here.y - from.y).abs())
     if (2 * gone_across + 1) * down < (2 * gone_down + 1) * across {
@@ -75,7 +80,7 @@ pub fn line_between(from: Tile, to: Tile) -> List<Tile> {
     line.push(here)
   }
 
-  line
+  line.filter_map(point => point.tile())
 }
 
 // A rectangle of tiles, which may stick out of the bath.

@@ -3,10 +3,16 @@ expect Tile { x: 23, y: 4 }.next(:east) is none
 expect Tile { x: 23, y: 4 }.next(:north) == Tile { x: 23, y: 3 }
 
 test "a line joins its ends by the fewest steps, and none is diagonal" (from: Tile, to: Tile) {
-  line = line_between(from, to)
+  line = line_between(Point { x: from.x, y: from.y }, Point { x: to.x, y: to.y })
   expect line.first() == from and line.last() == to
   expect line.size == from.steps_to(to) + 1
   for i in 1..line.size { expect line[i - 1].steps_to(line[i]) == 1 }
+}
+
+test "a slanting line keeps its slant as it crosses the side of the bath" {
+  line = line_between(Point { x: 8, y: -4 }, Point { x: 14, y: 2 })
+  expect line.map(tile => (tile.x, tile.y))
+    == [(11, 0), (12, 0), (12, 1), (13, 1), (13, 2), (14, 2)]
 }
 
 test "setting a tile changes no other" (changed: Tile) {

@@ -1,6 +1,6 @@
 // The toys that a harbor is built from, and the room that each one takes.
 import json { Json }
-import ./grid { Area, Direction, Tile }
+import ./grid { Area, Direction, Point, Tile }
 
 pub table Kind | label: Str     | length: Int | is_jetty: Bool {
   quay         | "Quay"         | 1           | false
@@ -48,7 +48,7 @@ fn Piece.strip(self, gap: Int, depth: Int) -> Area {
 
 // A line of quay blocks or sponges, from one (x, y) to another.
 pub fn line_of(kind: Kind, from: (Int, Int), to: (Int, Int)) -> List<Piece> {
-  grid.line_between(Tile { x: from.0, y: from.1 }, Tile { x: to.0, y: to.1 })
+  grid.line_between(Point { x: from.0, y: from.1 }, Point { x: to.0, y: to.1 })
     .map(tile => Piece { kind, tile })
 }
 

@@ -1,13 +1,13 @@
 // Turns presses and drags into changes to a harbor, each of which can be undone.
 import extra/undo
-import ./grid { Direction, Tile, line_between }
+import ./grid { Direction, Point, Tile, line_between }
 import ./harbor { Harbor, Refusal }
 import ./pieces { Kind, Piece }
 
 pub type Tool = build(Kind) | lift
 
 // A stroke lasts from a press until it's let go, and is undone as a whole.
-type Stroke { tool: Tool, last_tile: Tile?, before: Harbor }
+type Stroke { tool: Tool, last_point: Point, before: Harbor }
 
 pub type Workbench {
   pub readonly harbor: Harbor,
@@ -26,7 +26,7 @@ pub fn Workbench.can_redo(self) -> Bool { @history.can_redo() }
 // Begins a stroke. Returns why nothing happened, if there's a reason to give.
 pub fn Workbench.press(edit self, tool: Tool, tile: Tile, facing: Direction) -> Refusal? {
   @release()
-  @stroke = Stroke { tool, last_tile: tile, before: @harbor }
+  @stroke = Stroke { tool, last_point: Point { x: tile.x, y: tile.y }, before: @harbor }
   :build(kind) = tool else return @lift(tile)
   if kind.is_jetty and @own_jetty_at(tile) is some(jetty) { return @turn(jetty) }
 
@@ -35,13 +35,11 @@ pub fn Workbench.press(edit self, tool: Tool, tile: Tile, facing: Direction) -> 
   @harbor.place(fitted(@harbor, Piece { kind, tile, facing }))
 }
 
-// Carries a stroke on to another tile, with no gaps however fast the pointer went. While the
-// pointer is outside the bath, `to` is none.
-pub fn Workbench.drag(edit self, to: Tile?) {
+// Carries a stroke on, with no gaps however fast the pointer went, even if it went over the rim.
+pub fn Workbench.drag(edit self, to: Point) {
   stroke = copy @stroke else return
-  @stroke = Stroke { ..stroke, last_tile: to }
-  end = to else return
-  for tile in line_between(stroke.last_tile else end, end) {
+  @stroke = Stroke { ..stroke, last_point: to }
+  for tile in line_between(stroke.last_point, to) {
     match stroke.tool {
       :build(kind) => if not kind.is_jetty { _ = @harbor.place(Piece { kind, tile }) }
       :lift => _ = @harbor.lift(tile)

@@ -10,7 +10,7 @@ fn at(x: Int, y: Int) -> Tile { Tile { x, y } }
 test "a drag lays a wall past what's in its way, until the blocks run out" {
   var bench = new_bench()
   expect bench.press(:build(:quay), at(10, 0), :west) is none
-  bench.drag(at(10, 11))
+  bench.drag(Point { x: 10, y: 11 })
   bench.release()
   expect bench.harbor.placed == line_of(:quay, (10, 0), (10, 1)) + line_of(:quay, (10, 3), (10, 5))
   bench.undo()
@@ -23,7 +23,7 @@ test "undoing in the middle of a drag ends it" {
   var bench = new_bench()
   _ = bench.press(:build(:quay), at(12, 0), :west)
   bench.undo()
-  bench.drag(at(12, 3))
+  bench.drag(Point { x: 12, y: 3 })
   bench.release()
   expect bench.harbor.placed.is_empty() and bench.can_redo()
 }
@@ -39,7 +39,7 @@ test "a press that changes nothing leaves nothing to undo" {
 test "a jetty turns to fit, is placed once in a drag, and turns again when it's pressed" {
   var bench = new_bench()
   _ = bench.press(:build(:tug_jetty), at(15, 0), :north)
-  bench.drag(at(20, 8))
+  bench.drag(Point { x: 20, y: 8 })
   expect bench.harbor.placed == [one(:tug_jetty, 15, 0, :east)]
   _ = bench.press(:build(:tug_jetty), at(16, 1), :north)
   expect bench.harbor.placed == [one(:tug_jetty, 15, 0, :south)]
@@ -52,14 +52,22 @@ test "a jetty with no room to turn stays as it is" {
   expect bench.harbor.placed == [one(:tug_jetty, 23, 0, :west)]
 }
 
-type Move = press(Tool, Tile, Direction) | drag(Tile) | release | undo | redo | start_over
+type NearBath = Int where -3 <= it <= 26
+
+type Move =
+  | press(Tool, Tile, Direction)
+  | drag(NearBath, NearBath)
+  | release
+  | undo
+  | redo
+  | start_over
 
 test "whatever is done, undo goes all the way back" (moves: List<Move>) {
   var bench = new_bench()
   for move in moves {
     match move {
       :press(tool, tile, facing) => _ = bench.press(tool, tile, facing)
-      :drag(tile) => bench.drag(tile)
+      :drag(x, y) => bench.drag(Point { x, y })
       :release => bench.release()
       :undo => bench.undo()
       :redo => bench.redo()
