@@ -46,6 +46,17 @@ test "a piece that can't be placed says why" {
   expect pieces_left(tab) == ["0 left"]
 }
 
+test "a jetty that would fit if there were one left doesn't blame the place" {
+  tab = open_game()
+  tab.click("3")
+  tab.click(css("#tool-tug_jetty"))
+  stroke(tab, [(20, 5)])
+
+  // Its berth would be in the open water as it's held, but not once it had turned to fit.
+  stroke(tab, [(8, 5)])
+  expect tab.is_visible("You’ve used all of those. Lift one out to move it.")
+}
+
 test "a drag lays nothing while it runs along the rim" {
   tab = open_game()
   stroke(tab, [(8, 0), (8, -1), (11, -1), (11, 0)])
