@@ -146,8 +146,15 @@ pub fn Harbor.piece_at(self, tile: Tile) -> Piece? {
   @placed.first_where(piece => piece.footprint().has(tile))
 }
 
+pub spec fn Harbor.has_room_for(self, piece: Piece) -> Bool {
+  building_area.contains(piece.footprint()) and every other in @pieces() { are_apart(other, piece) }
+}
+
 // Why a piece can't be placed, or none if it can.
 pub fn Harbor.refusal(self, piece: Piece) -> Refusal? {
+  claim (result is none) == (@has_room_for(piece) and @left(piece.kind) > 0)
+  claim (result == :none_left) == (@has_room_for(piece) and @left(piece.kind) == 0)
+
   if piece.footprint().x < first_harbor_column { return :too_near_bather }
   if not building_area.contains(piece.footprint()) { return :over_the_side }
   if not @fixtures.all(other => are_apart(other, piece)) { return :no_room }

@@ -98,6 +98,11 @@ fn Workbench.turn(edit self, jetty: Piece) -> Refusal? {
 pub fn fitted(harbor: Harbor, piece: Piece) -> Piece {
   claim result.kind == piece.kind and result.tile == piece.tile
 
+  // So a place is blamed only if there's no room there, whichever way the piece faces.
+  claim harbor.has_room_for(result)
+    == any facing: Direction { harbor.has_room_for(Piece { ..piece, facing }) }
+  claim if harbor.has_room_for(piece) or not harbor.has_room_for(result) { result == piece }
+
   var turned = piece
   for _ in Direction.all {
     if harbor.refusal(turned) is none { break }
