@@ -105,7 +105,7 @@ pub fn fitted(harbor: Harbor, piece: Piece) -> Piece {
 
   var turned = piece
   for _ in Direction.all {
-    if harbor.refusal(turned) is none { break }
+    if harbor.refusal(turned) is none | some(:none_left) { break }
     turned.facing = turned.facing.turned()
   }
 
