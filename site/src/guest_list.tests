@@ -64,6 +64,16 @@ test "a slanting wall pleases the surfer, and one that shuts the harbor doesn't"
   expect remarks(tab) == ["Can’t get to any surf."]
 }
 
+test "a surfer who's crowded out by another isn't said to be shut out" {
+  tab = open_game()
+  tab.click("8")
+
+  // This leaves two tiles of surf, side by side.
+  stroke(tab, [(7, 2), (7, 11)])
+  stroke(tab, [(8, 0), (8, 1)])
+  expect remarks(tab)[4..] == ["Bored. Wants 80 mm or more.", "All the surf in reach is taken."]
+}
+
 test "the boat is drawn in its berth once it has sailed there" {
   tab = open_game()
   wait(1s)
