@@ -1,6 +1,7 @@
 import test_tabs { BrowserTab, css, wait }
 import ./helpers { color_at, open_game, stroke }
-import ./rules/grid { Tile }
+import ./rules/grid { Area, Tile }
+import ./rules/guests { Outcome, duchess, kai, pip, tuck }
 import ./rules/harbor { Harbor, ToyBox }
 import ./rules/levels { levels }
 import ./rules/pieces { Piece, line_of }
@@ -72,6 +73,14 @@ test "a surfer who's crowded out by another isn't said to be shut out" {
   stroke(tab, [(7, 2), (7, 11)])
   stroke(tab, [(8, 0), (8, 1)])
   expect remarks(tab)[4..] == ["Bored. Wants 80 mm or more.", "All the surf in reach is taken."]
+}
+
+test "no two ways that a guest can fare are given the same words" {
+  guest = each(pip, tuck, duchess, kai)
+  area = Area { x: 9, y: 0, width: 3, height: 3 }
+  var outcomes: List<Outcome> = [:settled(area, 0), :settled(area, 999), :no_channel, :all_taken]
+  if guest.toy != :surfer { outcomes.push(:nothing_fits) }
+  expect Set.of(outcomes.map(outcome => describe(Stay { guest, outcome }))).size == outcomes.size
 }
 
 test "the boat is drawn in its berth once it has sailed there" {
