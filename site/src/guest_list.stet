@@ -45,11 +45,12 @@ view Gauge(waves: Int, wish: Int, wants_more: Bool) {
 fn describe(stay: Stay) -> Text {
   (wish, toy) = (stay.guest.wish, stay.guest.toy)
   if toy == :surfer {
-    if stay.outcome is not :settled(_, _) { return "Can’t get to any surf." }
-    return if stay.is_happy() {
-      "Stoked! Likes {wish} mm or more."
-    } else {
-      "Bored. Wants {wish} mm or more."
+    return match stay.outcome {
+      :settled(_, _) if stay.is_happy() => "Stoked! Likes {wish} mm or more."
+      :settled(_, _) => "Bored. Wants {wish} mm or more."
+      :nothing_fits => panic("a surfer needs no berth")
+      :no_channel => "Can’t get to any surf."
+      :all_taken => "All the surf in reach is taken."
     }
   }
 
