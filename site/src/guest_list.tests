@@ -99,3 +99,18 @@ test "a portrait is green only while its boat is seasick" {
   waiting = tab.color_at(css(".guest:last-child canvas"), 23.0, 25.0)
   expect seasick.g > seasick.r and waiting.g <= waiting.r
 }
+
+// This is on the last surfer's sunglasses, and just outside its eye.
+fn has_sunglasses(tab: BrowserTab) -> Bool {
+  tab.color_at(css(".guest:last-child canvas"), 32.6, 21.6).r < 128
+}
+
+test "a surfer who's shut out doesn't wear the sunglasses that go with good surf" {
+  tab = open_game()
+  tab.click("4")
+  stroke(tab, [(15, 0), (8, 11)])
+  expect has_sunglasses(tab)
+  tab.click("Start over")
+  stroke(tab, [(7, 0), (7, 11)])
+  expect not has_sunglasses(tab)
+}
