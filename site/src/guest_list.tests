@@ -114,3 +114,22 @@ test "a surfer who's shut out doesn't wear the sunglasses that go with good surf
   stroke(tab, [(7, 0), (7, 11)])
   expect not has_sunglasses(tab)
 }
+
+test "a surfer has sunglasses just while it's happy, whatever it was before" {
+  set_time_limit(3m)
+  tab = open_game()
+  tab.click("4")
+  stroke(tab, [(22, 7)])
+  stroke(tab, [(23, 6)])
+  stroke(tab, [(7, 0), (7, 11)])
+
+  // These go every way between shut out, stoked and bored.
+  var seen = List<Text>()
+  for button in ["Undo", "Undo", "Redo", "Redo", "Start over", "Undo"] {
+    tab.click(button)
+    seen.push(remarks(tab)[0].first_bytes(3))
+    expect has_sunglasses(tab) == (tab.count(css(".guest.happy")) == 1)
+  }
+
+  expect seen == ["Sto", "Bor", "Sto", "Can", "Bor", "Can"]
+}
