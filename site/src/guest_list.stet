@@ -18,7 +18,7 @@ view GuestCard(stay: Stay) {
       width="112"
       height="112"
       aria-hidden="true"
-      key={stay.is_upset()}
+      key={stay.mood()}
       on.mount={draw_portrait(element, stay)}
     ></canvas>
     <div>

@@ -1,6 +1,6 @@
 // The guests as they ride the waves, and the tags that say how high those are.
 import browser
-import ../rules/guests { Stay }
+import ../rules/guests { Mood, Stay }
 import ../scene { Scene }
 import ../voyage { Voyage }
 import ./shapes { Pen, disc, ink, outline, oval, placed_at, scatter, shadow, slab, write }
@@ -19,7 +19,8 @@ fn draw_afloat(pen: Pen, voyage: Voyage, scene: Scene) {
   guest = voyage.stay.guest
   size = F64(guest.toy.beam)
   rise = scene.height_at(voyage.x, voyage.y).clamp(-70.0, 70.0) / size
-  is_surfing = guest.toy == :surfer and voyage.has_arrived() and voyage.stay.is_happy()
+  mood = if voyage.has_arrived() { voyage.stay.mood() } else { Mood.waiting }
+  is_surfing = guest.toy == :surfer and mood == :happy
   angle = voyage.heading + rise * 0.016 + if is_surfing { scene.seconds * 2.5 } else { 0.0 }
   placed_at(pen, 0.08 + voyage.lift() * 0.5, 0.13 + voyage.lift(), () => {
     pen.rotate(angle)
@@ -30,7 +31,7 @@ fn draw_afloat(pen: Pen, voyage: Voyage, scene: Scene) {
   zoom = 1.0 + (rise * 0.006).clamp(-0.15, 0.2) + voyage.lift() * 0.6
   pen.scale(zoom, zoom)
   if is_surfing or not voyage.route.is_empty() { draw_wake(pen, size, scene.seconds) }
-  draw_toy(pen, guest, voyage.has_arrived() and voyage.stay.is_upset())
+  draw_toy(pen, guest, mood)
 }
 
 fn draw_wake(pen: Pen, size: F64, seconds: F64) {

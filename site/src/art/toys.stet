@@ -1,18 +1,18 @@
 // The boats and the surfers. Each is drawn round the pen's origin, heading east.
 import browser
-import ../rules/guests { Guest, Stay }
+import ../rules/guests { Guest, Mood, Stay }
 import ./shapes { Pen, curve, disc, fill_canvas, ink, line, outline, oval, slab }
 
 const seasick_green = "#b5dd6a"
 const cream = "#fffaf0"
 
-pub fn draw_toy(pen: Pen, guest: Guest, is_upset: Bool) {
-  deck = if is_upset { seasick_green } else { cream }
+pub fn draw_toy(pen: Pen, guest: Guest, mood: Mood) {
+  deck = if mood == :upset { seasick_green } else { cream }
   match guest.toy {
     :dinghy => draw_dinghy(pen, guest.paint, deck)
     :tug => draw_tug(pen, guest.paint, deck)
     :ferry => draw_ferry(pen, guest.paint, deck)
-    :surfer => draw_surfer(pen, guest.paint, is_upset)
+    :surfer => draw_surfer(pen, guest.paint, mood)
   }
 }
 
@@ -21,7 +21,7 @@ pub fn draw_portrait(canvas: HTMLCanvasElement, stay: Stay) {
   pen = canvas.get_context("2d") else return
   fill_canvas(pen, F64(stay.guest.toy.beam) + 0.45)
   pen.rotate(-0.6)
-  draw_toy(pen, stay.guest, stay.is_upset())
+  draw_toy(pen, stay.guest, stay.mood())
 }
 
 fn draw_hull(pen: Pen, half_length: F64, half_width: F64, paint: Str, deck: Str) {
@@ -82,7 +82,7 @@ fn draw_funnel(pen: Pen, x: F64, radius: F64, paint: Str) {
 }
 
 // A rubber duck on a board. It puts its sunglasses on when the surf is good.
-fn draw_surfer(pen: Pen, paint: Str, is_upset: Bool) {
+fn draw_surfer(pen: Pen, paint: Str, mood: Mood) {
   oval(pen, 0.0, 0.0, 0.68, 0.3, ink)
   oval(pen, 0.0, 0.0, 0.64, 0.26, paint)
   line(pen, (-0.58, 0.0), (0.58, 0.0), 0.07, "#ffffff")
@@ -95,6 +95,6 @@ fn draw_surfer(pen: Pen, paint: Str, is_upset: Bool) {
   disc(pen, 0.1, 0.0, 0.21, "#f5b800")
   disc(pen, 0.12, 0.0, 0.19, "#ffe55c")
   for y in [-0.09, 0.09] {
-    disc(pen, 0.2, y, if is_upset { 0.04 } else { 0.09 }, ink)
+    disc(pen, 0.2, y, if mood == :happy { 0.09 } else { 0.04 }, ink)
   }
 }

@@ -28,5 +28,9 @@ pub fn Stay.is_happy(self) -> Bool {
   if @guest.toy == :surfer { waves >= @guest.wish } else { waves <= @guest.wish }
 }
 
-// It has a place, and doesn't like the waves there.
-pub fn Stay.is_upset(self) -> Bool { @outcome is :settled(_, _) and not @is_happy() }
+// A guest is waiting until it has a place, and then likes the waves there or doesn't.
+pub type Mood = waiting | happy | upset
+
+pub fn Stay.mood(self) -> Mood {
+  if @outcome is not :settled(_, _) { :waiting } else if @is_happy() { :happy } else { :upset }
+}
