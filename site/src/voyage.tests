@@ -2,7 +2,7 @@ import random
 import ./rules/fair_play { random_harbor }
 import ./rules/grid { Direction }
 import ./rules/harbor { Harbor, ToyBox }
-import ./rules/guests { Guest, duchess, pip, tuck }
+import ./rules/guests { Guest, duchess, minnow, pip, tuck }
 import ./rules/levels { levels }
 import ./rules/pieces { Kind, Piece, line_of, one }
 import ./rules/verdict { judge, settle }
@@ -167,4 +167,23 @@ test "a moored boat is lifted out just when a block is put under some part of it
       sail_on(edit fleet[0], built_on.ground)
     }
   }
+}
+
+fn crosses(voyage: Voyage, place: Area) -> Bool {
+  ([voyage.spot] + voyage.route).any(
+    spot => spot.square(voyage.stay.guest.toy.beam).overlaps(place)
+  )
+}
+
+test "two dinghies that swap berths sail round the tug that's moored between them" {
+  jetties = [
+    one(:dinghy_jetty, 10, 4, :south), one(:tug_jetty, 14, 3, :south),
+    one(:dinghy_jetty, 20, 4, :south),
+  ]
+
+  harbor = Harbor(jetties, ToyBox {})
+  var fleet = fleet_moored(settle(harbor, Grid.of(tile => tile.x), [tuck, pip, minnow]))
+  steer_all(edit fleet, settle(harbor, Grid.of(tile => 30 - tile.x), [tuck, pip, minnow]))
+  expect fleet.map(voyage => voyage.goal().x) == [14, 20, 10]
+  expect fleet.map(voyage => crosses(voyage, fleet[0].destination())) == [true, false, false]
 }
