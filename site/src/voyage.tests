@@ -187,3 +187,28 @@ test "two dinghies that swap berths sail round the tug that's moored between the
   expect fleet.map(voyage => voyage.goal().x) == [14, 20, 10]
   expect fleet.map(voyage => crosses(voyage, fleet[0].destination())) == [true, false, false]
 }
+
+test "a toy crosses another's place only if it can't go round that one as well" (seed: u32) {
+  harbor = random_harbor(seed)
+  var fleet = at_anchor(fleet_verdict(harbor, 0).stays)
+
+  // Other waves send the toys to one another's places.
+  for waves in [0, 11, 22] {
+    steer_all(edit fleet, fleet_verdict(harbor, waves))
+    for i, voyage in fleet {
+      others = (fleet[..i] + fleet[i + 1..]).map(other => other.destination())
+      missed = others.filter(place => not crosses(voyage, place))
+      for crossed in others.filter(place => crosses(voyage, place)) {
+        blocked = Grid.of(tile => if (missed + [crossed]).any(place => place.has(tile)) {
+          Ground.quay
+        } else {
+          harbor.ground_at(tile)
+        })
+
+        expect not Chart(blocked, voyage.stay.guest.toy.beam, voyage.goal()).reaches(voyage.spot)
+      }
+    }
+
+    for edit voyage in fleet { voyage.advance(harbor.ground(), 60.0) }
+  }
+}
