@@ -92,8 +92,8 @@ pub fn Voyage.has_arrived(self) -> Bool { @route.is_empty() and @hop_left == 0.0
 // How high it's being lifted, from 0 to 1.
 pub fn Voyage.lift(self) -> F64 { (@hop_left / hop_seconds * pi).sin() }
 
-// It goes round the others' places if it can. If it has been walled in or built on, it's lifted
-// back to its anchorage and sets out again.
+// It goes round each of the others' places that it can. If it has been walled in or built on, it's
+// lifted back to its anchorage and sets out again.
 fn Voyage.steer(edit self, ground: Grid<Ground>, others: [Area]) {
   claim @stay == old @stay and @is_on_course(ground)
 
@@ -105,11 +105,17 @@ fn Voyage.steer(edit self, ground: Grid<Ground>, others: [Area]) {
     @hop_left = hop_seconds
   }
 
-  crowded =
-    Grid.of(tile => if others.any(area => area.has(tile)) { Ground.deck } else { ground.at(tile) })
-  route = Chart(crowded, beam, goal).route_from(@spot)
-    else chart.route_from(@spot)
-    else panic("a guest was given a place that it can't reach")
+  var route = chart.route_from(@spot) else panic("a guest was given a place that it can't reach")
+  var crowded = ground
+  for place in others {
+    invariant is_route(ground, beam, route, @spot, goal)
+    invariant every tile: Tile { crowded.at(tile) != :water or ground.at(tile) == :water }
+
+    tighter = Grid.of(tile => if place.has(tile) { Ground.deck } else { crowded.at(tile) })
+    route = Chart(tighter, beam, goal).route_from(@spot) else continue
+    crowded = tighter
+  }
+
   if route.get(1) != @route.first() { @progress = 0.0 }
   @route = route[1..]
 }
