@@ -1,5 +1,7 @@
-import ../rules/cells { cell_count }
-import ../rules/grid { Grid, Tile }
+import random
+import ../rules/cells { cell_count, cells_of }
+import ../rules/channels { Chart, open_water }
+import ../rules/grid { Grid, Tile, all_tiles }
 import ../rules/harbor { Ground }
 import ../rules/water { Water }
 
@@ -30,4 +32,32 @@ test "no wave is painted behind blocks that touch only at their corners" {
     x => pixels_of(Tile { x, y: x - 8 }, rolling) != pixels_of(Tile { x, y: x - 8 }, still)
   )
   expect changed == [true, false]
+}
+
+// Blocks are scattered so thickly that they seal off basins of all shapes, with waves inside them.
+test "what the bather does next changes nothing behind quay, in the water or its picture" {
+  var rng = random.new(each(1..=8)), ground = Grid.filled(Ground.water)
+  for tile in all_tiles() {
+    if tile.x >= 7 and rng.below(3) == 0 { ground.set(tile, :quay) }
+  }
+
+  var lazy = Water(Grid.filled(Ground.water))
+  for tick in 0..300 { lazy.step(:steady, tick) }
+  lazy.reshape(ground)
+  var giddy = copy lazy
+  for tick in 300..600 {
+    lazy.step(:lazy, tick)
+    giddy.step(:giddy, tick)
+  }
+
+  chart = Chart(ground, 1, open_water)
+  basins = all_tiles()
+    .filter(tile => tile.x >= 7 and ground.at(tile) == :water and not chart.reaches(tile))
+  expect basins.flat_map(cells_of).any(cell => lazy.heights[cell].abs() > 1.0)
+  expect basins.flat_map(cells_of).all(cell => lazy.heights[cell] == giddy.heights[cell])
+
+  (one, other) =
+    (paint_water(lazy.heights, lazy.freedoms), paint_water(giddy.heights, giddy.freedoms))
+  expect one != other
+  expect basins.filter(tile => pixels_of(tile, one) != pixels_of(tile, other)) == []
 }
