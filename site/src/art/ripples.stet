@@ -1,7 +1,7 @@
 // Turns the water's heights into pixels. Troughs are dark, crests are pale, and a lace of foam
 // thickens as a crest gets higher. This runs as Wasm, on every frame.
 import random
-import ../rules/cells { cells_across, cells_down }
+import ../rules/cells { cell_at, cells_across, cells_down }
 
 const pixels_per_cell = 6
 pub const picture_width = (cells_across - 2) * pixels_per_cell
@@ -12,19 +12,28 @@ const lace: List<F32> = weave_lace()
 
 // Four bytes for each pixel. A cell with no freedom is solid.
 export fn paint_water(heights: List<F32>, freedoms: List<F32>) -> List<u8> {
-  surface = smooth(with_level_walls(heights, freedoms))
   var pixels = List.filled(picture_width * picture_height * 4, u8(255))
-  for y in 0..picture_height {
-    for x in 0..picture_width {
-      at = y * picture_width + x
-      height = surface[at]
-      slope_x = if x > 0 { height - surface[at - 1] } else { 0.0 }
-      slope_y = if y > 0 { height - surface[at - picture_width] } else { 0.0 }
-      (red, green, blue) =
-        color_of(height, slope_x + slope_y * 0.7, lace_at(x, y, slope_x, slope_y))
-      pixels[at * 4] = byte(red)
-      pixels[at * 4 + 1] = byte(green)
-      pixels[at * 4 + 2] = byte(blue)
+  for row in 0..cells_down - 2 {
+    patches = List.filled_by(
+      cells_across - 2,
+      column => patch_round(cell_at(column, row), heights, freedoms),
+    )
+    var above = surface_along(patches, -1)
+    for down in 0..pixels_per_cell {
+      y = row * pixels_per_cell + down
+      level = surface_along(patches, down)
+      for x in 0..picture_width {
+        at = y * picture_width + x
+        (height, slope_x) = level[x]
+        slope_y = height - above[x].0
+        (red, green, blue) =
+          color_of(height, slope_x + slope_y * 0.7, lace_at(x, y, slope_x, slope_y))
+        pixels[at * 4] = byte(red)
+        pixels[at * 4 + 1] = byte(green)
+        pixels[at * 4 + 2] = byte(blue)
+      }
+
+      above = level
     }
   }
 
@@ -84,43 +93,46 @@ fn pull(dx: F64, dy: F64) -> F64 {
   (-0.3 * (across * across + down * down).sqrt()).exp()
 }
 
-// Gives each solid cell the height of the water beside it, so that waves are drawn right up to a
-// wall.
-fn with_level_walls(heights: [F32], freedoms: [F32]) -> List<F32> {
-  List.filled_by(heights.size, cell => {
-    if freedoms[cell] > 0.0 { return heights[cell] }
-    for beside in [cell - 1, cell + 1, cell - cells_across, cell + cells_across] {
-      if 0 <= beside < heights.size and freedoms[beside] > 0.0 { return heights[beside] }
-    }
+// The heights of three cells in a line, and of three such columns side by side.
+type Trio = (F32, F32, F32)
+type Patch = (Trio, Trio, Trio)
 
-    0.0
-  })
+// Each cell of a patch is reached by a step across and then one up or down, and a step into a solid
+// cell isn't taken. So waves are drawn right up to a wall, and never through it.
+fn patch_round(cell: Int, heights: [F32], freedoms: [F32]) -> Patch {
+  (
+    column_through(beside(cell, -1, freedoms), heights, freedoms),
+    column_through(cell, heights, freedoms),
+    column_through(beside(cell, 1, freedoms), heights, freedoms),
+  )
 }
 
-// A height for each pixel, on a curve through the cells.
-fn smooth(heights: [F32]) -> List<F32> {
-  var widened = List.filled(picture_width * cells_down, F32(0.0))
-  for row in 0..cells_down {
-    for x in 0..picture_width {
-      from = row * cells_across + x / pixels_per_cell
-      widened[row * picture_width + x] =
-        spline(heights[from], heights[from + 1], heights[from + 2], x)
-    }
-  }
+fn column_through(cell: Int, heights: [F32], freedoms: [F32]) -> Trio {
+  (north, south) = (beside(cell, -cells_across, freedoms), beside(cell, cells_across, freedoms))
+  (heights[north], heights[cell], heights[south])
+}
 
-  var surface = List.filled(picture_width * picture_height, F32(0.0))
-  for y in 0..picture_height {
-    for x in 0..picture_width {
-      from = y / pixels_per_cell * picture_width + x
-      surface[y * picture_width + x] =
-        spline(widened[from], widened[from + picture_width], widened[from + 2 * picture_width], y)
+fn beside(cell: Int, step: Int, freedoms: [F32]) -> Int {
+  if freedoms[cell + step] > 0.0 { cell + step } else { cell }
+}
+
+// For one row of pixels across a row of cells, the water's height and its slope to the east.
+fn surface_along(patches: [Patch], down: Int) -> List<(F32, F32)> {
+  var surface = List.filled(picture_width, (F32(0.0), F32(0.0)))
+  for column, (west, middle, east) in patches {
+    section = (spline(west, down), spline(middle, down), spline(east, down))
+    for across in 0..pixels_per_cell {
+      height = spline(section, across)
+      surface[column * pixels_per_cell + across] = (height, height - spline(section, across - 1))
     }
   }
 
   surface
 }
 
-fn spline(before: F32, here: F32, after: F32, pixel: Int) -> F32 {
-  part = (F32(pixel % pixels_per_cell) + 0.5) / F32(pixels_per_cell)
+// The height on a curve through three cells. Pixels count from the start of the middle one.
+fn spline(cells: Trio, pixel: Int) -> F32 {
+  (before, here, after) = cells
+  part = (F32(pixel) + 0.5) / F32(pixels_per_cell)
   here + 0.5 * ((before - here) * (1.0 - part) * (1.0 - part) + (after - here) * part * part)
 }
