@@ -63,6 +63,17 @@ pub spec fn lets_nothing_in(before: Water, after: Water) -> Bool {
   }
 }
 
+// A wall that's built in rolling water has waves on both sides, so no basin is still. Even then,
+// nothing flows across any side of a solid cell.
+spec fn Water.has_dry_sides(self, cells: Int) -> Bool {
+  every cell in 0..cells {
+    (if is_solid(@ground, cell) or is_solid(@ground, cell + 1) { @east_flows[cell] == 0.0 })
+      and if is_solid(@ground, cell) or is_solid(@ground, cell + cells_across) {
+        @south_flows[cell] == 0.0
+      }
+  }
+}
+
 // Still water.
 pub fn Water.new(ground: Grid<Ground>) -> Water {
   Water {
@@ -91,6 +102,7 @@ fn freedom_at(ground: Grid<Ground>, cell: Int) -> Freedom {
 
 pub fn Water.step(edit self, rhythm: Rhythm, tick: Int) {
   claim lets_nothing_in(old self, self)
+  claim @has_dry_sides(cell_count - cells_across)
 
   @push(rhythm.stroke(tick) * push_millimeters)
   @speed_up_flows()
@@ -105,10 +117,12 @@ fn Water.push(edit self, lift: F32) {
 
 fn Water.speed_up_flows(edit self) {
   claim lets_nothing_in(old self, self)
+  claim @has_dry_sides(cell_count - cells_across)
 
   for cell in 0..cell_count - cells_across {
     // A sealed basin stays still after each side, and not just at the end.
     invariant lets_nothing_in(old self, self)
+    invariant @has_dry_sides(cell)
 
     // Each of these two sides is within a basin, outside it, or has quay on one hand.
     prove every basin: Grid<Bool> {
