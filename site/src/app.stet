@@ -9,9 +9,12 @@ import ./options { Options }
 import ./play
 import ./rules/levels { levels }
 import ./score { MedalBadge, Score }
+import ./sounds { BrowserSpeaker, Speaker }
 import ./toy_box { ToyBox }
 
 const config = site.Config { base: "./", wasm: ["site/src/rules/survey", "site/src/art/ripples"] }
+
+with Speaker = BrowserSpeaker {}
 
 view Page() {
   <main class="light" on.keydown={commands.hear(event)}>
