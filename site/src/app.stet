@@ -17,6 +17,8 @@ const config = site.Config { base: "./", wasm: ["site/src/rules/survey", "site/s
 with Speaker = BrowserSpeaker {}
 
 view Page() {
+  claim never uses Speaker.play except [sounds.sound]
+
   <main class="light" on.keydown={commands.hear(event)}>
     <header>
       <h1>"Bathtub Harbor"</h1>

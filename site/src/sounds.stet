@@ -25,7 +25,9 @@ pub fn fanfare() {
   }
 }
 
-fn sound(tone: Tone) {
+pub fn sound(tone: Tone) {
+  claim before Speaker.play(_) { last Speaker.is_allowed() returned true }
+
   if options.has_sound { Speaker.play(tone) }
 }
 
