@@ -28,7 +28,7 @@ pub fn fanfare() {
 pub fn sound(tone: Tone) {
   claim before Speaker.play(_) { last Speaker.is_allowed() returned true }
 
-  if options.has_sound { Speaker.play(tone) }
+  if options.has_sound and Speaker.is_allowed() { Speaker.play(tone) }
 }
 
 // This is made for the first tone.
