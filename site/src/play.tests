@@ -1,5 +1,7 @@
+import json
 import test_tabs { BrowserTab, css, open_blank_tab, wait }
 import ./helpers { look_of, open_game, pieces_left, point_at, stroke }
+import ./rules/pieces { one }
 
 with test_tabs
 
@@ -182,4 +184,69 @@ test "a tab that's behind shows the harbor that ends up saved, whichever level t
   expect pieces_left(tab) == [left]
   tab.click("4")
   expect pieces_left(tab) == [if theirs == "surfs-up" { "19 left" } else { "20 left" }]
+}
+
+fn open_level_at(tab: BrowserTab, place: Int) { tab.click(css("[role=tab]:nth-child({place})")) }
+
+// The pieces that are used, and the waves on each card.
+fn state_of(tab: BrowserTab) -> (Int?, List<Text>) {
+  (score(tab)[1].cut(' ').0.to_int(), tab.texts(css(".waves")))
+}
+
+test "each level keeps its own Undo, so a look at another doesn't lose a cleared harbor" {
+  set_time_limit(3m)
+  tab = open_game()
+  stroke(tab, [(16, 8), (16, 10)])
+  tab.click("Start over")
+  open_level_at(tab, 2)
+  stroke(tab, [(11, 5), (12, 5)])
+  expect state_of(tab) == (some(2), ["10 mm"])
+  open_level_at(tab, 1)
+  expect state_of(tab) == (some(0), ["17 mm"]) and not tab.is_disabled("Undo")
+  tab.click("Undo")
+  expect state_of(tab) == (some(3), ["7 mm"])
+  open_level_at(tab, 2)
+  expect state_of(tab) == (some(2), ["10 mm"])
+  tab.click("Undo")
+  expect state_of(tab) == (some(0), ["67 mm"]) and tab.is_disabled("Undo")
+  open_level_at(tab, 1)
+  expect state_of(tab) == (some(3), ["7 mm"])
+}
+
+test "Start over is undone after a reload, and the older jetty is still the older" {
+  set_time_limit(3m)
+  tab = open_game()
+  tab.click("Free play")
+  tab.click("Giddy")
+  tab.click(css("#tool-dinghy_jetty"))
+  stroke(tab, [(21, 3)])
+  tab.click("Start over")
+  open_level_at(tab, 1)
+  tab.reload()
+  open_level_at(tab, 9)
+  expect not tab.is_disabled("Undo")
+  tab.click("Undo")
+  expect score(tab)[0] == "Everyone’s happy!" and state_of(tab).0 == 59
+  expect state_of(tab).1[2..4] == ["6 mm", "6 mm"]
+  back = json.decode<Progress>(tab.stored(:local, "bathtub-harbor") else "").harbor_in(levels[8])
+  expect back.placed == levels[8].head_start + [one(:dinghy_jetty, 21, 3)]
+  expect judge(back, :giddy, levels[8].guests).stays[2..4].map(stay => stay.outcome)
+    == [:settled(Tile { x: 19, y: 2 }.square(1), 6), :settled(Tile { x: 20, y: 3 }.square(1), 6)]
+}
+
+test "another tab's change drops Undo and Redo in that level alone, though it's not on show" {
+  set_time_limit(3m)
+  (first, second) = (open_game(), open_game())
+  stroke(first, [(16, 8), (16, 10)])
+  open_level_at(first, 2)
+  stroke(first, [(11, 5), (12, 5)])
+  second.click("Lift out")
+  stroke(second, [(16, 8)])
+  wait(250ms)
+  first.click("Undo")
+  expect state_of(first) == (some(0), ["67 mm"])
+  open_level_at(first, 1)
+  expect state_of(first).0 == 2 and first.is_disabled("Undo") and first.is_disabled("Redo")
+  open_level_at(first, 2)
+  expect not first.is_disabled("Redo")
 }
