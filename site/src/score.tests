@@ -31,71 +31,79 @@ table Move   | tool: Tool            | from: (Int, Int) | to: (Int, Int) {
 
 type Step = make(Move) | undo | redo | start_over | open(Bath) | slide(Rhythm) | reload | change_tab
 
-// What one tab has open, and the harbors that its Undo and Redo would bring back.
-data Sitting {
-  tab: BrowserTab,
-  number: Int = 0,
-  past: List<Harbor> = [],
-  future: List<Harbor> = [],
+// A level's harbor. If Start over made it, `cleared` is the one that was there before.
+data Version { harbor: Harbor, cleared: Harbor? = none }
+
+// What Undo and Redo would bring back.
+data Trail { past: List<Version> = [], future: List<Version> = [] }
+
+// What one tab has open, and its trail in each level.
+data Sitting { tab: BrowserTab, number: Int = 0, trails: List<Trail> }
+
+// All that a tab can undo when it has just loaded, or when another tab has changed the harbor.
+fn fresh_trail(version: Version) -> Trail {
+  harbor = version.cleared else return Trail {}
+  Trail { past: [Version { harbor }] }
 }
 
 // The first sitting is the one that's being played.
 data Model {
   sittings: List<Sitting>,
-  harbors: List<Harbor>,
+  versions: List<Version>,
   bests: List<Int?>,
   rhythm: Rhythm = :steady,
   last_saved: Int = 0,
 }
 
 fn new_model() -> Model {
-  harbors = levels.map(level => {
+  versions = levels.map(level => {
     var harbor = Harbor(level.fixtures, level.toy_box)
     for piece in level.head_start { _ = harbor.place(piece) }
-    harbor
+    Version { harbor }
   })
 
-  sittings: List<Sitting> = [Sitting { tab: open_game() }, Sitting { tab: open_game() }]
-  Model { sittings, harbors, bests: List<Int?>.filled(levels.size, none) }
+  sittings = List.filled_by(2, _ => Sitting { tab: open_game(), trails: versions.map(fresh_trail) })
+  Model { sittings, versions, bests: List<Int?>.filled(levels.size, none) }
 }
 
 fn Model.verdict(self, number: Int) -> Verdict {
   rhythm = if number == Bath.free.number { @rhythm } else { levels[number].rhythm }
-  judge(@harbors[number], rhythm, levels[number].guests)
+  judge(@versions[number].harbor, rhythm, levels[number].guests)
 }
 
 fn Model.take_step(edit self, step: Step) {
   Sitting { tab, number, .. } = copy @sittings[0]
-  before = copy @harbors[number]
+  before = copy @versions[number]
   match step {
     :make(move) => {
-      if move.tool is :build(kind) and before.toy_box.count(kind) == 0 { return }
+      if move.tool is :build(kind) and before.harbor.toy_box.count(kind) == 0 { return }
       tab.click(if move.tool is :build(kind) { css("#tool-{kind.name}") } else { "Lift out" })
       stroke(tab, [move.from, move.to])
-      var bench = Workbench(before)
+      var bench = Workbench(before.harbor)
       _ = bench.press(move.tool, Tile { x: move.from.0, y: move.from.1 }, :west)
       bench.drag(Point { x: move.to.0, y: move.to.1 })
-      @build(bench.harbor)
+      @build(Version { harbor: bench.harbor })
     }
     :start_over => {
-      if before.placed.is_empty() { return }
+      if before.harbor.placed.is_empty() { return }
       tab.click("Start over")
-      @build(Harbor(before.fixtures, before.toy_box))
+      empty = Harbor(before.harbor.fixtures, before.harbor.toy_box)
+      @build(Version { harbor: empty, cleared: before.harbor })
     }
     :undo => {
-      @harbors[number] = @sittings[0].past.pop() else return
-      @sittings[0].future.push(before)
+      @versions[number] = @sittings[0].trails[number].past.pop() else return
+      @sittings[0].trails[number].future.push(before)
       tab.click("Undo")
     }
     :redo => {
-      @harbors[number] = @sittings[0].future.pop() else return
-      @sittings[0].past.push(before)
+      @versions[number] = @sittings[0].trails[number].future.pop() else return
+      @sittings[0].trails[number].past.push(before)
       tab.click("Redo")
     }
     :open(bath) => {
       if bath.number == number { return }
       tab.click(css("[role=tab]:nth-child({bath.number + 1})"))
-      @sittings[0] = Sitting { tab, number: bath.number }
+      @sittings[0].number = bath.number
     }
     :slide(rhythm) => {
       if number != Bath.free.number { return }
@@ -104,7 +112,7 @@ fn Model.take_step(edit self, step: Step) {
     }
     :reload => {
       tab.reload()
-      @sittings[0] = Sitting { tab, number: @last_saved }
+      @sittings[0] = Sitting { tab, number: @last_saved, trails: @versions.map(fresh_trail) }
       return
     }
     :change_tab => {
@@ -113,24 +121,21 @@ fn Model.take_step(edit self, step: Step) {
     }
   }
 
-  if @harbors[number] != before and @sittings[1].number == number {
-    (@sittings[1].past, @sittings[1].future) = ([], [])
-  }
-
+  if @versions[number] != before { @sittings[1].trails[number] = fresh_trail(@versions[number]) }
   @score(@sittings[0].number)
 }
 
-fn Model.build(edit self, harbor: Harbor) {
-  edit sitting = @sittings[0]
-  if harbor == @harbors[sitting.number] { return }
-  sitting.past.push(@harbors[sitting.number])
-  sitting.future.clear()
-  @harbors[sitting.number] = harbor
+fn Model.build(edit self, version: Version) {
+  number = @sittings[0].number
+  if version.harbor == @versions[number].harbor { return }
+  @sittings[0].trails[number].past.push(@versions[number])
+  @sittings[0].trails[number].future.clear()
+  @versions[number] = version
 }
 
 fn Model.score(edit self, number: Int) {
   @last_saved = number
-  used = @harbors[number].placed.size
+  used = @versions[number].harbor.placed.size
   if @verdict(number).is_everyone_happy() and used < (@bests[number] else 9999) {
     @bests[number] = used
   }
@@ -147,7 +152,7 @@ fn Model.expect_shown_in(self, sitting: Sitting) {
     })
 
   (happy, used) =
-    (verdict.stays.count(stay => stay.is_happy()), @harbors[sitting.number].placed.size)
+    (verdict.stays.count(stay => stay.is_happy()), @versions[sitting.number].harbor.placed.size)
   headline: Text = if happy < level.guests.size {
     "{happy} of {level.guests.size} happy"
   } else if used <= (level.par else -1) {
@@ -160,8 +165,8 @@ fn Model.expect_shown_in(self, sitting: Sitting) {
   tally = tab.texts(css(".score p"))[0]
   expect tally.starts_with("{used} piece")
   expect tally.cut_text(" Your best is ").1?.trim_chars(".").to_int() == @bests[sitting.number]
-  expect tab.is_disabled("Undo") == sitting.past.is_empty()
-  expect tab.is_disabled("Redo") == sitting.future.is_empty()
+  expect tab.is_disabled("Undo") == sitting.trails[sitting.number].past.is_empty()
+  expect tab.is_disabled("Redo") == sitting.trails[sitting.number].future.is_empty()
 
   // The bubbles that greet a solved harbor may hide a tag for a few seconds.
   expect becomes_true(5s, () => has_tags_of(tab, verdict))
@@ -186,7 +191,7 @@ fn Model.expect_saved(self) {
   saved = json.decode<Progress>(@sittings[0].tab.stored(:local, "bathtub-harbor") else "\{}")
   expect saved.free_play_rhythm == @rhythm
   for number, level in levels {
-    expect (saved.harbors.get(level.id) else level.head_start) == @harbors[number].placed
+    expect (saved.harbors.get(level.id) else level.head_start) == @versions[number].harbor.placed
     expect saved.fewest_pieces.get(level.id) == @bests[number]
   }
 }
@@ -220,6 +225,15 @@ test "the score follows a turn and a change of rhythm, in both tabs" {
     :make(:jetty), :change_tab, :make(:sweep), :open(:first),
   ]
   expect play_through(steps) is (none, some(_))
+}
+
+test "Start over can be undone in either tab, whatever was opened, reloaded or redone since" {
+  set_time_limit(3m)
+  steps: List<Step> = [
+    :make(:long_wall), :start_over, :change_tab, :open(:swell), :make(:jetty), :open(:first), :undo,
+    :redo, :make(:short_wall), :undo, :reload, :undo, :change_tab, :make(:sweep), :open(:swell),
+  ]
+  expect play_through(steps) == (some(3), none)
 }
 
 test "the score follows any steps" {
