@@ -1,4 +1,4 @@
-// The level that's being played, and the harbor that's being built in it.
+// The level that's being played, and the harbor that's being built in each.
 import storage
 import ./rules/grid { Direction, Point, Tile }
 import ./rules/harbor { Refusal }
@@ -6,7 +6,7 @@ import ./rules/levels { levels }
 import ./rules/progress { Progress }
 import ./rules/rhythm { Rhythm }
 import ./rules/verdict { judge }
-import ./rules/workbench { Tool, Workbench }
+import ./rules/workbench { Draft, Tool, Workbench }
 
 live saved = storage.slot("bathtub-harbor", Progress {}, on.outside_change: follow_other_tab())
 pub live progress = @saved.value
@@ -14,9 +14,12 @@ pub live progress = @saved.value
 pub var level_number: Int = levels.find_where(each => each.id == @progress.last_level) else 0
 pub live level = levels[@level_number]
 
-// This level's saved harbor, as this tab last saw it.
-var kept = @progress.harbor_in(@level)
-pub var bench = Workbench(@kept)
+// What's saved of each level, as this tab last saw it.
+var kept = saved_drafts()
+
+// Each level has its own bench, and so its own Undo and Redo.
+var benches = @kept.map(draft => Workbench(draft.harbor, cleared: draft.cleared))
+pub live bench = @benches[@level_number]
 pub live harbor = @bench.harbor
 pub live rhythm = if @level.is_free_play() { @progress.free_play_rhythm } else { @level.rhythm }
 
@@ -26,13 +29,12 @@ pub live out_of_reach = @verdict.out_of_reach()
 
 // Every page test checks these after each event.
 tested claim @verdict.harbor == @bench.harbor
-tested claim @bench.is_stroking() or @progress.harbor_in(@level) == @bench.harbor
+tested claim @bench.is_stroking() or saved_drafts() == @benches.map(each => each.draft())
 
 pub fn open_level(number: Int) {
   if number == @level_number { return }
   release()
   @level_number = number
-  take_up_saved_harbor()
   save()
 }
 
@@ -42,47 +44,51 @@ pub fn choose_rhythm(chosen: Rhythm) {
 }
 
 pub fn press(tool: Tool, tile: Tile, facing: Direction) -> Refusal? {
-  @bench.press(tool, tile, facing)
+  @benches[@level_number].press(tool, tile, facing)
 }
 
-pub fn drag(to: Point) { @bench.drag(to) }
+pub fn drag(to: Point) { @benches[@level_number].drag(to) }
 
 pub fn release() {
   if not @bench.is_stroking() { return }
-  @bench.release()
+  @benches[@level_number].release()
   save()
 }
 
 pub fn undo() {
-  @bench.undo()
+  @benches[@level_number].undo()
   save()
 }
 
 pub fn redo() {
-  @bench.redo()
+  @benches[@level_number].redo()
   save()
 }
 
 pub fn start_over() {
-  @bench.start_over()
+  @benches[@level_number].start_over()
   save()
 }
 
 // A tab that was asleep may have missed another's save, so it catches up before it writes.
 fn save() {
   @saved.read_again()
-  (played, judged) = (@level, @verdict)
-  @saved.change(it => it.keep(played, judged))
-  @kept = judged.harbor
+  (played, judged, cleared) = (@level, @verdict, @bench.draft().cleared)
+  @saved.change(it => it.keep(played, judged, cleared))
+  @kept[@level_number] = @progress.draft_in(played)
 }
 
-// A move that isn't saved yet gives way only if the other tab changed this very harbor.
+// A level that another tab changed gets a new bench, so Undo can't erase what was built there. The
+// rest keep their history, and any move that isn't saved yet.
 fn follow_other_tab() {
-  if @progress.harbor_in(@level) != @kept { take_up_saved_harbor() }
+  drafts = saved_drafts()
+  for number, draft in drafts {
+    if draft != @kept[number] {
+      @benches[number] = Workbench(draft.harbor, cleared: draft.cleared)
+    }
+  }
+
+  @kept = drafts
 }
 
-// A new bench has no history, so Undo can't erase what another tab built.
-fn take_up_saved_harbor() {
-  @kept = @progress.harbor_in(@level)
-  @bench = Workbench(@kept)
-}
+fn saved_drafts() -> List<Draft> { levels.map(each => @progress.draft_in(each)) }

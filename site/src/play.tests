@@ -250,3 +250,15 @@ test "another tab's change drops Undo and Redo in that level alone, though it's 
   open_level_at(first, 2)
   expect not first.is_disabled("Redo")
 }
+
+test "a tab that's behind undoes the latest Start over, and not its own older one" {
+  tab = open_game()
+  stroke(tab, [(16, 8), (16, 10)])
+  tab.click("Start over")
+  quay = `{"kind":"quay","tile":{"x":20,"y":4}}`
+  tab.store(:local, "bathtub-harbor", `{"cleared":{"first-berth":[` + quay + `]}}`, is_heard: false)
+
+  // The first press only catches up, as any move does in a harbor that has changed.
+  for _ in 0..2 { tab.click("Undo") }
+  expect pieces_left(tab) == ["11 left"] and tab.is_disabled("Undo")
+}

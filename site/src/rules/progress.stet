@@ -5,23 +5,28 @@ import ./levels { Level }
 import ./pieces { Piece }
 import ./rhythm { Rhythm }
 import ./verdict { Verdict }
+import ./workbench { Draft }
 
 pub data Progress {
   last_level: Text = "",
   free_play_rhythm: Rhythm = :steady,
   harbors: Map<Text, List<Piece>> = Map(),
   fewest_pieces: Map<Text, Int> = Map(),
+
+  // The pieces that Start over took away, in each level where that was the last change.
+  cleared: Map<Text, List<Piece>> = Map(),
 }
 
 pub Progress is Json
 
 pub type Medal = unsolved | solved | gold
 
-pub fn Progress.keep(edit self, level: Level, verdict: Verdict) {
+pub fn Progress.keep(edit self, level: Level, verdict: Verdict, cleared: Harbor?) {
   // The harbor that's saved is the one that was judged, and it's the only one that can earn a
   // score.
   spec pieces = verdict.harbor.placed
   claim @harbors.get(level.id) == pieces and @last_level == level.id
+  claim @cleared.get(level.id) == cleared?.placed
   claim if verdict.is_everyone_happy() {
     @fewest_pieces.get(level.id)
       == min(pieces.size, old @fewest_pieces.get(level.id) else pieces.size)
@@ -38,18 +43,24 @@ pub fn Progress.keep(edit self, level: Level, verdict: Verdict) {
   claim every id: Text {
     id == level.id
       or (@harbors.get(id) == old @harbors.get(id)
+        and @cleared.get(id) == old @cleared.get(id)
         and @fewest_pieces.get(id) == old @fewest_pieces.get(id))
   }
 
   @last_level = level.id
   @harbors[level.id] = verdict.harbor.placed
+  if cleared is some(harbor) {
+    @cleared[level.id] = harbor.placed
+  } else {
+    _ = @cleared.swap_remove(level.id)
+  }
+
   used = verdict.harbor.placed.size
   if verdict.is_everyone_happy() {
     @fewest_pieces[level.id] = min(used, @fewest_pieces.get(level.id) else used)
   }
 }
 
-// Saved pieces are placed again one by one, so any that break the rules are left out.
 pub fn Progress.harbor_in(self, level: Level) -> Harbor {
   claim is_built_in(result, level)
 
@@ -58,7 +69,38 @@ pub fn Progress.harbor_in(self, level: Level) -> Harbor {
     if is_built_in(built, level) and @harbors.get(level.id) == built.placed { result == built }
   }
 
-  pieces = @harbors.get(level.id) else level.head_start
+  rebuilt(level, @harbors.get(level.id) else level.head_start)
+}
+
+pub fn Progress.draft_in(self, level: Level) -> Draft {
+  claim result.harbor == @harbor_in(level)
+
+  // What Start over took away comes back whole and in order, but never in place of other pieces.
+  claim every built: Harbor {
+    if is_built_in(built, level) and @cleared.get(level.id) == built.placed {
+      not result.harbor.placed.is_empty() or result.cleared == built
+    }
+  }
+
+  claim if result.cleared is some(before) {
+    result.harbor.placed.is_empty() and is_built_in(before, level)
+  }
+
+  harbor = @harbor_in(level)
+  if harbor.placed.is_empty() and @cleared.get(level.id) is some(pieces) {
+    Draft { harbor, cleared: rebuilt(level, pieces) }
+  } else {
+    Draft { harbor }
+  }
+}
+
+// Saved pieces are placed again one by one, so any that break the rules are left out.
+fn rebuilt(level: Level, pieces: [Piece]) -> Harbor {
+  claim is_built_in(result, level)
+  claim every built: Harbor {
+    if is_built_in(built, level) and pieces == built.placed { result == built }
+  }
+
   var harbor = Harbor(level.fixtures, level.toy_box)
   for done, piece in pieces {
     invariant every built: Harbor {

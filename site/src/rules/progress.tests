@@ -21,7 +21,7 @@ fn click(edit bench: Workbench, tool: Tool, x: Int, y: Int) {
 
 fn reloaded(harbor: Harbor, level: Level) -> Harbor {
   var progress = Progress {}
-  progress.keep(level, settle(harbor, grid.Grid.filled(0), []))
+  progress.keep(level, settle(harbor, grid.Grid.filled(0), []), none)
   json.decode<Progress>(json.encode(progress)).harbor_in(level)
 }
 
@@ -71,4 +71,18 @@ test "a harbor comes back from its saved text just as it was" (pieces: List<Piec
   var harbor = Harbor(level.fixtures, level.toy_box)
   for piece in pieces { _ = harbor.place(piece) }
   expect reloaded(harbor, level) == harbor
+}
+
+test "one Undo brings a cleared harbor back from its saved text" (pieces: List<Piece>) {
+  level = levels.levels[each(0..levels.levels.size)]
+  var harbor = Progress {}.harbor_in(level)
+  for piece in pieces { _ = harbor.place(piece) }
+  var bench = Workbench(harbor), progress = Progress {}
+  bench.start_over()
+  progress.keep(level, settle(bench.harbor, grid.Grid.filled(0), []), bench.draft().cleared)
+  draft = json.decode<Progress>(json.encode(progress)).draft_in(level)
+  bench = Workbench(draft.harbor, cleared: draft.cleared)
+  expect bench.harbor.placed.is_empty()
+  bench.undo()
+  expect bench.harbor == harbor and not bench.can_undo()
 }

@@ -7,18 +7,26 @@ import ./pieces { Kind, Piece }
 pub type Tool = build(Kind) | lift
 
 // A stroke lasts from a press until it's let go, and is undone as a whole.
-type Stroke { tool: Tool, last_point: Point, before: Harbor }
+type Stroke { tool: Tool, last_point: Point, before: Draft }
+
+// What's saved of a bench. If Start over made the harbor, `cleared` is the one that it took away.
+pub data Draft { harbor: Harbor, cleared: Harbor? = none }
 
 pub type Workbench {
   pub readonly harbor: Harbor,
-  history: undo.History<Harbor>,
+  cleared: Harbor?,
+  history: undo.History<Draft>,
   stroke: Stroke? = none,
 }
 
-pub fn Workbench.new(harbor: Harbor) -> Workbench {
-  Workbench { harbor, history: undo.History<Harbor>.new() }
+// There's nothing to undo but a Start over, which erases nothing when it's undone.
+pub fn Workbench.new(harbor: Harbor, cleared: Harbor? = none) -> Workbench {
+  var history = undo.History<Draft>.new()
+  if cleared is some(before) { history.record(Draft { harbor: before }) }
+  Workbench { harbor, cleared, history }
 }
 
+pub fn Workbench.draft(self) -> Draft { Draft { harbor: @harbor, cleared: @cleared } }
 pub fn Workbench.is_stroking(self) -> Bool { @stroke is not none }
 pub fn Workbench.can_undo(self) -> Bool { @history.can_undo() }
 pub fn Workbench.can_redo(self) -> Bool { @history.can_redo() }
@@ -26,7 +34,7 @@ pub fn Workbench.can_redo(self) -> Bool { @history.can_redo() }
 // Begins a stroke. Returns why nothing happened, if there's a reason to give.
 pub fn Workbench.press(edit self, tool: Tool, tile: Tile, facing: Direction) -> Refusal? {
   @release()
-  @stroke = Stroke { tool, last_point: Point { x: tile.x, y: tile.y }, before: @harbor }
+  @stroke = Stroke { tool, last_point: Point { x: tile.x, y: tile.y }, before: @draft() }
   :build(kind) = tool else return @lift(tile)
   if kind.is_jetty and @own_jetty_at(tile) is some(jetty) { return @turn(jetty) }
 
@@ -49,22 +57,34 @@ pub fn Workbench.drag(edit self, to: Point) {
 
 pub fn Workbench.release(edit self) {
   stroke = @stroke.take() else return
-  if stroke.before != @harbor { @history.record(stroke.before) }
+  if stroke.before.harbor == @harbor { return }
+  @history.record(stroke.before)
+  @cleared = none
 }
 
 pub fn Workbench.undo(edit self) {
   @release()
-  @history.undo(edit @harbor)
+  var draft = @draft()
+  @history.undo(edit draft)
+  (@harbor, @cleared) = (draft.harbor, draft.cleared)
 }
 
 pub fn Workbench.redo(edit self) {
   @release()
-  @history.redo(edit @harbor)
+  var draft = @draft()
+  @history.redo(edit draft)
+  (@harbor, @cleared) = (draft.harbor, draft.cleared)
 }
 
 pub fn Workbench.start_over(edit self) {
+  claim @harbor.placed.is_empty()
+  claim old @harbor.placed.is_empty() or @draft().cleared == old @harbor
+
   @release()
-  @history.change(edit @harbor, it => it = Harbor(it.fixtures, it.toy_box))
+  if @harbor.placed.is_empty() { return }
+  @history.record(@draft())
+  @cleared = @harbor
+  @harbor = Harbor(@harbor.fixtures, @harbor.toy_box)
 }
 
 pub fn Workbench.own_jetty_at(self, tile: Tile) -> Piece? {
