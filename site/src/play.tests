@@ -262,3 +262,44 @@ test "a tab that's behind undoes the latest Start over, and not its own older on
   for _ in 0..2 { tab.click("Undo") }
   expect pieces_left(tab) == ["11 left"] and tab.is_disabled("Undo")
 }
+
+test "free play shows only the best that was earned on the chosen rhythm" {
+  set_time_limit(3m)
+  tab = open_game()
+  tab.click("Free play")
+  tab.click(css("#tool-dinghy_jetty"))
+  stroke(tab, [(20, 9)])
+  expect score(tab) == ["Everyone’s happy!", "59 pieces used. Your best on Steady is 59."]
+  tab.click("Lazy")
+  expect score(tab) == ["4 of 6 happy", "59 pieces used."]
+  expect [3, 5].map(card => state_of(tab).1[card]) == ["12 mm", "56 mm"]
+  tab.click("Giddy")
+  expect score(tab) == ["Everyone’s happy!", "59 pieces used. Your best on Giddy is 59."]
+
+  // With the harbor cleared, no rhythm can earn its score afresh.
+  tab.reload()
+  tab.click("Start over")
+  expect score(tab)[1] == "0 pieces used. Your best on Giddy is 59."
+  tab.click("Steady")
+  expect score(tab)[1] == "0 pieces used. Your best on Steady is 59."
+  tab.click("Lazy")
+  expect score(tab)[1] == "0 pieces used."
+}
+
+test "an older save's best in free play counts as Steady's, and the rest of it is kept" {
+  set_time_limit(3m)
+  pieces = json.encode(levels[8].head_start + [one(:dinghy_jetty, 20, 9)])
+  tab = open_with_saved(
+    `{"last_level":"free-play","free_play_rhythm":"lazy","harbors":{"first-berth":[],"free-play":`
+      + pieces
+      + `},"fewest_pieces":{"first-berth":3,"free-play":59}}`
+  )
+  tab.set_frame_rate(4)
+  expect score(tab) == ["4 of 6 happy", "59 pieces used."]
+  expect tab.count(css("[role=tab]:nth-child(9) .medal")) == 1
+  tab.click("Lift out")
+  stroke(tab, [(20, 9)])
+  tab.click("Steady")
+  expect score(tab) == ["5 of 6 happy", "58 pieces used. Your best on Steady is 59."]
+  expect tab.count(css("[role=tab]:nth-child(1) .gold")) == 1
+}
