@@ -50,7 +50,7 @@ fn fresh_trail(version: Version) -> Trail {
 data Model {
   sittings: List<Sitting>,
   versions: List<Version>,
-  bests: List<Int?>,
+  bests: Map<(Int, Rhythm), Int> = Map(),
   rhythm: Rhythm = :steady,
   last_saved: Int = 0,
 }
@@ -63,12 +63,15 @@ fn new_model() -> Model {
   })
 
   sittings = List.filled_by(2, _ => Sitting { tab: open_game(), trails: versions.map(fresh_trail) })
-  Model { sittings, versions, bests: List<Int?>.filled(levels.size, none) }
+  Model { sittings, versions }
+}
+
+fn Model.rhythm_in(self, number: Int) -> Rhythm {
+  if number == Bath.free.number { @rhythm } else { levels[number].rhythm }
 }
 
 fn Model.verdict(self, number: Int) -> Verdict {
-  rhythm = if number == Bath.free.number { @rhythm } else { levels[number].rhythm }
-  judge(@versions[number].harbor, rhythm, levels[number].guests)
+  judge(@versions[number].harbor, @rhythm_in(number), levels[number].guests)
 }
 
 fn Model.take_step(edit self, step: Step) {
@@ -136,8 +139,9 @@ fn Model.build(edit self, version: Version) {
 fn Model.score(edit self, number: Int) {
   @last_saved = number
   used = @versions[number].harbor.placed.size
-  if @verdict(number).is_everyone_happy() and used < (@bests[number] else 9999) {
-    @bests[number] = used
+  contest = (number, @rhythm_in(number))
+  if @verdict(number).is_everyone_happy() and used < (@bests.get(contest) else 9999) {
+    @bests[contest] = used
   }
 }
 
@@ -164,7 +168,11 @@ fn Model.expect_shown_in(self, sitting: Sitting) {
   expect tab.texts(css(".score h3")) == [headline] and tab.count(css(".guest.happy")) == happy
   tally = tab.texts(css(".score p"))[0]
   expect tally.starts_with("{used} piece")
-  expect tally.cut_text(" Your best is ").1?.trim_chars(".").to_int() == @bests[sitting.number]
+  on_rhythm: Text = if sitting.number == Bath.free.number { " on {@rhythm.label}" } else { "" }
+  best = @bests.get((sitting.number, @rhythm_in(sitting.number)))
+  expect tally.cut_text(" Your best").1.map(rest => "{rest}")
+    == best.map(n => "{on_rhythm} is {n}.")
+  expect tab.count(css("header .medal")) == Set.of(@bests.keys().map(contest => contest.0)).size
   expect tab.is_disabled("Undo") == sitting.trails[sitting.number].past.is_empty()
   expect tab.is_disabled("Redo") == sitting.trails[sitting.number].future.is_empty()
 
@@ -190,13 +198,13 @@ fn has_tags_of(tab: BrowserTab, verdict: Verdict) -> Bool {
 fn Model.expect_saved(self) {
   saved = json.decode<Progress>(@sittings[0].tab.stored(:local, "bathtub-harbor") else "\{}")
   expect saved.free_play_rhythm == @rhythm
+  expect saved.fewest_pieces.values().sorted() == @bests.values().sorted()
   for number, level in levels {
     expect (saved.harbors.get(level.id) else level.head_start) == @versions[number].harbor.placed
-    expect saved.fewest_pieces.get(level.id) == @bests[number]
   }
 }
 
-// Returns the best scores in the first bath and in free play.
+// Returns the best scores in the first bath, and in free play on Steady.
 fn play_through(steps: [Step]) -> (Int?, Int?) {
   var model = new_model()
   for step in steps {
@@ -206,7 +214,7 @@ fn play_through(steps: [Step]) -> (Int?, Int?) {
     model.expect_saved()
   }
 
-  (model.bests[Bath.first.number], model.bests[Bath.free.number])
+  (model.bests.get((Bath.first.number, :steady)), model.bests.get((Bath.free.number, :steady)))
 }
 
 test "the score follows drags, undo, redo, starting over and a reload" {
@@ -222,7 +230,8 @@ test "the score follows a turn and a change of rhythm, in both tabs" {
   set_time_limit(3m)
   steps: List<Step> = [
     :open(:free), :slide(:lazy), :make(:jetty), :change_tab, :reload, :slide(:steady),
-    :make(:jetty), :change_tab, :make(:sweep), :open(:first),
+    :make(:jetty), :change_tab, :make(:sweep), :open(:first), :change_tab, :undo, :slide(:giddy),
+    :make(:jetty), :slide(:lazy),
   ]
   expect play_through(steps) is (none, some(_))
 }
