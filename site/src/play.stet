@@ -73,8 +73,8 @@ pub fn start_over() {
 // A tab that was asleep may have missed another's save, so it catches up before it writes.
 fn save() {
   @saved.read_again()
-  (played, judged, cleared) = (@level, @verdict, @bench.draft().cleared)
-  @saved.change(it => it.keep(played, judged, cleared))
+  (played, slid, judged, cleared) = (@level, @rhythm, @verdict, @bench.draft().cleared)
+  @saved.change(it => it.keep(played, slid, judged, cleared))
   @kept[@level_number] = @progress.draft_in(played)
 }
 

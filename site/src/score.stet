@@ -34,8 +34,10 @@ pub view Score() {
 fn tally(used: Int) -> Text {
   var text = "{used.with_noun("piece", "pieces")} used."
   if play.level.par is some(par) { text.add(" Par is {par}, for a star.") }
-  if play.progress.fewest_pieces.get(play.level.id) is some(best) {
-    text.add(" Your best is {best}.")
+  if play.progress.best_in(play.level, play.rhythm) is some(best) {
+    text.add(" Your best")
+    if play.level.is_free_play() { text.add(" on {play.rhythm.label}") }
+    text.add(" is {best}.")
   }
 
   text

@@ -201,6 +201,9 @@ fn Model.expect_saved(self) {
   expect saved.fewest_pieces.values().sorted() == @bests.values().sorted()
   for number, level in levels {
     expect (saved.harbors.get(level.id) else level.head_start) == @versions[number].harbor.placed
+    for rhythm in Rhythm.all {
+      expect saved.best_in(level, rhythm) == @bests.get((number, rhythm))
+    }
   }
 }
 

@@ -1,16 +1,18 @@
 // What's kept between visits. Levels are named by their ids.
 import json { Json }
 import ./harbor { Harbor, takes_next_piece }
-import ./levels { Level }
+import ./levels { Level, levels }
 import ./pieces { Piece }
 import ./rhythm { Rhythm }
-import ./verdict { Verdict }
+import ./verdict { Verdict, judge }
 import ./workbench { Draft }
 
 pub data Progress {
   last_level: Text = "",
   free_play_rhythm: Rhythm = :steady,
   harbors: Map<Text, List<Piece>> = Map(),
+
+  // The best scores, each under its `score_key`.
   fewest_pieces: Map<Text, Int> = Map(),
 
   // The pieces that Start over took away, in each level where that was the last change.
@@ -21,17 +23,42 @@ pub Progress is Json
 
 pub type Medal = unsolved | solved | gold
 
-pub fn Progress.keep(edit self, level: Level, verdict: Verdict, cleared: Harbor?) {
+// A level's own rhythm goes by its id alone. So a save from when free play had just one best counts
+// that as Steady's.
+fn score_key(level: Level, rhythm: Rhythm) -> Text {
+  if rhythm == level.rhythm { level.id } else { "{level.id}/{rhythm.name}" }
+}
+
+pub proof fn scores_are_kept_apart(first: Level, second: Level, a: Rhythm, b: Rhythm) {
+  require levels.has(first), levels.has(second)
+  claim (score_key(first, a) == score_key(second, b)) == (first == second and a == b)
+}
+
+pub fn Progress.best_in(self, level: Level, rhythm: Rhythm) -> Int? {
+  @fewest_pieces.get(score_key(level, rhythm))
+}
+
+pub fn Progress.keep(edit self, level: Level, rhythm: Rhythm, verdict: Verdict, cleared: Harbor?) {
+  proved require verdict == judge(verdict.harbor, rhythm, level.guests)
+
   // The harbor that's saved is the one that was judged, and it's the only one that can earn a
   // score.
   spec pieces = verdict.harbor.placed
   claim @harbors.get(level.id) == pieces and @last_level == level.id
   claim @cleared.get(level.id) == cleared?.placed
   claim if verdict.is_everyone_happy() {
-    @fewest_pieces.get(level.id)
-      == min(pieces.size, old @fewest_pieces.get(level.id) else pieces.size)
+    @best_in(level, rhythm) == min(pieces.size, old @best_in(level, rhythm) else pieces.size)
   } else {
     identical(@fewest_pieces, old @fewest_pieces)
+  }
+
+  // No other rhythm or level gets a score from it.
+  claim every other: Rhythm {
+    other == rhythm or @best_in(level, other) == old @best_in(level, other)
+  }
+
+  claim every name: Text {
+    name == score_key(level, rhythm) or @fewest_pieces.get(name) == old @fewest_pieces.get(name)
   }
 
   // A best score is never lost or made worse, and nothing of another level's changes.
@@ -42,9 +69,7 @@ pub fn Progress.keep(edit self, level: Level, verdict: Verdict, cleared: Harbor?
   claim @free_play_rhythm == old @free_play_rhythm
   claim every id: Text {
     id == level.id
-      or (@harbors.get(id) == old @harbors.get(id)
-        and @cleared.get(id) == old @cleared.get(id)
-        and @fewest_pieces.get(id) == old @fewest_pieces.get(id))
+      or (@harbors.get(id) == old @harbors.get(id) and @cleared.get(id) == old @cleared.get(id))
   }
 
   @last_level = level.id
@@ -57,7 +82,7 @@ pub fn Progress.keep(edit self, level: Level, verdict: Verdict, cleared: Harbor?
 
   used = verdict.harbor.placed.size
   if verdict.is_everyone_happy() {
-    @fewest_pieces[level.id] = min(used, @fewest_pieces.get(level.id) else used)
+    @fewest_pieces[score_key(level, rhythm)] = min(used, @best_in(level, rhythm) else used)
   }
 }
 
@@ -125,7 +150,10 @@ pub spec fn is_built_in(harbor: Harbor, level: Level) -> Bool {
 }
 
 pub fn Progress.medal_in(self, level: Level) -> Medal {
-  medal_for(level, @fewest_pieces.get(level.id) else return :unsolved)
+  claim (result != :unsolved) == any rhythm: Rhythm { @best_in(level, rhythm) is not none }
+
+  bests = Rhythm.all.filter_map(rhythm => @best_in(level, rhythm))
+  medal_for(level, bests.min() else return :unsolved)
 }
 
 pub fn medal_for(level: Level, pieces_used: Int) -> Medal {

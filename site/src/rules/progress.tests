@@ -21,7 +21,7 @@ fn click(edit bench: Workbench, tool: Tool, x: Int, y: Int) {
 
 fn reloaded(harbor: Harbor, level: Level) -> Harbor {
   var progress = Progress {}
-  progress.keep(level, settle(harbor, grid.Grid.filled(0), []), none)
+  progress.keep(level, level.rhythm, settle(harbor, grid.Grid.filled(0), []), none)
   json.decode<Progress>(json.encode(progress)).harbor_in(level)
 }
 
@@ -79,7 +79,12 @@ test "one Undo brings a cleared harbor back from its saved text" (pieces: List<P
   for piece in pieces { _ = harbor.place(piece) }
   var bench = Workbench(harbor), progress = Progress {}
   bench.start_over()
-  progress.keep(level, settle(bench.harbor, grid.Grid.filled(0), []), bench.draft().cleared)
+  progress.keep(
+    level,
+    level.rhythm,
+    settle(bench.harbor, grid.Grid.filled(0), []),
+    bench.draft().cleared,
+  )
   draft = json.decode<Progress>(json.encode(progress)).draft_in(level)
   bench = Workbench(draft.harbor, cleared: draft.cleared)
   expect bench.harbor.placed.is_empty()
