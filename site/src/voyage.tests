@@ -7,6 +7,7 @@ import ./rules/levels { levels }
 import ./rules/pieces { Kind, Piece, line_of, one }
 import ./rules/verdict { judge, settle }
 import ./rules/workbench { Workbench }
+import ./scene { Scene }
 
 fn verdict_among(pieces: [Piece], visitors: [Guest]) -> Verdict {
   judge(Harbor(pieces, ToyBox {}), :steady, visitors)
@@ -211,4 +212,42 @@ test "a toy crosses another's place only if it can't go round that one as well" 
 
     for edit voyage in fleet { voyage.advance(harbor.ground(), 60.0) }
   }
+}
+
+fn distance(a: Voyage, b: Voyage) -> F64 { (a.x - b.x).hypot(a.y - b.y) }
+
+// This is 0.84 of a tile for two dinghies, which is as close as they can be without touching.
+fn overlaps(a: Voyage, b: Voyage) -> Bool {
+  distance(a, b) < F64(Int(a.stay.guest.toy.beam) + b.stay.guest.toy.beam) / 2.0 - 0.16
+}
+
+test "Minnow is lifted over Pip, whose berth is the only gap in a wall" {
+  level = levels[6]
+  var harbor = Harbor(level.fixtures, level.toy_box)
+  for piece in line_of(:quay, (14, 2), (14, 11)) + [one(:dinghy_jetty, 14, 1, :north)] {
+    _ = harbor.place(piece)
+  }
+
+  var scene = Scene(level.rhythm, judge(harbor, level.rhythm, level.guests))
+  for _ in 0..600 { scene.advance(1.0 / 60.0) }
+  _ = harbor.place(one(:dinghy_jetty, 19, 2))
+  scene.rebuild(level.rhythm, judge(harbor, level.rhythm, level.guests))
+  expect scene.verdict.stays.map(stay => if stay.outcome is :settled(_, mm) { mm } else { -1 })
+    == [20, 25, 37]
+
+  var frames_over = 0
+  for _ in 0..600 {
+    scene.advance(1.0 / 60.0)
+    (moored, passing) = (scene.voyages[0], scene.voyages[1])
+    expect (moored.x - 14.5).hypot(moored.y - 0.5) < 0.01 and moored.lift() == 0.0
+    expect is_over_water(passing, scene.verdict.ground)
+    if overlaps(moored, passing) {
+      expect passing.lift() == 1.0
+      frames_over += 1
+    }
+  }
+
+  passed = scene.voyages[1]
+  expect frames_over > 10 and passed.has_arrived() and passed.lift() == 0.0
+  expect (passed.x.to_fixed(1), passed.y.to_fixed(1)) == ("18.5", "2.5")
 }
