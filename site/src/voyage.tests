@@ -176,6 +176,16 @@ fn crosses(voyage: Voyage, place: Area) -> Bool {
   )
 }
 
+fn can_go_round(voyage: Voyage, harbor: Harbor, places: [Area]) -> Bool {
+  blocked = Grid.of(tile => if places.any(place => place.has(tile)) {
+    Ground.quay
+  } else {
+    harbor.ground_at(tile)
+  })
+
+  Chart(blocked, voyage.stay.guest.toy.beam, voyage.goal()).reaches(voyage.spot)
+}
+
 test "two dinghies that swap berths sail round the tug that's moored between them" {
   jetties = [
     one(:dinghy_jetty, 10, 4, :south), one(:tug_jetty, 14, 3, :south),
@@ -200,13 +210,7 @@ test "a toy crosses another's place only if it can't go round that one as well" 
       others = (fleet[..i] + fleet[i + 1..]).map(other => other.destination())
       missed = others.filter(place => not crosses(voyage, place))
       for crossed in others.filter(place => crosses(voyage, place)) {
-        blocked = Grid.of(tile => if (missed + [crossed]).any(place => place.has(tile)) {
-          Ground.quay
-        } else {
-          harbor.ground_at(tile)
-        })
-
-        expect not Chart(blocked, voyage.stay.guest.toy.beam, voyage.goal()).reaches(voyage.spot)
+        expect not can_go_round(voyage, harbor, missed + [crossed])
       }
     }
 
@@ -250,4 +254,81 @@ test "Minnow is lifted over Pip, whose berth is the only gap in a wall" {
   passed = scene.voyages[1]
   expect frames_over > 10 and passed.has_arrived() and passed.lift() == 0.0
   expect (passed.x.to_fixed(1), passed.y.to_fixed(1)) == ("18.5", "2.5")
+}
+
+// Its walls have berths for gaps, so that toys often have no way round a moored boat.
+fn gated_harbor(seed: u32) -> Harbor {
+  var rng = random.new(seed), pieces = List<Piece>()
+  jetties = [Kind.dinghy_jetty, :dinghy_jetty, :tug_jetty, :ferry_jetty]
+  for x in [8 + rng.below(4), 14 + rng.below(4)] {
+    for _ in 0..=rng.below(2) {
+      pieces.push(
+        one(jetties[rng.below(4)], x, rng.below(12), [Direction.north, :south][rng.below(2)])
+      )
+    }
+
+    pieces += line_of(:quay, (x, 0), (x, 11))
+  }
+
+  for kind in jetties { pieces.push(one(kind, 12 + rng.below(12), rng.below(12))) }
+  Harbor(pieces, ToyBox {})
+}
+
+fn is_at_rest(voyage: Voyage) -> Bool {
+  (x, y) = voyage.destination().middle()
+  voyage.has_arrived() and (voyage.x - x).hypot(voyage.y - y) < 0.01
+}
+
+// The tiles that a toy would lie on in the middle of its place.
+fn tiles_under(voyage: Voyage) -> Area {
+  (x, y) = voyage.destination().middle()
+  half = F64(voyage.stay.guest.toy.beam) / 2.0
+  side = Int((x + half).ceil() - (x - half).floor())
+  Area { x: Int(x - half), y: Int(y - half), width: side, height: side }
+}
+
+test "no toy is ever afloat on top of one that's at rest, and each is set down again" (seed: u32) {
+  var rng = random.new(seed)
+  harbor = gated_harbor(seed)
+  var fleet = at_anchor(fleet_verdict(harbor, 0).stays)
+  ground = harbor.ground()
+
+  // Other waves send the toys to one another's places, often before they've arrived.
+  for frames in [rng.below(300), rng.below(60), 3000] {
+    steer_all(edit fleet, fleet_verdict(harbor, rng.below(31)))
+    seconds = frame_lengths[rng.below(5)]
+    for _ in 0..frames {
+      if fleet.all(is_at_rest) { break }
+      for edit voyage in fleet { voyage.advance(ground, seconds) }
+      for i, resting in fleet {
+        if not is_at_rest(resting) { continue }
+        for other in fleet[..i] + fleet[i + 1..] {
+          expect not overlaps(resting, other) or other.lift() >= 0.5
+        }
+      }
+    }
+  }
+
+  expect fleet.all(voyage => is_at_rest(voyage) and voyage.lift() == 0.0)
+}
+
+test "a toy crosses a moored boat only if other moored boats leave it no way round" (seed: u32) {
+  harbor = if seed % 2 == 0 { gated_harbor(seed) } else { random_harbor(seed) }
+  var fleet = at_anchor(fleet_verdict(harbor, 0).stays)
+  for waves in [0, 11, 22] {
+    steer_all(edit fleet, fleet_verdict(harbor, waves))
+    for i, voyage in fleet {
+      boats = (fleet[..i] + fleet[i + 1..]).filter(has_berth).map(tiles_under)
+      missed = boats.filter(boat => not crosses(voyage, boat))
+      for crossed in boats.filter(boat => crosses(voyage, boat)) {
+        expect not can_go_round(voyage, harbor, missed + [crossed])
+      }
+    }
+
+    for edit voyage in fleet { voyage.advance(harbor.ground(), 60.0) }
+  }
+}
+
+fn has_berth(voyage: Voyage) -> Bool {
+  voyage.stay.guest.toy != :surfer and voyage.stay.outcome is :settled(_, _)
 }
