@@ -1,4 +1,4 @@
-import test_tabs { BrowserTab, wait }
+import test_tabs { BrowserTab, css, wait }
 import ./helpers { color_at, open_game, stroke }
 
 with test_tabs
@@ -50,4 +50,35 @@ test "a lazy slide takes a second and a half" {
   expect stripes(tab) != start
   wait(750ms)
   expect stripes(tab) == start
+}
+
+// How far it is from side to side of Minnow's purple hull, on a line down through Pip's berth.
+fn purple_span(tab: BrowserTab) -> F64 {
+  purple = List.filled_by(30, i => F64(i) * 0.05 - 0.25).filter(y => {
+    color = color_at(tab, 14.5, y)
+    (color.r, color.g, color.b) == (0x8d, 0x5b, 0xd0)
+  })
+
+  (purple.last() else return 0.0) - purple[0]
+}
+
+test "a boat that's lifted over another is drawn on top of it, and larger than it is afloat" {
+  set_time_limit(3m)
+  tab = open_game()
+  tab.click("7")
+  stroke(tab, [(14, 2), (14, 11)])
+  tab.click(css("#tool-dinghy_jetty"))
+  for _ in 0..2 { stroke(tab, [(14, 1)]) }
+  wait(4s)
+  stroke(tab, [(19, 2)])
+  expect tab.texts(css(".waves")) == ["20 mm", "25 mm", "37 mm"]
+  wait(2s)
+  tab.set_frame_rate(12)
+  var widest = 0.0
+  for _ in 0..12 {
+    wait(84ms)
+    widest = max(widest, purple_span(tab))
+  }
+
+  expect widest > 0.72
 }

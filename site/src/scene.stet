@@ -5,7 +5,7 @@ import ./rules/pieces { Piece }
 import ./rules/rhythm { Rhythm }
 import ./rules/verdict { Verdict }
 import ./rules/water { Water }
-import ./voyage { Voyage, at_anchor, steer_all }
+import ./voyage { Voyage, advance_all, at_anchor, steer_all }
 
 const ticks_per_second = 60.0
 
@@ -57,7 +57,7 @@ fn top_down(verdict: Verdict) -> List<Piece> {
 pub fn Scene.advance(edit self, seconds: F64) {
   @seconds += seconds
   for edit entry in @pieces { entry.1 += seconds }
-  for edit voyage in @voyages { voyage.advance(@verdict.ground, seconds) }
+  advance_all(edit @voyages, @verdict.ground, seconds)
 }
 
 pub fn Scene.roll_waves(edit self, seconds: F64) {

@@ -8,12 +8,14 @@ import ./rules/verdict { Verdict }
 
 const tiles_per_second = 6.0
 const hop_seconds = 0.9
+const hoist_seconds = 0.2
 
 // A hull is this much narrower than its square on each side, which leaves it room to round corners.
 const clearance = 0.15
 
 // `spot` is the last one that the toy passed, and `progress` is how far it is toward the next on
 // its route. It's drawn at x and y, which trail a little behind so as to round the corners.
+// `hoist` is how high it's being held to pass over another toy, from 0 to 1.
 pub data Voyage {
   stay: Stay,
   anchorage: Tile,
@@ -24,6 +26,7 @@ pub data Voyage {
   y: F64,
   heading: F64 = 0.0,
   hop_left: F64 = 0.0,
+  hoist: F64 = 0.0,
 }
 
 // From its spot to the middle of its place, every step has a square of water as wide as the toy.
@@ -55,11 +58,36 @@ pub fn steer_all(edit voyages: List<Voyage>, verdict: Verdict) {
   }
 
   for i, edit voyage in voyages { voyage.stay = verdict.stays[i] }
+
+  // Going round a moored boat matters more than keeping out of the rest of anyone's place.
+  boats = voyages.filter(voyage => voyage.has_berth()).map(voyage => voyage.mooring())
   places = voyages.map(voyage => voyage.destination())
+  in_the_way = boats + places.filter(place => not boats.has(place))
   for edit voyage in voyages {
-    others = places.filter(place => place != voyage.destination())
+    others = in_the_way.filter(area => not voyage.destination().contains(area))
     voyage.steer(verdict.ground, others)
   }
+}
+
+pub fn advance_all(edit voyages: List<Voyage>, ground: Grid<Ground>, seconds: F64) {
+  claim voyages.size == old voyages.size
+  claim every i, voyage in voyages {
+    voyage.stay == (old voyages)[i].stay
+      and if (old voyages)[i].is_on_course(ground) { voyage.is_on_course(ground) }
+  }
+
+  for edit voyage in voyages { voyage.advance(ground, seconds) }
+
+  // One that's nearly there counts too, so that there's time to get above it.
+  settled = voyages.filter(voyage => voyage.route.size <= 2)
+  for edit voyage in voyages {
+    others = settled.filter(other => other.anchorage != voyage.anchorage)
+    voyage.hoist = voyage.hoist_over(others, seconds)
+  }
+}
+
+fn Voyage.has_berth(self) -> Bool {
+  @stay.guest.toy != :surfer and @stay.outcome is :settled(_, _)
 }
 
 fn Voyage.destination(self) -> Area {
@@ -71,6 +99,12 @@ fn Voyage.goal(self) -> Tile {
   place = @destination()
   spare = (place.width - @stay.guest.toy.beam) / 2
   Tile { x: place.x + spare, y: place.y + spare }
+}
+
+// The tiles that the toy lies on in the middle of its place, where it may be astride them.
+fn Voyage.mooring(self) -> Area {
+  beam = @stay.guest.toy.beam
+  @goal().square(beam + (@destination().width - beam) % 2)
 }
 
 // Whether a piece touches the hull where it's drawn, which may be a little way from its spot.
@@ -87,10 +121,25 @@ fn Voyage.is_aground(self, ground: Grid<Ground>) -> Bool {
   false
 }
 
-pub fn Voyage.has_arrived(self) -> Bool { @route.is_empty() and @hop_left == 0.0 }
+pub fn Voyage.has_arrived(self) -> Bool { @route.is_empty() and @hop_left == @hoist == 0.0 }
 
 // How high it's being lifted, from 0 to 1.
-pub fn Voyage.lift(self) -> F64 { (@hop_left / hop_seconds * pi).sin() }
+pub fn Voyage.lift(self) -> F64 { max((@hop_left / hop_seconds * pi).sin(), @hoist) }
+
+// A toy goes up two steps before its course meets another, and comes down once its hull is clear.
+// If a change to the harbor leaves no time for that, it's snatched up.
+fn Voyage.hoist_over(self, others: [Voyage], seconds: F64) -> F64 {
+  beam = @stay.guest.toy.beam
+  is_above = others.any(other => {
+    (x, y) = other.destination().middle()
+    (x - @x).hypot(y - @y) < F64(Int(beam) + other.stay.guest.toy.beam) / 2.0 - 0.1
+  })
+
+  ahead = [@spot] + @route[..min(@route.size, 2)]
+  is_near = others.any(other => ahead.any(spot => spot.square(beam).overlaps(other.mooring())))
+  if not is_above and not is_near { return max(@hoist - seconds / hoist_seconds, 0.0) }
+  (@hoist + seconds / hoist_seconds).clamp(if is_above { 0.5 } else { 0.0 }, 1.0)
+}
 
 // It goes round each of the others' places that it can. If it has been walled in or built on, it's
 // lifted back to its anchorage and sets out again.
@@ -120,7 +169,7 @@ fn Voyage.steer(edit self, ground: Grid<Ground>, others: [Area]) {
   @route = route[1..]
 }
 
-pub fn Voyage.advance(edit self, ground: Grid<Ground>, seconds: F64) {
+fn Voyage.advance(edit self, ground: Grid<Ground>, seconds: F64) {
   claim @stay == old @stay
   claim if (old self).is_on_course(ground) { @is_on_course(ground) }
 

@@ -208,7 +208,8 @@ test "a toy crosses another's place only if it can't go round that one as well" 
     steer_all(edit fleet, fleet_verdict(harbor, waves))
     for i, voyage in fleet {
       others = (fleet[..i] + fleet[i + 1..]).map(other => other.destination())
-      missed = others.filter(place => not crosses(voyage, place))
+      boats = (fleet[..i] + fleet[i + 1..]).filter(has_berth).map(tiles_under)
+      missed = (boats + others).filter(place => not crosses(voyage, place))
       for crossed in others.filter(place => crosses(voyage, place)) {
         expect not can_go_round(voyage, harbor, missed + [crossed])
       }
@@ -299,7 +300,7 @@ test "no toy is ever afloat on top of one that's at rest, and each is set down a
     seconds = frame_lengths[rng.below(5)]
     for _ in 0..frames {
       if fleet.all(is_at_rest) { break }
-      for edit voyage in fleet { voyage.advance(ground, seconds) }
+      advance_all(edit fleet, ground, seconds)
       for i, resting in fleet {
         if not is_at_rest(resting) { continue }
         for other in fleet[..i] + fleet[i + 1..] {
@@ -331,4 +332,28 @@ test "a toy crosses a moored boat only if other moored boats leave it no way rou
 
 fn has_berth(voyage: Voyage) -> Bool {
   voyage.stay.guest.toy != :surfer and voyage.stay.outcome is :settled(_, _)
+}
+
+test "toys that can all go round each other are never lifted on the way" (seed: u32) {
+  verdict = fleet_verdict(random_harbor(seed), 0)
+  var fleet = at_anchor(verdict.stays)
+  steer_all(edit fleet, verdict)
+  is_clear = List.filled_by(fleet.size, i => {
+    (fleet[..i] + fleet[i + 1..]).all(other => not crosses(fleet[i], tiles_under(other)))
+  })
+
+  while not fleet.all(is_at_rest) {
+    advance_all(edit fleet, verdict.ground, frame_lengths[seed % 5])
+    for i, voyage in fleet { expect not is_clear[i] or voyage.lift() == 0.0 }
+  }
+}
+
+test "a boat that has to cross a large berth goes round the dinghy in the middle of it" {
+  pieces = [one(:ferry_jetty, 12, 3, :south), one(:dinghy_jetty, 20, 5)]
+    + line_of(:quay, (12, 0), (12, 11))
+  verdict = settle(Harbor(pieces, ToyBox {}), Grid.filled(0), [pip, minnow])
+  var fleet = at_anchor(verdict.stays)
+  steer_all(edit fleet, verdict)
+  expect crosses(fleet[1], fleet[0].destination())
+  expect not crosses(fleet[1], Tile { x: 12, y: 5 }.square(1))
 }

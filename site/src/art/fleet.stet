@@ -7,8 +7,9 @@ import ./shapes { Pen, disc, ink, outline, oval, placed_at, scatter, shadow, sla
 import ./stage { Stage }
 import ./toys { draw_toy }
 
+// The highest toy is drawn last, over those that it's passing.
 pub fn draw_fleet(pen: Pen, scene: Scene) {
-  for voyage in scene.voyages {
+  for voyage in scene.voyages.sorted_by(voyage => voyage.lift()) {
     (x, y) = scene.swayed(voyage.x, voyage.y)
     placed_at(pen, x, y, () => draw_afloat(pen, voyage, scene))
   }
@@ -30,7 +31,8 @@ fn draw_afloat(pen: Pen, voyage: Voyage, scene: Scene) {
   pen.rotate(angle)
   zoom = 1.0 + (rise * 0.006).clamp(-0.15, 0.2) + voyage.lift() * 0.6
   pen.scale(zoom, zoom)
-  if is_surfing or not voyage.route.is_empty() { draw_wake(pen, size, scene.seconds) }
+  is_sailing = not voyage.route.is_empty() and voyage.hoist == 0.0
+  if is_surfing or is_sailing { draw_wake(pen, size, scene.seconds) }
   draw_toy(pen, guest, mood)
 }
 
