@@ -1,10 +1,18 @@
 // Steps that the page tests share. Places are given in tiles, as on a wide screen.
-import test_tabs { BrowserTab, TestColor, css, open_tab, wait }
+import test_tabs { BrowserTab, TestColor, css, open_blank_tab, open_tab, wait }
 
 pub fn bath() -> Text { css("#bath") }
 
 pub fn open_game() -> BrowserTab {
   tab = open_tab("/")
+  tab.set_frame_rate(4)
+  tab
+}
+
+pub fn open_with_saved(text: Str) -> BrowserTab {
+  tab = open_blank_tab()
+  tab.store(:local, "bathtub-harbor", text)
+  tab.visit("/")
   tab.set_frame_rate(4)
   tab
 }

@@ -1,6 +1,6 @@
 import json
-import test_tabs { BrowserTab, css, open_blank_tab, wait }
-import ./helpers { look_of, open_game, pieces_left, point_at, stroke }
+import test_tabs { BrowserTab, css, wait }
+import ./helpers { look_of, open_game, open_with_saved, pieces_left, point_at, stroke }
 import ./rules/pieces { one }
 
 with test_tabs
@@ -56,13 +56,6 @@ test "two tabs build on one harbor, and neither undoes the other's work" {
   wait(1s)
   expect pieces_left(first) == ["10 left"] and pieces_left(second) == ["10 left"]
   expect first.is_disabled("Undo") and look_of(first, 10, 5) == "quay"
-}
-
-fn open_with_saved(text: Str) -> BrowserTab {
-  tab = open_blank_tab()
-  tab.store(:local, "bathtub-harbor", text)
-  tab.visit("/")
-  tab
 }
 
 test "a save that breaks the rules keeps only its fair pieces" {
@@ -294,7 +287,6 @@ test "an older save's best in free play counts as Steady's, and the rest of it i
       + pieces
       + `},"fewest_pieces":{"first-berth":3,"free-play":59}}`
   )
-  tab.set_frame_rate(4)
   expect score(tab) == ["4 of 6 happy", "59 pieces used."]
   expect tab.count(css("[role=tab]:nth-child(9) .medal")) == 1
   tab.click("Lift out")

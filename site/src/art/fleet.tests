@@ -1,9 +1,13 @@
+import json
+import random
 import test_tabs { BrowserTab, wait }
-import ../helpers { color_at, open_game }
+import ../helpers { color_at, open_game, open_with_saved }
 import ../rules/grid { Area, Direction, Tile }
 import ../rules/levels { levels }
+import ../rules/pieces { Kind, Piece, line_of, one }
 import ../rules/progress { Progress }
 import ../rules/verdict { Verdict, judge }
+import ../rules/rhythm
 
 const free_play = levels[8]
 
@@ -66,4 +70,42 @@ test "as free play opens, Luna and Kai keep off the quay and the rim" with test_
   tab = open_game()
   tab.click("Free play")
   expect_bare_shore(tab, verdict)
+}
+
+// Dead ends that are just as wide as each toy, between walls of quay or sponge and the rim. The
+// jetties are set into the walls, so that each boat's bow is up against a piece.
+fn tight_lanes(edit rng: random.Rng) -> List<Piece> {
+  var lanes: List<Kind?> = [:ferry_jetty, :tug_jetty, :dinghy_jetty, :dinghy_jetty, none]
+  rng.shuffle(edit lanes)
+  var jetties = List<Piece>(), walls = List<Piece>(), top = 0
+  for i, jetty in lanes {
+    (width, end) = (jetty?.length else 1, 14 + i % 2 * 5 + rng.below(3))
+    wall = [Kind.quay, :quay, :sponge][rng.below(3)]
+    if jetty is some(kind) {
+      x = end - 1 - width / 2
+      jetties.push(
+        if top == 0 { one(kind, x, width, :north) } else { one(kind, x, top - 1, :south) }
+      )
+    }
+
+    walls += line_of(wall, (end, top), (end, top + width - 1))
+    top += width + 1
+    if top <= 12 { walls += line_of(wall, (7, top - 1), (23, top - 1)) }
+  }
+
+  jetties + walls
+}
+
+test "no toy in its place is drawn over the shore, however tightly it's hemmed in" with test_tabs {
+  set_time_limit(3m)
+  var rng = random.new(each(1..=3))
+  var progress = Progress {
+    last_level: free_play.id,
+    free_play_rhythm: rhythm.Rhythm.all[rng.below(3)],
+  }
+
+  progress.harbors[free_play.id] = tight_lanes(edit rng)
+  verdict = judge(progress.harbor_in(free_play), progress.free_play_rhythm, free_play.guests)
+  expect places_in(verdict).size == 6
+  expect_bare_shore(open_with_saved(json.encode(progress)), verdict)
 }
