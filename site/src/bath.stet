@@ -3,7 +3,7 @@ import browser
 import ./art/bubbles { draw_bubbles }
 import ./art/fleet { draw_fleet, draw_tags }
 import ./art/overlays { draw_out_of_reach, draw_wave_map }
-import ./art/picture { draw_bath, draw_port }
+import ./art/picture { draw_bath, draw_falling_pieces, draw_port }
 import ./art/preview { draw_preview }
 import ./art/stage { Stage }
 import ./art/tub { new_easel }
@@ -92,6 +92,7 @@ fn paint(pen: CanvasRenderingContext2D, easel: OffscreenCanvas, stage: Stage, sc
   draw_out_of_reach(pen, play.out_of_reach)
   draw_port(pen, scene)
   draw_fleet(pen, scene)
+  draw_falling_pieces(pen, scene)
   if hand.over is some(tile) { draw_preview(pen, play.bench, hand.tool, tile, hand.facing) }
   draw_tags(pen, stage, scene)
   if scene.solved_at is some(moment) { draw_bubbles(pen, scene.seconds - moment) }

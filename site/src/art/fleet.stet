@@ -3,36 +3,36 @@ import browser
 import ../rules/guests { Mood, Stay }
 import ../scene { Scene }
 import ../voyage { Voyage }
+import ./pose { Pose, pose_of }
 import ./shapes { Pen, disc, ink, outline, oval, placed_at, scatter, shadow, slab, write }
 import ./stage { Stage }
-import ./toys { draw_toy }
+import ./toys { draw_toy, reach_of }
 
 // The highest toy is drawn last, over those that it's passing.
 pub fn draw_fleet(pen: Pen, scene: Scene) {
   for voyage in scene.voyages.sorted_by(voyage => voyage.lift()) {
-    (x, y) = scene.swayed(voyage.x, voyage.y)
-    placed_at(pen, x, y, () => draw_afloat(pen, voyage, scene))
+    pose = pose_of(voyage, scene)
+    placed_at(pen, pose.x, pose.y, () => draw_afloat(pen, voyage, pose, scene.seconds))
   }
 }
 
-// A toy on a crest is nearer the eye, so it's drawn larger.
-fn draw_afloat(pen: Pen, voyage: Voyage, scene: Scene) {
+fn draw_afloat(pen: Pen, voyage: Voyage, pose: Pose, seconds: F64) {
   guest = voyage.stay.guest
-  size = F64(guest.toy.beam)
-  rise = scene.height_at(voyage.x, voyage.y).clamp(-70.0, 70.0) / size
   mood = if voyage.has_arrived() { voyage.stay.mood() } else { Mood.waiting }
   is_surfing = guest.toy == :surfer and mood == :happy
-  angle = voyage.heading + rise * 0.016 + if is_surfing { scene.seconds * 2.5 } else { 0.0 }
-  placed_at(pen, 0.08 + voyage.lift() * 0.5, 0.13 + voyage.lift(), () => {
+  angle = voyage.heading + pose.rise * 0.016 + if is_surfing { seconds * 2.5 } else { 0.0 }
+
+  // The shadow stays inside the pose too, until the toy is lifted.
+  placed_at(pen, 0.06 + voyage.lift() * 0.5, 0.1 + voyage.lift(), () => {
     pen.rotate(angle)
-    oval(pen, 0.0, 0.0, size * 0.5, size * 0.36, shadow)
+    oval(pen, 0.0, 0.0, pose.radius - 0.12, (pose.radius - 0.12) * 0.8, shadow)
   })
 
   pen.rotate(angle)
-  zoom = 1.0 + (rise * 0.006).clamp(-0.15, 0.2) + voyage.lift() * 0.6
+  zoom = pose.radius / reach_of(guest.toy)
   pen.scale(zoom, zoom)
   is_sailing = not voyage.route.is_empty() and voyage.hoist == 0.0
-  if is_surfing or is_sailing { draw_wake(pen, size, scene.seconds) }
+  if is_surfing or is_sailing { draw_wake(pen, F64(guest.toy.beam), seconds) }
   draw_toy(pen, guest, mood)
 }
 

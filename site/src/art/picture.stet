@@ -38,12 +38,21 @@ pub fn draw_port(pen: Pen, scene: Scene) {
   }
 
   for (piece, age) in scene.pieces {
-    at_piece(pen, piece, drift_at(age), () => draw_piece(pen, piece))
+    if age >= drift_seconds { at_piece(pen, piece, 0.0, () => draw_piece(pen, piece)) }
   }
 
   for (piece, age) in scene.pieces {
     if age < drift_seconds { continue }
     at_piece(pen, piece, 0.0, () => draw_trimmings(pen, piece, scene.water.ground, scene.seconds))
+  }
+}
+
+// A piece that's being dropped in passes over whatever is beside its place, and that may be a toy.
+pub fn draw_falling_pieces(pen: Pen, scene: Scene) {
+  for (piece, age) in scene.pieces {
+    if age < drift_seconds {
+      at_piece(pen, piece, drift_at(age), () => draw_piece(pen, piece))
+    }
   }
 }
 

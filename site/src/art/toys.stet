@@ -1,10 +1,18 @@
 // The boats and the surfers. Each is drawn round the pen's origin, heading east.
 import browser
-import ../rules/guests { Guest, Mood, Stay }
+import ../rules/guests { Guest, Mood, Stay, Toy }
 import ./shapes { Pen, curve, disc, fill_canvas, ink, line, outline, oval, slab }
 
 const seasick_green = "#b5dd6a"
 const cream = "#fffaf0"
+
+// How far each drawing reaches from the origin.
+pub table reach_of(toy: Toy) -> F64 {
+  :dinghy => 0.57
+  :tug    => 1.0
+  :ferry  => 1.51
+  :surfer => 0.52
+}
 
 pub fn draw_toy(pen: Pen, guest: Guest, mood: Mood) {
   deck = if mood == :upset { seasick_green } else { cream }
@@ -20,6 +28,7 @@ pub fn draw_toy(pen: Pen, guest: Guest, mood: Mood) {
 pub fn draw_portrait(canvas: HTMLCanvasElement, stay: Stay) {
   pen = canvas.get_context("2d") else return
   fill_canvas(pen, F64(stay.guest.toy.beam) + 0.45)
+  pen.line_join = :round
   pen.rotate(-0.6)
   draw_toy(pen, stay.guest, stay.mood())
 }
@@ -47,9 +56,9 @@ fn draw_eyes(pen: Pen, x: F64, size: F64) {
 }
 
 fn draw_dinghy(pen: Pen, paint: Str, deck: Str) {
-  draw_hull(pen, 0.47, 0.34, paint, deck)
-  slab(pen, -0.25, -0.26, 0.16, 0.52, 0.02, "#bd8449")
-  draw_eyes(pen, 0.13, 0.09)
+  draw_hull(pen, 0.44, 0.34, paint, deck)
+  slab(pen, -0.26, -0.26, 0.1, 0.52, 0.02, "#bd8449")
+  draw_eyes(pen, 0.14, 0.1)
 }
 
 fn draw_tug(pen: Pen, paint: Str, deck: Str) {
@@ -81,20 +90,21 @@ fn draw_funnel(pen: Pen, x: F64, radius: F64, paint: Str) {
   disc(pen, x, 0.0, radius * 0.6, ink)
 }
 
-// A rubber duck on a board. It puts its sunglasses on when the surf is good.
+// A rubber duck on a board that's stubby enough to spin on one tile. It puts its sunglasses on when
+// the surf is good.
 fn draw_surfer(pen: Pen, paint: Str, mood: Mood) {
-  oval(pen, 0.0, 0.0, 0.68, 0.3, ink)
-  oval(pen, 0.0, 0.0, 0.64, 0.26, paint)
-  line(pen, (-0.58, 0.0), (0.58, 0.0), 0.07, "#ffffff")
+  oval(pen, 0.0, 0.0, 0.52, 0.4, ink)
+  oval(pen, 0.0, 0.0, 0.48, 0.36, paint)
+  line(pen, (-0.43, 0.0), (0.43, 0.0), 0.07, "#ffffff")
   for side in [-1.0, 1.0] {
-    curve(pen, (0.0, side * 0.15), (-0.04, side * 0.34), (-0.2, side * 0.4), 0.16, "#f5b800")
+    curve(pen, (0.0, side * 0.12), (-0.1, side * 0.2), (-0.22, side * 0.22), 0.12, "#f5b800")
   }
 
-  oval(pen, -0.08, 0.0, 0.31, 0.24, "#ffd21f")
-  oval(pen, 0.34, 0.0, 0.12, 0.1, "#ff7a1a")
-  disc(pen, 0.1, 0.0, 0.21, "#f5b800")
-  disc(pen, 0.12, 0.0, 0.19, "#ffe55c")
-  for y in [-0.09, 0.09] {
-    disc(pen, 0.2, y, if mood == :happy { 0.09 } else { 0.04 }, ink)
+  oval(pen, -0.1, 0.0, 0.25, 0.18, "#ffd21f")
+  oval(pen, 0.37, 0.0, 0.13, 0.12, "#ff7a1a")
+  disc(pen, 0.08, 0.0, 0.27, "#f5b800")
+  disc(pen, 0.1, 0.0, 0.25, "#ffe55c")
+  for y in [-0.12, 0.12] {
+    disc(pen, 0.17, y, if mood == :happy { 0.13 } else { 0.055 }, ink)
   }
 }
