@@ -1,5 +1,6 @@
-import test_tabs { css, wait }
+import test_tabs { BoundingBox, BrowserTab, css, wait }
 import ./helpers { bath, color_at, look_of, open_game, pieces_left }
+import ./rules/grid { Area }
 
 with test_tabs
 
@@ -31,4 +32,68 @@ test "on a phone the bath stands on end, and a finger builds where it touches" {
 test "random presses never break the page" {
   set_time_limit(3m)
   open_game().run_random_steps(30)
+}
+
+// Where some tiles are on the screen, whether the bath lies flat or stands on end.
+fn box_of(tab: BrowserTab, area: Area) -> BoundingBox {
+  canvas = tab.bounding_box(bath())
+  tile = max(canvas.width, canvas.height) / 28.0
+  (along, across) = ((F64(area.x) + 2.0) * tile, (F64(area.y) + 1.25) * tile)
+  (long, wide) = (F64(area.width) * tile, F64(area.height) * tile)
+  if canvas.width > canvas.height {
+    BoundingBox { x: canvas.x + along, y: canvas.y + across, width: long, height: wide }
+  } else {
+    BoundingBox {
+      x: canvas.x + canvas.width - across - wide,
+      y: canvas.y + along,
+      width: wide,
+      height: long,
+    }
+  }
+}
+
+// The water, the tools, Undo, the score and any way on are all on the first screen, and apart.
+fn expect_playable(tab: BrowserTab, width: Int, height: Int) {
+  water = box_of(tab, Area { x: 0, y: 0, width: 24, height: 12 })
+  controls = tab.bounding_boxes(css(".tool, [aria-label=Undo], .score h3, .score button"))
+  boxes = [water] + controls
+  top = tab.bounding_box(css("html")).y
+  for i, box in boxes {
+    expect 0.0 <= box.x < box.x + box.width <= F64(width)
+    expect 0.0 <= box.y - top < box.y - top + box.height <= F64(height)
+    expect not boxes[..i].any(other => other.overlaps(box))
+  }
+
+  expect not tab.bounding_box(css(".score")).overlaps(water)
+  expect not tab.overflows_horizontally(css("html"))
+}
+
+test "a phone shows the water, the tools and the score together, and a win covers no tile" {
+  set_time_limit(3m)
+  (width, height) = each((844, 390), (390, 800))
+  tab = open_game()
+  tab.resize(width, height)
+  tab.click("Free play")
+  expect tab.count(css(".tool")) == 6 and tab.is_visible("5 of 6 happy")
+  expect_playable(tab, width, height)
+
+  tab.click("1")
+  canvas = tab.bounding_box(bath())
+  for row in 8..=10 {
+    tile = box_of(tab, Area { x: 16, y: row, width: 1, height: 1 })
+    tab.point_at(
+      bath(),
+      tile.x + tile.width / 2.0 - canvas.x,
+      tile.y + tile.height / 2.0 - canvas.y,
+    )
+    if row == 8 { tab.pointer_down() }
+  }
+
+  tab.pointer_up()
+  wait(1s)
+  expect tab.is_visible("Happy, and on par!") and tab.is_visible("Next bath")
+  expect_playable(tab, width, height)
+
+  // A win can come in the middle of a drag, so the bath mustn't move for it.
+  expect tab.bounding_box(bath()) == canvas
 }
