@@ -1,6 +1,10 @@
+import json
 import test_tabs { BoundingBox, BrowserTab, css, wait }
-import ./helpers { bath, color_at, look_of, open_game, pieces_left }
+import ./helpers { bath, color_at, look_of, open_game, open_with_saved, pieces_left }
 import ./rules/grid { Area }
+import ./rules/levels { solutions }
+import ./rules/pieces { one }
+import ./rules/progress { Progress }
 
 with test_tabs
 
@@ -64,6 +68,13 @@ fn expect_playable(tab: BrowserTab, width: Int, height: Int) {
     expect not boxes[..i].any(other => other.overlaps(box))
   }
 
+  // The bath keeps its shape, and tiles and buttons are large enough for a finger.
+  canvas = tab.bounding_box(bath())
+  expect (max(canvas.width, canvas.height) * 14.5 / 28.0 - min(canvas.width, canvas.height)).abs()
+    < 1.0
+  expect max(water.width, water.height) >= 24.0 * 20.0
+  expect tab.bounding_boxes(css(".toy-box button, .score button"))
+    .all(box => min(box.width, box.height) >= 32.0)
   expect not tab.bounding_box(css(".score")).overlaps(water)
   expect not tab.overflows_horizontally(css("html"))
 }
@@ -96,4 +107,27 @@ test "a phone shows the water, the tools and the score together, and a win cover
 
   // A win can come in the middle of a drag, so the bath mustn't move for it.
   expect tab.bounding_box(bath()) == canvas
+}
+
+test "every level fits a phone either way up, both won and not" {
+  set_time_limit(3m)
+  (width, height) = each((844, 390), (390, 800))
+  var progress = Progress {}
+  for i, level in levels {
+    progress.harbors[level.id] =
+      solutions.get(i) else (level.head_start + [one(:dinghy_jetty, 20, 9)])
+  }
+
+  tab = open_with_saved(json.encode(progress))
+  tab.resize(width, height)
+  for i, level in levels {
+    tab.click(css("[role=tab]:nth-child({i + 1})"))
+    expect tab.count(css(".score.won")) == 1 and tab.is_visible("Next bath") != level.is_free_play()
+    expect_playable(tab, width, height)
+    canvas = tab.bounding_box(bath())
+    tab.click("Start over")
+    expect tab.has_text(css(".score h3"), " of {level.guests.size} happy")
+    expect_playable(tab, width, height)
+    expect tab.bounding_box(bath()) == canvas
+  }
 }

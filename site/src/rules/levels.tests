@@ -12,7 +12,7 @@ fn each_at(kind: pieces.Kind, places: [(Int, Int)]) -> List<Piece> {
 }
 
 // A way to make par in each level, in order.
-const solutions: List<List<Piece>> = [
+pub const solutions: List<List<Piece>> = [
   line_of(:quay, (16, 8), (16, 10)),
   line_of(:sponge, (11, 5), (12, 5)),
   each_at(:quay, [(15, 7), (16, 3), (16, 4), (16, 8)])
