@@ -161,29 +161,78 @@ dialog.help { width: min(42rem, 100vw - 2rem); max-width: none }
   [role="tablist"] { order: 1; width: 100% }
 }
 
-/* On a phone the bath stands on end, with the toy box down its side. */
-@media (max-width: 620px) {
-  main { padding: 8px 8px 76px }
-  main > header { gap: 0 }
+/* A phone's first screen has all that's needed to play, and the cards and switches come after it. */
+@media (max-width: 620px), (max-height: 500px) {
+  main { padding: 4px 8px 8px }
   h1 { font-size: 1.3rem }
-  [role="tablist"] { gap: 3px; padding-inline: 0 5px }
+  [role="tablist"] { gap: 3px; padding: 7px 5px 3px 0 }
   [role="tab"] { flex: 1 0 auto; min-width: 30px; height: 34px; min-height: 0; padding: 0 7px; font-size: 0.8rem }
 
-  .level { grid-template: "brief brief" "bath toys" "guests guests" / minmax(0, 1fr) 58px; gap: 6px 4px; padding-top: 6px }
+  /* This stretches the first three rows to the foot of the screen, and the bath takes what's left of them. */
+  .level::before { content: ""; grid-area: 1 / 1 / 4; height: calc(100dvh - var(--header-room)); pointer-events: none }
+  .level { gap: 6px; padding-top: 4px }
   .level > hgroup h2 { font-size: 1.05rem }
-  .level > hgroup p { font-size: 0.85rem }
-  #bath { width: min(100%, 96dvh * 14.5 / 28); aspect-ratio: 14.5 / 28 }
+  .level > hgroup p { font-size: 0.8rem; line-height: 1.3 }
+  #bath { width: auto; height: 100%; align-self: center }
+
+  aside { display: contents }
+  .guests { grid-area: guests }
+  .options { grid-area: options }
+  .score { grid-area: score; align-content: center; gap: 0 8px; padding: 4px 10px }
+  .score.won { animation: none }
+  .score h3 { gap: 5px; font-size: 0.9rem }
+  .score p { font-size: 0.7rem; line-height: 1.2 }
+
+  /* At the foot of the screen, a notice would hide the score. */
+  .toasts { --toasts-inset: 4px auto auto 16px }
+}
+
+/* Upright, the bath stands on end, with the toy box down its side and the score at its foot. */
+@media (max-width: 620px) {
+  main > header { gap: 0 }
+  main > header > button { margin-block: -6px }
+
+  .level {
+    --header-room: 88px;
+    grid-template: "brief brief" auto "bath toys" 1fr "score score" 60px "guests guests" "options options" / minmax(0, 1fr) 58px;
+  }
+
+  #bath { max-height: calc((100vw - 80px) * 28 / 14.5); aspect-ratio: 14.5 / 28 }
 
   .toy-box, .tools, .history { flex-direction: column; flex-wrap: nowrap; gap: 5px }
   .toy-box { align-self: center }
   .history { gap: 0 }
-  .tool { flex-direction: column; gap: 0; width: 58px; height: auto; padding: 2px 0; font-size: 0.66rem; text-align: center; white-space: normal }
-  .tool canvas { width: 26px; height: 26px }
+  .tool { flex-direction: column; gap: 0; width: 58px; height: auto; padding: 0; font-size: 0.66rem; text-align: center; white-space: normal }
+  .tool canvas { width: 24px; height: 24px }
   .tool small { font-size: inherit }
 
-  /* The cards are below the fold, so a win comes up to meet the player. */
-  .score.won { position: fixed; z-index: 1; inset: auto 8px 8px; grid-template-columns: 1fr auto; gap: 0 8px; padding: 8px 10px }
-  .score.won h3 { font-size: 0.9rem }
-  .score.won p { grid-row: 2; font-size: 0.7rem }
+  .score.won { grid-template-columns: 1fr auto }
+  .score.won p { grid-row: 2 }
   .score.won button { grid-area: 1 / 2 / 3; align-self: center }
+}
+
+/* On its side, the bath lies flat, with the toy box and the score beyond the taps. */
+@media (min-width: 621px) and (max-height: 500px) {
+  main { padding-top: 0 }
+  main > header { flex-wrap: nowrap; gap: 8px }
+  [role="tablist"] { order: 0; width: auto }
+
+  .level {
+    --header-room: 52px;
+    grid-template: "brief toys" auto "bath toys" 1fr "bath score" auto "guests guests" "options options" / minmax(0, 1fr) 224px;
+  }
+
+  .level > hgroup { font-size: 0.8rem; line-height: 1.3 }
+  .level > hgroup h2 { display: inline; margin-inline-end: 8px; font-size: 0.9rem; line-height: 1 }
+  .level > hgroup p { display: inline }
+  #bath { max-height: calc((100vw - 246px) * 14.5 / 28) }
+
+  .toy-box { gap: 6px }
+  .tools { display: grid; grid-template-columns: 1fr 1fr; gap: 6px; width: 100% }
+  .tool { justify-content: start; gap: 3px; height: 48px; padding: 0 2px; font-size: 0.7rem; white-space: normal }
+  .tool canvas { width: 24px; height: 24px }
+  .tool svg { width: 20px; height: 20px; margin: 2px }
+  .tool small { font-size: inherit }
+
+  .score { gap: 3px; padding-block: 6px }
 }

@@ -56,10 +56,11 @@ fn box_of(tab: BrowserTab, area: Area) -> BoundingBox {
   }
 }
 
-// The water, the tools, Undo, the score and any way on are all on the first screen, and apart.
+// The water, the tools, Undo, the score, any way on and any notice are all on the first screen, and
+// apart.
 fn expect_playable(tab: BrowserTab, width: Int, height: Int) {
   water = box_of(tab, Area { x: 0, y: 0, width: 24, height: 12 })
-  controls = tab.bounding_boxes(css(".tool, [aria-label=Undo], .score h3, .score button"))
+  controls = tab.bounding_boxes(css(".tool, [aria-label=Undo], .score h3, .score button, .toast"))
   boxes = [water] + controls
   top = tab.bounding_box(css("html")).y
   for i, box in boxes {
@@ -86,8 +87,14 @@ test "a phone shows the water, the tools and the score together, and a win cover
   tab.resize(width, height)
   tab.click("Free play")
   expect tab.count(css(".tool")) == 6 and tab.is_visible("5 of 6 happy")
+  tab.point_at(bath(), 150.0, 150.0)
+  tab.pointer_down()
+  tab.pointer_up()
+  wait(1s)
+  expect tab.count(css(".toast")) == 1
   expect_playable(tab, width, height)
 
+  tab.click("Dismiss")
   tab.click("1")
   canvas = tab.bounding_box(bath())
   for row in 8..=10 {
@@ -118,7 +125,7 @@ test "every level fits a phone either way up, both won and not" {
       solutions.get(i) else (level.head_start + [one(:dinghy_jetty, 20, 9)])
   }
 
-  tab = open_with_saved(json.encode(progress))
+  tab = open_with_saved(json.encode(progress), has_touch: true)
   tab.resize(width, height)
   for i, level in levels {
     tab.click(css("[role=tab]:nth-child({i + 1})"))

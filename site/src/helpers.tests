@@ -9,8 +9,9 @@ pub fn open_game() -> BrowserTab {
   tab
 }
 
-pub fn open_with_saved(text: Str) -> BrowserTab {
+pub fn open_with_saved(text: Str, has_touch: Bool = false) -> BrowserTab {
   tab = open_blank_tab()
+  if has_touch { tab.add_touch_screen() }
   tab.store(:local, "bathtub-harbor", text)
   tab.visit("/")
   tab.set_frame_rate(4)
