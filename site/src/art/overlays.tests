@@ -1,5 +1,7 @@
-import test_tabs { BrowserTab, wait }
-import ../helpers { bath, color_at, open_game }
+import json
+import test_tabs { BrowserTab, TestColor, wait }
+import ../helpers { bath, color_at, open_game, open_with_saved, point_at, stroke }
+import ../rules/fair_play { random_harbor }
 import ../rules/levels { levels }
 import ../rules/progress { Progress }
 import ../rules/verdict { judge }
@@ -43,4 +45,66 @@ test "the numbers under the toys and their tags can be read" with test_tabs {
     expect waves.at(Tile { x, y }) == number and clear[i].has(true)
     expect (x, y, digits_at(tab, x, y, number)) == (x, y, clear[i])
   }
+}
+
+fn channels(hex: Str) -> List<Int> {
+  [1, 3, 5].map(at => hex[at..at + 2].parse_digits(16) else panic("not a color"))
+}
+
+// Whether a color is that of a tile, or its digits, or a blend of the two at a digit's edge.
+fn is_part_of_number(color: TestColor, waves: Int) -> Bool {
+  (ground, digit) =
+    (channels(heat_color(waves)), channels(if waves < 30 { ink } else { "#ffffff" }))
+  List.filled_by(21, i => i).any(share => {
+    [0, 1, 2].all(i => {
+      ([color.r, color.g, color.b][i] - (ground[i] * (20 - share) + digit[i] * share) / 20).abs()
+        <= 26
+    })
+  })
+}
+
+// Looks along the numbers on all the water as the toys set out, sail and settle, with a piece in
+// hand.
+fn expect_clear_numbers(tab: BrowserTab, verdict: Verdict) {
+  water =
+    all_tiles().filter(tile => tile.x >= first_open_column and verdict.ground.at(tile) == :water)
+  var first = Map<(Tile, Int), TestColor>()
+  for pause in [250ms, 750ms, 6s] {
+    wait(pause)
+    var hidden = List<Tile>()
+    for tile in water {
+      for i, (x, y) in [(0.3, 0.68), (0.5, 0.77), (0.7, 0.86)] {
+        color = color_at(tab, F64(tile.x) + x, F64(tile.y) + y)
+        is_steady = first.get_or_insert((tile, i), color) == color
+        if not is_steady or not is_part_of_number(color, verdict.waves.at(tile)) {
+          hidden.push(tile)
+        }
+      }
+    }
+
+    expect hidden == []
+    point_at(tab, water[water.size - 1].x, water[water.size - 1].y)
+  }
+}
+
+test "nothing is ever drawn over a number on the map, in any harbor" with test_tabs {
+  set_time_limit(3m)
+  var progress = Progress { last_level: levels[8].id }
+  progress.harbors[levels[8].id] = random_harbor(each(1, 2, 3)).pieces()
+  tab = open_with_saved(json.encode(progress))
+  tab.click("Moving water")
+  open_map(tab)
+  expect_clear_numbers(tab, judge(progress.harbor_in(levels[8]), :steady, levels[8].guests))
+}
+
+test "the bubbles of a win don't hide the map's numbers" with test_tabs {
+  set_time_limit(3m)
+  tab = open_game()
+  tab.click("Moving water")
+  open_map(tab)
+  wait(500ms)
+  stroke(tab, [(16, 8), (16, 10)])
+  expect tab.is_visible("Next bath")
+  won = json.decode<Progress>(tab.stored(:local, "bathtub-harbor") else "").harbor_in(levels[0])
+  expect_clear_numbers(tab, judge(won, :steady, levels[0].guests))
 }
