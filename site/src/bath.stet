@@ -1,8 +1,8 @@
 // The canvas, and the loop that paints it.
 import browser
 import ./art/bubbles { draw_bubbles }
-import ./art/fleet { draw_fleet, draw_tags }
-import ./art/overlays { draw_out_of_reach, draw_wave_map }
+import ./art/fleet { draw_fleet, draw_frames, draw_tags }
+import ./art/overlays { draw_out_of_reach, draw_wave_map, draw_wave_numbers }
 import ./art/picture { draw_bath, draw_falling_pieces, draw_port }
 import ./art/preview { draw_preview }
 import ./art/stage { Stage }
@@ -88,14 +88,16 @@ fn show_change(edit scene: Scene) {
 fn paint(pen: CanvasRenderingContext2D, easel: OffscreenCanvas, stage: Stage, scene: Scene) {
   stage.begin(pen)
   draw_bath(pen, easel, scene)
-  if options.shows_wave_map { draw_wave_map(pen, stage, scene.verdict) }
+  if options.shows_wave_map { draw_wave_map(pen, scene.verdict) }
   draw_out_of_reach(pen, play.out_of_reach)
   draw_port(pen, scene)
+  if options.shows_wave_map { draw_frames(pen, scene) }
   draw_fleet(pen, scene)
   draw_falling_pieces(pen, scene)
   if hand.over is some(tile) { draw_preview(pen, play.bench, hand.tool, tile, hand.facing) }
-  draw_tags(pen, stage, scene)
+  if not options.shows_wave_map { draw_tags(pen, stage, scene) }
   if scene.solved_at is some(moment) { draw_bubbles(pen, scene.seconds - moment) }
+  if options.shows_wave_map { draw_wave_numbers(pen, stage, scene.verdict) }
 }
 
 // Gives the canvas as many pixels as the screen has for it, up to twice its size on the page.

@@ -90,7 +90,7 @@ fn Voyage.has_berth(self) -> Bool {
   @stay.guest.toy != :surfer and @stay.outcome is :settled(_, _)
 }
 
-fn Voyage.destination(self) -> Area {
+pub fn Voyage.destination(self) -> Area {
   if @stay.outcome is :settled(area, _) { area } else { @anchorage.square(@stay.guest.toy.beam) }
 }
 

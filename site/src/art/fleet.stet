@@ -65,6 +65,17 @@ pub fn draw_tags(pen: Pen, stage: Stage, scene: Scene) {
   }
 }
 
+// The wave map's numbers hide part of each toy, so its place is picked out in its own paint.
+pub fn draw_frames(pen: Pen, scene: Scene) {
+  for voyage in scene.voyages {
+    place = voyage.destination()
+    (x, y, side) = (F64(place.x) + 0.03, F64(place.y) + 0.03, F64(place.width) - 0.06)
+    slab(pen, x, y, side, side, 0.15, "rgb(255 255 255 / 0.7)")
+    outline(pen, 0.2, "#ffffff")
+    outline(pen, 0.12, voyage.stay.guest.paint)
+  }
+}
+
 fn color_for(stay: Stay) -> Str {
   if stay.is_happy() { "#14804f" } else { "#c9302c" }
 }

@@ -5,30 +5,44 @@ import ../rules/verdict { Verdict }
 import ./shapes { Pen, ink, outline, placed_at, slab, write }
 import ./stage { Stage }
 
-pub fn draw_wave_map(pen: Pen, stage: Stage, verdict: Verdict) {
-  for tile in all_tiles() {
-    if tile.x < first_open_column { continue }
+pub fn draw_wave_map(pen: Pen, verdict: Verdict) {
+  for tile in mapped_tiles(verdict) {
+    (x, y) = tile.square(1).middle()
+    slab(pen, x - 0.48, y - 0.48, 0.96, 0.96, 0.12, heat_color(verdict.waves.at(tile)))
+  }
+}
+
+// These go on top of everything. Each is on a strip at the foot of its tile, over which a toy
+// shows.
+pub fn draw_wave_numbers(pen: Pen, stage: Stage, verdict: Verdict) {
+  for tile in mapped_tiles(verdict) {
     waves = verdict.waves.at(tile)
     (x, y) = tile.square(1).middle()
     placed_at(pen, x, y, () => {
       stage.turn_upright(pen)
-      slab(pen, -0.48, -0.48, 0.96, 0.96, 0.12, heat_color(waves))
-      write(pen, "{waves}", 0.34, if waves < 30 { ink } else { "#ffffff" })
+      pen.translate(0, 0.28)
+      width = if waves < 100 { 0.66 } else { 0.94 }
+      slab(pen, -width / 2.0, -0.2, width, 0.4, 0.1, heat_color(waves))
+      write(pen, "{waves}", 0.4, if waves < 30 { ink } else { "#ffffff" })
     })
   }
 }
 
+fn mapped_tiles(verdict: Verdict) -> List<Tile> {
+  all_tiles().filter(tile => tile.x >= first_open_column and verdict.ground.at(tile) == :water)
+}
+
 fn heat_color(waves: Int) -> Str {
   match waves {
-    0..=4 => "#f6fff8e6"
-    5..=9 => "#c9f2d9e6"
-    10..=12 => "#a6e3d4e6"
-    13..=19 => "#8ccbe8e6"
-    20..=29 => "#86a8e8e6"
-    30..=44 => "#6a6fd6e6"
-    45..=59 => "#7444b8e6"
-    60..=79 => "#7a2288e6"
-    else => "#4d0d4fe6"
+    0..=4 => "#f6fff8"
+    5..=9 => "#c9f2d9"
+    10..=12 => "#a6e3d4"
+    13..=19 => "#8ccbe8"
+    20..=29 => "#86a8e8"
+    30..=44 => "#6a6fd6"
+    45..=59 => "#7444b8"
+    60..=79 => "#7a2288"
+    else => "#4d0d4f"
   }
 }
 

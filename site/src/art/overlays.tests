@@ -45,6 +45,15 @@ test "the numbers under the toys and their tags can be read" with test_tabs {
     expect waves.at(Tile { x, y }) == number and clear[i].has(true)
     expect (x, y, digits_at(tab, x, y, number)) == (x, y, clear[i])
   }
+
+  // The Duchess, Tuck, Pip, Minnow at anchor, Kai and Luna each have a frame of their own paint.
+  for i, (x, y) in [(14, 2), (15, 9), (19, 2), (5, 7), (8, 5), (11, 0)] {
+    paint = channels(levels[8].guests[i].paint)
+    expect [(0.22, 0.01), (0.78, 0.01), (0.02, 0.22)].any(((across, down)) => {
+      color = color_at(tab, F64(x) + across, F64(y) + down)
+      [color.r, color.g, color.b] == paint
+    })
+  }
 }
 
 fn channels(hex: Str) -> List<Int> {
