@@ -67,7 +67,7 @@ fn is_part_of_number(color: TestColor, waves: Int) -> Bool {
   List.filled_by(21, i => i).any(share => {
     [0, 1, 2].all(i => {
       ([color.r, color.g, color.b][i] - (ground[i] * (20 - share) + digit[i] * share) / 20).abs()
-        <= 26
+        <= 8
     })
   })
 }
