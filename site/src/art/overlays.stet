@@ -12,8 +12,7 @@ pub fn draw_wave_map(pen: Pen, verdict: Verdict) {
   }
 }
 
-// These go on top of everything. Each is on a strip at the foot of its tile, over which a toy
-// shows.
+// These go on top of everything. Each is at the foot of its tile, so that a toy shows above it.
 pub fn draw_wave_numbers(pen: Pen, stage: Stage, verdict: Verdict) {
   for tile in mapped_tiles(verdict) {
     waves = verdict.waves.at(tile)

@@ -32,8 +32,7 @@ pub fn pose_of(voyage: Voyage, scene: Scene) -> Pose {
   Pose { x, y, radius: afloat * (1.0 + voyage.lift() * 0.6), rise }
 }
 
-// The radius of the largest disc round a point that's clear of quay, sponge and the rim, up to
-// `wanted`.
+// How far it is from a point to the nearest quay, sponge or rim, up to `wanted`.
 fn room_at(ground: Grid<Ground>, x: F64, y: F64, wanted: F64) -> F64 {
   to_rim = min(min(y, F64(rows) - y), F64(columns) - x) - side_overhang
   var room = min(wanted, to_rim)

@@ -29,6 +29,7 @@ fn score_key(level: Level, rhythm: Rhythm) -> Text {
   if rhythm == level.rhythm { level.id } else { "{level.id}/{rhythm.name}" }
 }
 
+// No two levels or rhythms share a best.
 pub proof fn scores_are_kept_apart(first: Level, second: Level, a: Rhythm, b: Rhythm) {
   require levels.has(first), levels.has(second)
   claim (score_key(first, a) == score_key(second, b)) == (first == second and a == b)
