@@ -173,6 +173,16 @@ pub fn Harbor.place(edit self, piece: Piece) -> Refusal? {
   refusal
 }
 
+// The harbor with these pieces placed in turn, apart from any that are refused.
+pub fn Harbor.with_pieces(self, pieces: [Piece]) -> Harbor {
+  claim result.fixtures == @fixtures and result.toy_box == @toy_box
+  claim result.placed.size <= @placed.size + pieces.size
+
+  var harbor = self
+  for piece in pieces { _ = harbor.place(piece) }
+  harbor
+}
+
 // A harbor can be built again, piece by piece, with none refused.
 pub proof fn takes_next_piece(part: Harbor, whole: Harbor) {
   require part.fixtures == whole.fixtures, part.toy_box == whole.toy_box

@@ -117,7 +117,7 @@ const hard_knocks = Level {
   par: 10,
 }
 
-const whole_fleet: List<Guest> = [duchess, tuck, pip, minnow, kai, luna]
+pub const whole_fleet: List<Guest> = [duchess, tuck, pip, minnow, kai, luna]
 
 const regatta = Level {
   id: "regatta",
@@ -128,7 +128,7 @@ const regatta = Level {
   par: 20,
 }
 
-const free_play = Level {
+pub const free_play = Level {
   id: "free-play",
   title: "Free play",
   brief: "Somebody left a port in the bath. Rebuild it however you like: how calm can you make it, and how wild?",

@@ -1,0 +1,53 @@
+// A puzzle in all but its name, and what it takes for one to be worth sending.
+import ./guests { Guest }
+import ./harbor { Harbor, ToyBox }
+import ./levels { free_play, whole_fleet }
+import ./pieces { Kind, Piece }
+import ./rhythm { Rhythm }
+import ./verdict { Verdict, judge }
+
+// The guests are in the order that they choose, and each list of pieces has its oldest first.
+pub data Design { rhythm: Rhythm, guests: List<Guest>, fixtures: List<Piece>, answer: List<Piece> }
+
+pub type Flaw = no_name | no_guest | unhappy_guest | already_solved
+
+pub fn Design.par(self) -> Int { @answer.size }
+
+pub fn Design.toy_box(self) -> ToyBox {
+  claim every kind: Kind {
+    result.count(kind)
+      == @answer.count(piece => piece.kind == kind) * if kind.is_jetty { 1 } else { 2 }
+  }
+
+  ToyBox {
+    quays: 2 * @loose(:quay),
+    sponges: 2 * @loose(:sponge),
+    dinghy_jetties: @loose(:dinghy_jetty),
+    tug_jetties: @loose(:tug_jetty),
+    ferry_jetties: @loose(:ferry_jetty),
+  }
+}
+
+fn Design.loose(self, kind: Kind) -> Size { @answer.count(piece => piece.kind == kind) }
+
+pub fn Design.start(self) -> Harbor { Harbor(@fixtures, @toy_box()) }
+
+// The answer goes in after the fixtures, so a loose jetty loses a tie to any that's stuck down.
+pub fn Design.solution(self) -> Harbor { @start().with_pieces(@answer) }
+
+pub fn Design.verdict_on(self, harbor: Harbor) -> Verdict { judge(harbor, @rhythm, @guests) }
+
+// The first thing that's wrong, of those that aren't about the name.
+pub fn Design.flaw(self) -> Flaw? {
+  if @guests.is_empty() { return :no_guest }
+  if not @verdict_on(@solution()).is_everyone_happy() { return :unhappy_guest }
+  if @verdict_on(@start()).is_everyone_happy() { return :already_solved }
+  none
+}
+
+// Whether free play has these guests, one of each, and could hold all of these pieces at once.
+pub fn Design.could_be_made(self) -> Bool {
+  pieces = @fixtures + @answer
+  @guests.all(guest => whole_fleet.has(guest) and @guests.count(other => other == guest) == 1)
+    and Harbor([], free_play.toy_box).with_pieces(pieces).placed == pieces
+}
