@@ -1,0 +1,66 @@
+// A level that a player made, and the check that it passes before it's played.
+import unicode
+import ./design { Design }
+import ./harbor { Harbor }
+import ./levels { Level }
+import ./links { code_for }
+import ./progress { is_built_in }
+import ./verdict { judge }
+
+pub const longest_name = 40
+
+// A text field can't hold a line break, so no maker could have typed one.
+pub type Name = Text where 1 <= it.char_count() <= longest_name
+  and unicode.trim(it) == it
+  and not it.has('\n')
+  and not it.has('\r')
+
+pub fn name_from(typed: Str) -> Name? { Name.of(unicode.trim(typed)) }
+
+pub data Puzzle { name: Name, design: Design }
+
+// Its id is its whole code, so two puzzles that differ at all are saved apart.
+pub fn Puzzle.level(self) -> Level {
+  Level {
+    id: code_for(self),
+    title: @name,
+    brief: "Somebody made this puzzle. Can you please every guest?",
+    rhythm: @design.rhythm,
+    fixtures: @design.fixtures,
+    toy_box: @design.toy_box(),
+    guests: @design.guests,
+    par: @design.par(),
+  }
+}
+
+// This is the only form in which the page can show a puzzle.
+pub type Playable { pub readonly level: Level }
+  claim can_be_won_at_par(@level)
+  claim not is_won_at_start(@level)
+
+// A harbor never has more pieces than its toy box.
+spec fn can_be_won_at_par(level: Level) -> Bool {
+  level.par is some(par) and any harbor: Harbor {
+    is_built_in(harbor, level) and harbor.placed.size <= par and pleases_everyone(harbor, level)
+  }
+}
+
+spec fn is_won_at_start(level: Level) -> Bool {
+  any harbor: Harbor {
+    is_built_in(harbor, level)
+      and harbor.placed == level.head_start
+      and pleases_everyone(harbor, level)
+  }
+}
+
+spec fn pleases_everyone(harbor: Harbor, level: Level) -> Bool {
+  judge(harbor, level.rhythm, level.guests).is_everyone_happy()
+}
+
+pub fn Puzzle.playable(self) -> Playable? {
+  claim (result is not none) == (@design.could_be_made() and @design.flaw() is none)
+  claim if result is some(playable) { playable.level == @level() }
+
+  if not @design.could_be_made() or @design.flaw() is not none { return none }
+  Playable { level: @level() }
+}
