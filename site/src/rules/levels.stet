@@ -1,6 +1,7 @@
 // The baths to play, each of which teaches one thing about waves or boats.
 import ./guests { Guest, duchess, kai, luna, minnow, pip, tuck }
 import ./harbor { ToyBox }
+import ./links { code_prefix }
 import ./pieces { Piece, line_of, one }
 import ./rhythm { Rhythm }
 
@@ -19,6 +20,7 @@ pub data Level {
 }
 
 pub fn Level.is_free_play(self) -> Bool { @par is none }
+pub fn Level.is_puzzle(self) -> Bool { @id.starts_with(code_prefix) }
 
 pub const levels: List<Level> = [
   first_berth,

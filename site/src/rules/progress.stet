@@ -1,8 +1,9 @@
-// What's kept between visits. Levels are named by their ids.
+// What's kept between visits. Levels are named by their ids, and so are puzzles.
 import json { Json }
 import ./harbor { Harbor, takes_next_piece }
-import ./levels { Level, levels }
+import ./levels { Level, free_play, levels }
 import ./pieces { Piece }
+import ./puzzle { Playable }
 import ./rhythm { Rhythm }
 import ./verdict { Verdict, judge }
 import ./workbench { Draft }
@@ -17,7 +18,12 @@ pub data Progress {
 
   // The pieces that Start over took away, in each level where that was the last change.
   cleared: Map<Text, List<Piece>> = Map(),
+
+  // The puzzles that were opened here, the latest added first. Each one's id is its whole code.
+  puzzles: List<Text> = [],
 }
+
+pub const most_puzzles = 30
 
 pub Progress is Json
 
@@ -41,6 +47,7 @@ pub fn Progress.best_in(self, level: Level, rhythm: Rhythm) -> Int? {
 
 pub fn Progress.keep(edit self, level: Level, rhythm: Rhythm, verdict: Verdict, cleared: Harbor?) {
   proved require verdict == judge(verdict.harbor, rhythm, level.guests)
+  proved require not @has_forgotten(level)
 
   // The harbor that's saved is the one that was judged, and it's the only one that can earn a
   // score.
@@ -67,7 +74,7 @@ pub fn Progress.keep(edit self, level: Level, rhythm: Rhythm, verdict: Verdict, 
     @fewest_pieces.get(id) is some(now) and now <= fewest
   }
 
-  claim @free_play_rhythm == old @free_play_rhythm
+  claim @free_play_rhythm == old @free_play_rhythm and @puzzles == old @puzzles
   claim every id: Text {
     id == level.id
       or (@harbors.get(id) == old @harbors.get(id) and @cleared.get(id) == old @cleared.get(id))
@@ -85,6 +92,45 @@ pub fn Progress.keep(edit self, level: Level, rhythm: Rhythm, verdict: Verdict, 
   if verdict.is_everyone_happy() {
     @fewest_pieces[score_key(level, rhythm)] = min(used, @best_in(level, rhythm) else used)
   }
+}
+
+// Nothing is saved of a puzzle that has been removed.
+pub fn Progress.has_forgotten(self, level: Level) -> Bool {
+  level.is_puzzle() and not @puzzles.has(level.id)
+}
+
+pub fn Progress.has_room_for(self, puzzle: Playable) -> Bool {
+  @puzzles.has(puzzle.level.id) or @puzzles.size < most_puzzles
+}
+
+pub fn Progress.add_puzzle(edit self, puzzle: Playable) {
+  claim @puzzles
+    == if old @puzzles.has(puzzle.level.id) or old @puzzles.size >= 30 {
+      old @puzzles
+    } else {
+      [puzzle.level.id] + old @puzzles
+    }
+
+  claim identical(self, Progress { ..old self, puzzles: @puzzles })
+
+  if @has_room_for(puzzle) and not @puzzles.has(puzzle.level.id) {
+    @puzzles.insert(0, puzzle.level.id)
+  }
+}
+
+pub fn Progress.remove_puzzle(edit self, puzzle: Level) {
+  proved require puzzle.is_puzzle()
+  claim @puzzles == (old @puzzles).filter(id => id != puzzle.id)
+  claim not @harbors.has(puzzle.id) and not @cleared.has(puzzle.id)
+  claim @best_in(puzzle, puzzle.rhythm) is none
+  claim @last_level == if old @last_level == puzzle.id { free_play.id } else { old @last_level }
+  claim @free_play_rhythm == old @free_play_rhythm
+
+  @puzzles.retain(id => id != puzzle.id)
+  _ = @harbors.swap_remove(puzzle.id)
+  _ = @cleared.swap_remove(puzzle.id)
+  _ = @fewest_pieces.swap_remove(score_key(puzzle, puzzle.rhythm))
+  if @last_level == puzzle.id { @last_level = free_play.id }
 }
 
 pub fn Progress.harbor_in(self, level: Level) -> Harbor {

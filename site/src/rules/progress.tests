@@ -1,7 +1,9 @@
+import ./design { mind_the_gap }
 import ./grid { Tile }
 import ./guests { pip }
 import ./harbor { ToyBox }
 import ./pieces { one }
+import ./puzzle { Puzzle }
 import ./verdict { judge, settle }
 import ./workbench { Tool, Workbench }
 
@@ -90,4 +92,37 @@ test "one Undo brings a cleared harbor back from its saved text" (pieces: List<P
   expect bench.harbor.placed.is_empty()
   bench.undo()
   expect bench.harbor == harbor and not bench.can_undo()
+}
+
+fn puzzle_named(name: Str) -> Playable {
+  Puzzle { name, design: mind_the_gap() }.playable() else panic("that puzzle is sound")
+}
+
+test "the list has the latest added first, and drops nothing to make room" {
+  (first, second, third) = (puzzle_named("First"), puzzle_named("Second"), puzzle_named("Third"))
+  others = List.filled_by(28, i => "puzzle-{i}")
+  var progress = Progress { puzzles: others }
+  for puzzle in [first, second, first, third] { progress.add_puzzle(puzzle) }
+  expect progress.puzzles == [second.level.id, first.level.id] + others
+  expect progress.has_room_for(first) and not progress.has_room_for(third)
+  progress.remove_puzzle(second.level)
+  progress.add_puzzle(third)
+  expect progress.puzzles == [third.level.id, first.level.id] + others
+}
+
+test "removing a puzzle leaves the save as if it had never been opened" {
+  solution = mind_the_gap().solution()
+  verdict = judge(solution, :steady, mind_the_gap().guests)
+  (kept, removed) = (puzzle_named("Kept"), puzzle_named("Removed"))
+  var progress = Progress { last_level: "free-play" }
+  progress.harbors["first-berth"] = [one(:quay, 9, 9)]
+  progress.fewest_pieces["free-play/giddy"] = 59
+  progress.add_puzzle(kept)
+  progress.keep(kept.level, :steady, verdict, solution)
+  before = Progress { ..progress, last_level: "free-play" }
+  progress.add_puzzle(removed)
+  progress.keep(removed.level, :steady, verdict, solution)
+  expect progress.medal_in(removed.level) == :gold and not progress.has_forgotten(removed.level)
+  progress.remove_puzzle(removed.level)
+  expect progress == before and progress.has_forgotten(removed.level)
 }
