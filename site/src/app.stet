@@ -9,6 +9,7 @@ import ./options { Options }
 import ./play
 import ./rules/levels { levels }
 import ./score { MedalBadge, Score }
+import ./sharing
 import ./sounds { BrowserSpeaker, Speaker }
 import ./toy_box { ToyBox }
 
@@ -27,10 +28,10 @@ view Page() {
     </header>
     <tabs.Panel id="levels" class="level">
       <hgroup>
-        <h2>{play.level.title}</h2>
+        <h2><bdi>{play.level.title}</bdi></h2>
         <p>{play.level.brief}</p>
       </hgroup>
-      <Bath key={play.level_number}/>
+      <Bath key={play.level.id}/>
       <ToyBox/>
       <aside><GuestList/><Score/><Options/></aside>
     </tabs.Panel>
@@ -44,7 +45,7 @@ view LevelTabs() {
     id="levels"
     aria-label="Levels"
     items={List.filled_by(levels.size, number => number)}
-    selected={play.level_number}
+    selected={play.level_number else -1}
     on.select={play.open_level(value)}
   >
     view label(number) {

@@ -1,5 +1,7 @@
 // Steps that the page tests share. Places are given in tiles, as on a wide screen.
 import test_tabs { BrowserTab, TestColor, css, open_blank_tab, open_tab, wait }
+import ./rules/design { Design, mind_the_gap }
+import ./rules/links { code_of }
 
 pub fn bath() -> Text { css("#bath") }
 
@@ -51,3 +53,21 @@ pub fn stroke(tab: BrowserTab, tiles: [(Int, Int)]) {
 }
 
 pub fn pieces_left(tab: BrowserTab) -> List<Text> { tab.texts(css(".tool[id] small")) }
+
+pub fn score(tab: BrowserTab) -> List<Text> { tab.texts(css(".score h3, .score p")) }
+
+pub fn title(tab: BrowserTab) -> Text { tab.texts(css("hgroup h2"))[0] }
+
+// The waves on each card, of those guests that have a place.
+pub fn waves(tab: BrowserTab) -> List<Text> { tab.texts(css(".waves")) }
+
+pub fn saved_text(tab: BrowserTab) -> Text? { tab.stored(:local, "bathtub-harbor") }
+
+pub fn link_to(name: Str, design: Design = mind_the_gap()) -> Text { "/#{code_of(name, design)}" }
+
+// Opens a link in a new tab, as a friend would.
+pub fn open_at(link: Str, browser: Str = "tab") -> BrowserTab {
+  tab = open_tab(link, browser: browser)
+  tab.set_frame_rate(4)
+  tab
+}

@@ -1,25 +1,34 @@
-// The level that's being played, and the harbor that's being built in each.
+// The level or puzzle that's being played, and the harbor that's being built in each.
 import storage
 import ./rules/grid { Direction, Point, Tile }
 import ./rules/harbor { Refusal }
-import ./rules/levels { levels }
+import ./rules/levels { Level, free_play_number, levels }
+import ./rules/links { puzzle_in }
 import ./rules/progress { Progress }
+import ./rules/puzzle { Playable }
 import ./rules/rhythm { Rhythm }
 import ./rules/verdict { judge }
 import ./rules/workbench { Draft, Tool, Workbench }
 
-live saved = storage.slot("bathtub-harbor", Progress {}, on.outside_change: follow_other_tab())
+type Place = level(Int) | puzzle(Playable)
+
+// Each level has its own bench, and so its own Undo and Redo. `kept` is what's saved of it, as this
+// tab last saw it.
+data Desk { level: Level, kept: Draft, bench: Workbench }
+
+live saved = storage.slot("bathtub-harbor", Progress {}, on.outside_change: follow_save())
 pub live progress = @saved.value
 
-pub var level_number: Int = levels.find_where(each => each.id == @progress.last_level) else 0
-pub live level = levels[@level_number]
+var place = last_place()
+pub live level_number: Int? = if @place is :level(number) { number } else { none }
+pub live level = match @place {
+  :level(number) => levels[number]
+  :puzzle(puzzle) => puzzle.level
+}
 
-// What's saved of each level, as this tab last saw it.
-var kept = saved_drafts()
-
-// Each level has its own bench, and so its own Undo and Redo.
-var benches = @kept.map(draft => Workbench(draft.harbor, cleared: draft.cleared))
-pub live bench = @benches[@level_number]
+// A puzzle gets a desk when it's first shown, so those that are only listed cost nothing.
+var desks = Map.of(levels + [@level], each => (each.id, new_desk(each, @progress)))
+pub live bench = @desks[@level.id].bench
 pub live harbor = @bench.harbor
 pub live rhythm = if @level.is_free_play() { @progress.free_play_rhythm } else { @level.rhythm }
 
@@ -29,12 +38,46 @@ pub live out_of_reach = @verdict.out_of_reach()
 
 // Every page test checks these after each event.
 tested claim @verdict.harbor == @bench.harbor
-tested claim @bench.is_stroking() or saved_drafts() == @benches.map(each => each.draft())
+tested claim @bench.is_stroking()
+  or @desks.all((_, desk) => @progress.draft_in(desk.level) == desk.bench.draft())
+tested claim not @progress.has_forgotten(@level)
+
+fn last_place() -> Place {
+  id = @progress.last_level
+  if @progress.puzzles.has(id) and puzzle_in(id)?.playable() is some(puzzle) {
+    return :puzzle(puzzle)
+  }
+
+  :level(levels.find_where(each => each.id == id) else 0)
+}
+
+fn new_desk(played: Level, from: Progress) -> Desk {
+  kept = from.draft_in(played)
+  Desk { level: played, kept, bench: Workbench(kept.harbor, cleared: kept.cleared) }
+}
 
 pub fn open_level(number: Int) {
   if number == @level_number { return }
   release()
-  @level_number = number
+  @place = :level(number)
+  save()
+}
+
+// Returns false if the list has no room for it.
+pub fn add_puzzle(puzzle: Playable) -> Bool {
+  @saved.read_again()
+  if not @progress.has_room_for(puzzle) { return false }
+  @saved.change(it => it.add_puzzle(puzzle))
+  true
+}
+
+// This does nothing if the puzzle isn't in the list.
+pub fn open_puzzle(puzzle: Playable) {
+  release()
+  @saved.read_again()
+  if @progress.has_forgotten(puzzle.level) { return }
+  _ = @desks.get_or_insert(puzzle.level.id, new_desk(puzzle.level, @progress))
+  @place = :puzzle(puzzle)
   save()
 }
 
@@ -44,51 +87,50 @@ pub fn choose_rhythm(chosen: Rhythm) {
 }
 
 pub fn press(tool: Tool, tile: Tile, facing: Direction) -> Refusal? {
-  @benches[@level_number].press(tool, tile, facing)
+  @desks[@level.id].bench.press(tool, tile, facing)
 }
 
-pub fn drag(to: Point) { @benches[@level_number].drag(to) }
+pub fn drag(to: Point) { @desks[@level.id].bench.drag(to) }
 
 pub fn release() {
   if not @bench.is_stroking() { return }
-  @benches[@level_number].release()
+  @desks[@level.id].bench.release()
   save()
 }
 
 pub fn undo() {
-  @benches[@level_number].undo()
+  @desks[@level.id].bench.undo()
   save()
 }
 
 pub fn redo() {
-  @benches[@level_number].redo()
+  @desks[@level.id].bench.redo()
   save()
 }
 
 pub fn start_over() {
-  @benches[@level_number].start_over()
+  @desks[@level.id].bench.start_over()
   save()
 }
 
 // A tab that was asleep may have missed another's save, so it catches up before it writes.
 fn save() {
+  played = copy @level
   @saved.read_again()
-  (played, slid, judged, cleared) = (@level, @rhythm, @verdict, @bench.draft().cleared)
-  @saved.change(it => it.keep(played, slid, judged, cleared))
-  @kept[@level_number] = @progress.draft_in(played)
+  if @progress.has_forgotten(played) { return }
+  (slid, judged, cleared) = (@rhythm, @verdict, @bench.draft().cleared)
+  @saved.change(it => if not it.has_forgotten(played) { it.keep(played, slid, judged, cleared) })
+  kept = @progress.draft_in(played)
+  if edit @desks.get(played.id) is some(desk) { desk.kept = kept }
 }
 
 // A level that another tab changed gets a new bench, so Undo can't erase what was built there. The
 // rest keep their history, and any move that isn't saved yet.
-fn follow_other_tab() {
-  drafts = saved_drafts()
-  for number, draft in drafts {
-    if draft != @kept[number] {
-      @benches[number] = Workbench(draft.harbor, cleared: draft.cleared)
-    }
+fn follow_save() {
+  latest = copy @progress
+  if latest.has_forgotten(@level) { @place = :level(free_play_number) }
+  @desks.retain((_, desk) => not latest.has_forgotten(desk.level))
+  for _, edit desk in @desks {
+    if latest.draft_in(desk.level) != desk.kept { desk = new_desk(desk.level, latest) }
   }
-
-  @kept = drafts
 }
-
-fn saved_drafts() -> List<Draft> { levels.map(each => @progress.draft_in(each)) }

@@ -1,11 +1,9 @@
 import json
 import test_tabs { BrowserTab, css, wait }
-import ./helpers { look_of, open_game, open_with_saved, pieces_left, point_at, stroke }
+import ./helpers { look_of, open_game, open_with_saved, pieces_left, point_at, score, stroke }
 import ./rules/pieces { one }
 
 with test_tabs
-
-fn score(tab: BrowserTab) -> List<Text> { tab.texts(css(".score h3, .score p")) }
 
 test "solving a level leads on to the next, and making par earns a star that's kept" {
   tab = open_game()

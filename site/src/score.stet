@@ -23,8 +23,8 @@ pub view Score() {
       }
     </h3>
     <p>{tally(@used)}</p>
-    if @medal != :unsolved and play.level_number + 1 < levels.size {
-      <button class="primary" on.click={play.open_level(play.level_number + 1)}>
+    if @medal != :unsolved and play.level_number is some(number) and number + 1 < levels.size {
+      <button class="primary" on.click={play.open_level(number + 1)}>
         "Next bath"<Icon name={icons.arrow_right}/>
       </button>
     }

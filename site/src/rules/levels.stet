@@ -34,6 +34,8 @@ pub const levels: List<Level> = [
   free_play,
 ]
 
+pub const free_play_number = levels.size - 1
+
 const first_berth = Level {
   id: "first-berth",
   title: "Pip feels sick",
