@@ -147,10 +147,21 @@ aside { grid-area: guests; display: flex; flex-direction: column; gap: 8px }
 
 main > header > button { color: var(--ink) }
 main > header > button svg { width: 22px; height: 22px }
-dialog.help { width: min(42rem, 100vw - 2rem); max-width: none }
-.help header { display: flex; align-items: center; justify-content: space-between }
+dialog.help, dialog.puzzles { width: min(42rem, 100vw - 2rem); max-width: none }
+.help header, .puzzles header { display: flex; align-items: center; justify-content: space-between }
 .help .shortcuts { display: grid; grid-template-columns: repeat(auto-fit, minmax(15rem, 1fr)); column-gap: 2rem }
 .help li + li { margin-top: 6px }
+
+.puzzles-button { height: 40px; min-height: 0; margin-top: 2px; padding: 0 12px; border: 0; border-radius: 20px; background: white; box-shadow: var(--lip); font-weight: 700 }
+.puzzles-button.current { background: var(--ink); color: white }
+main > header > .puzzles-button svg { width: 16px; height: 16px }
+.puzzles li { flex-wrap: wrap; gap: 6px 8px }
+.puzzles .open { flex: 1 1 8rem; display: grid; justify-content: start; min-width: 0; min-height: 40px; text-align: start }
+.puzzles .name { font-weight: 700 }
+.link-field { width: 100%; font-size: 0.8rem }
+
+/* A puzzle's name is shown as it was typed, however that was. */
+.level > hgroup bdi, .puzzles .name, dialog.confirm h2 { white-space: pre-wrap; overflow-wrap: anywhere; tab-size: 1 }
 
 @media (max-width: 1000px) {
   .level { grid-template: "brief" "bath" "toys" "guests" / minmax(0, 1fr) }
@@ -167,6 +178,7 @@ dialog.help { width: min(42rem, 100vw - 2rem); max-width: none }
   h1 { font-size: 1.3rem }
   [role="tablist"] { gap: 3px; padding: 7px 5px 3px 0 }
   [role="tab"] { flex: 1 0 auto; min-width: 30px; height: 34px; min-height: 0; padding: 0 7px; font-size: 0.8rem }
+  .puzzles-button { gap: 4px; height: 34px; padding: 0 9px; font-size: 0.8rem }
 
   /* This stretches the first three rows to the foot of the screen, and the bath takes what's left of them. */
   .level::before { content: ""; grid-area: 1 / 1 / 4; height: calc(100dvh - var(--header-room)); pointer-events: none }
@@ -191,6 +203,7 @@ dialog.help { width: min(42rem, 100vw - 2rem); max-width: none }
 @media (max-width: 620px) {
   main > header { gap: 0 }
   main > header > button { margin-block: -6px }
+  .puzzles-button { height: 28px }
 
   .level {
     --header-room: 88px;

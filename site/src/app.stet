@@ -1,4 +1,5 @@
 import site
+import widgets/dialog
 import widgets/tabs
 import widgets/toasts
 import widgets/tooltips
@@ -7,9 +8,9 @@ import ./commands { Help }
 import ./guest_list { GuestList }
 import ./options { Options }
 import ./play
+import ./puzzle_list { Puzzles }
 import ./rules/levels { levels }
 import ./score { MedalBadge, Score }
-import ./sharing
 import ./sounds { BrowserSpeaker, Speaker }
 import ./toy_box { ToyBox }
 
@@ -24,6 +25,7 @@ view Page() {
     <header>
       <h1>"Bathtub Harbor"</h1>
       <LevelTabs/>
+      <Puzzles/>
       <Help/>
     </header>
     <tabs.Panel id="levels" class="level">
@@ -35,6 +37,7 @@ view Page() {
       <ToyBox/>
       <aside><GuestList/><Score/><Options/></aside>
     </tabs.Panel>
+    <dialog.ConfirmDialog/>
     <toasts.ToastList/>
     <tooltips.Tooltips/>
   </main>

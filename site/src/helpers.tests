@@ -65,6 +65,14 @@ pub fn saved_text(tab: BrowserTab) -> Text? { tab.stored(:local, "bathtub-harbor
 
 pub fn link_to(name: Str, design: Design = mind_the_gap()) -> Text { "/#{code_of(name, design)}" }
 
+// The name and par in each row of the list, which this opens and closes.
+pub fn listed(tab: BrowserTab) -> List<(Text, Text)> {
+  tab.click("Puzzles")
+  (names, pars) = (tab.texts(css(".puzzles .name")), tab.texts(css(".puzzles small")))
+  tab.click("Close")
+  List.filled_by(names.size, row => (names[row], pars[row]))
+}
+
 // Opens a link in a new tab, as a friend would.
 pub fn open_at(link: Str, browser: Str = "tab") -> BrowserTab {
   tab = open_tab(link, browser: browser)

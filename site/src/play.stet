@@ -2,7 +2,7 @@
 import storage
 import ./rules/grid { Direction, Point, Tile }
 import ./rules/harbor { Refusal }
-import ./rules/levels { Level, free_play_number, levels }
+import ./rules/levels { Level, free_play, free_play_number, levels }
 import ./rules/links { puzzle_in }
 import ./rules/progress { Progress }
 import ./rules/puzzle { Playable }
@@ -81,6 +81,18 @@ pub fn open_puzzle(puzzle: Playable) {
   save()
 }
 
+pub fn remove_puzzle(puzzle: Level) {
+  proved require puzzle.is_puzzle()
+
+  is_on_show = @level == puzzle
+  @saved.change(it => {
+    it.remove_puzzle(puzzle)
+    if is_on_show { it.last_level = free_play.id }
+  })
+
+  follow_save()
+}
+
 pub fn choose_rhythm(chosen: Rhythm) {
   @saved.change(it => it.free_play_rhythm = chosen)
   save()
@@ -124,6 +136,7 @@ fn save() {
   if edit @desks.get(played.id) is some(desk) { desk.kept = kept }
 }
 
+// A puzzle that was removed gives way to free play, and nothing is scored for that.
 // A level that another tab changed gets a new bench, so Undo can't erase what was built there. The
 // rest keep their history, and any move that isn't saved yet.
 fn follow_save() {

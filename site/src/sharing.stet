@@ -1,9 +1,11 @@
-// Opens the links that puzzles are sent as.
+// The links that puzzles are sent as, and how they're opened and copied.
+import browser
 import router
 import widgets/toasts
 import ./play
 import ./rules/links { puzzle_in }
 import ./rules/progress { most_puzzles }
+import ./rules/puzzle { Playable }
 
 // The code is taken out of the address at once. Otherwise a reload would open it again, even if the
 // puzzle had been left or removed, and a second visit to the same link would go unheard.
@@ -17,8 +19,7 @@ task hear_links {
 }
 
 pub fn open_link(code: Str) {
-  puzzle =
-    puzzle_in(code)?.playable() else return refuse("This link isn’t a puzzle that can be played.")
+  puzzle = checked(code) else return
   if not play.add_puzzle(puzzle) {
     return refuse("You have {most_puzzles} puzzles. Remove one, and open this link again.")
   }
@@ -26,4 +27,36 @@ pub fn open_link(code: Str) {
   play.open_puzzle(puzzle)
 }
 
+// Unlike a link, this doesn't bring back a puzzle that another tab has just removed.
+pub fn return_to(code: Str) { play.open_puzzle(checked(code) else return) }
+
+fn checked(code: Str) -> Playable? {
+  puzzle = puzzle_in(code)?.playable()
+  if puzzle is none { refuse("This link isn’t a puzzle that can be played.") }
+  puzzle
+}
+
 fn refuse(why: Str) { toasts.show(why, duration: 15s) }
+
+live game_address = window.origin + router.url.cut('#').0
+
+pub fn copy_link(code: Str) {
+  if await Clipboard.write("{@game_address}#{code}") {
+    toasts.show("Link copied.", kind: :success, duration: 3s)
+  } else {
+    toasts.show("This browser wouldn’t copy it. Select the link, and copy it yourself.")
+  }
+}
+
+pub view LinkField(code: Str) {
+  var field: HTMLInputElement? = none
+
+  <input
+    class="link-field"
+    aria-label="Link"
+    readonly
+    value="{@game_address}#{code}"
+    on.mount={@field = element}
+    on.focus={if @field is some(field) { field.select() }}
+  />
+}

@@ -1,6 +1,8 @@
 import json
 import test_tabs { BrowserTab, css, wait }
-import ./helpers { link_to, look_of, open_at, open_game, open_with_saved, pieces_left, point_at }
+import ./helpers {
+  link_to, listed, look_of, open_at, open_game, open_with_saved, pieces_left, point_at,
+}
 import ./helpers { saved_text, score, stroke, title, waves }
 import ./rules/design { Design, mind_the_gap }
 import ./rules/guests { pip }
@@ -49,6 +51,7 @@ test "a puzzle keeps its own harbor, Undo and best, and a reload stays where the
   expect title(tab) == "Pip feels sick"
   tab.visit(link_to("Mind the gap"))
   expect score(tab) == ["4 of 6 happy", "0 pieces used. Par is 4, for a star. Your best is 3."]
+  expect listed(tab) == [("Mind the gap", "Par 4")]
   tab.click("Undo")
   expect score(tab)[1].starts_with("3 pieces used.") and tab.is_disabled("Undo")
   tab.click("Free play")
@@ -81,7 +84,7 @@ test "a bad link changes nothing, whether or not the game is open" {
   }
 
   // The page wasn't loaded again, or this would have gone.
-  expect not tab.is_disabled("Undo")
+  expect not tab.is_disabled("Undo") and listed(tab).is_empty()
 }
 
 test "a link that comes in the middle of a drag keeps the wall, and builds nothing in the puzzle" {
@@ -111,6 +114,9 @@ test "a puzzle that isn't sound isn't shown, even if it's in the save" {
   code = link_to("Lazy gap", design: mind_the_gap(rhythm: :lazy))[2..]
   tab = open_with_saved(json.encode(Progress { last_level: code, puzzles: [code] }))
   expect title(tab) == "Pip feels sick"
+  tab.click("Puzzles")
+  tab.click(css(".open"))
+  expect title(tab) == "Pip feels sick" and tab.is_visible(unplayable)
 }
 
 test "the keys lead from a puzzle back to the levels" {
