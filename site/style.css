@@ -131,6 +131,14 @@ aside { grid-area: guests; display: flex; flex-direction: column; gap: 8px }
 .score.won { background: #fff6d6; box-shadow: var(--lip); animation: pop 0.45s }
 .score button { height: 40px; font-weight: 700 }
 
+.level.making { grid-template: "brief name guests" auto "bath bath guests" auto "toys toys guests" 1fr / minmax(0, 1fr) 300px 280px }
+.puzzle-name { grid-area: name; align-self: center; display: flex; align-items: center; gap: 8px; font-weight: 700 }
+.puzzle-name input { flex: 1; min-width: 0 }
+ul.tools { margin: 0; padding: 0; list-style: none }
+li.tool { display: flex; align-items: center; margin: 0; background: rgb(255 255 255 / 0.45); box-shadow: none; font-size: 0.875rem }
+.readiness { grid-template-columns: 1fr 1fr }
+.readiness :is(h3, p) { grid-column: 1 / -1 }
+
 .medal { display: grid; place-items: center; width: 22px; height: 22px; border: 2px solid white; border-radius: 50%; background: #14804f; color: white }
 .medal svg { width: 12px; height: 12px; stroke-width: 3.5 }
 .medal.gold { background: #ffc21f; color: #7a4d00 }

@@ -6,6 +6,8 @@ import widgets/tooltips
 import ./bath { Bath }
 import ./commands { Help }
 import ./guest_list { GuestList }
+import ./maker { Maker }
+import ./making
 import ./options { Options }
 import ./play
 import ./puzzle_list { Puzzles }
@@ -15,6 +17,9 @@ import ./sounds { BrowserSpeaker, Speaker }
 import ./toy_box { ToyBox }
 
 const config = site.Config { base: "./", wasm: ["site/src/rules/survey", "site/src/art/ripples"] }
+
+// Neither a puzzle nor the maker has a tab.
+const no_tab = -1
 
 with Speaker = BrowserSpeaker {}
 
@@ -28,14 +33,8 @@ view Page() {
       <Puzzles/>
       <Help/>
     </header>
-    <tabs.Panel id="levels" class="level">
-      <hgroup>
-        <h2><bdi>{play.level.title}</bdi></h2>
-        <p>{play.level.brief}</p>
-      </hgroup>
-      <Bath key={play.level.id}/>
-      <ToyBox/>
-      <aside><GuestList/><Score/><Options/></aside>
+    <tabs.Panel id="levels" class="level" class.making={making.is_open}>
+      if making.is_open { <Maker/> } else { <Game/> }
     </tabs.Panel>
     <dialog.ConfirmDialog/>
     <toasts.ToastList/>
@@ -43,13 +42,23 @@ view Page() {
   </main>
 }
 
+view Game() {
+  <hgroup>
+    <h2><bdi>{play.level.title}</bdi></h2>
+    <p>{play.level.brief}</p>
+  </hgroup>
+  <Bath key={play.level.id}/>
+  <ToyBox/>
+  <aside><GuestList/><Score/><Options/></aside>
+}
+
 view LevelTabs() {
   <tabs.Tabs
     id="levels"
     aria-label="Levels"
     items={List.filled_by(levels.size, number => number)}
-    selected={play.level_number else -1}
-    on.select={play.open_level(value)}
+    selected={if making.is_open { no_tab } else { play.level_number else no_tab }}
+    on.select={making.close(); play.open_level(value)}
   >
     view label(number) {
       if levels[number].is_free_play() { {levels[number].title} } else { "{number + 1}" }

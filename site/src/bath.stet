@@ -2,12 +2,13 @@
 import browser
 import ./art/bubbles { draw_bubbles }
 import ./art/fleet { draw_fleet, draw_frames, draw_tags }
-import ./art/overlays { draw_out_of_reach, draw_wave_map, draw_wave_numbers }
+import ./art/overlays { draw_looseness, draw_out_of_reach, draw_wave_map, draw_wave_numbers }
 import ./art/picture { draw_bath, draw_falling_pieces, draw_port }
-import ./art/preview { draw_preview }
+import ./art/preview { draw_cursor, draw_preview }
 import ./art/stage { Stage }
 import ./art/tub { new_easel }
 import ./hand
+import ./making
 import ./options
 import ./play
 import ./rules/grid { Tile }
@@ -17,19 +18,23 @@ import ./sounds
 // A hidden tab gets no frames, so the bath doesn't try to catch up on more than this.
 const longest_frame_seconds = 0.25
 
+live out_of_reach = making.shown_verdict.out_of_reach()
+
 pub view Bath() {
+  live deed: Text = if making.is_open { "loosen a piece or stick it down" } else { "place a piece" }
+
   <canvas
     id="bath"
     role="application"
     tabindex="0"
-    aria-label="The bath. Move with the arrow keys, and press Enter to place a piece."
+    aria-label="The bath. Move with the arrow keys, and press Enter to {@deed}."
     on.keydown={hand.key_down(event, is_on_end())}
     on.mount={await animate(element)}
     on.pointerdown={hand.pointer_down(event)}
     on.pointermove={hand.pointer_move(event)}
     on.pointerup={hand.pointer_up(event)}
     on.pointercancel={hand.pointer_up(event)}
-    on.blur={play.release()}
+    on.blur={hand.release()}
     on.pointerleave={hand.withdraw()}
     on.contextmenu.prevent={}
   ></canvas>
@@ -44,26 +49,33 @@ fn is_on_end() -> Bool {
 }
 
 fn describe(tile: Tile) -> Text {
-  what = match play.verdict.ground.at(tile) {
-    :water => "waves of {play.verdict.waves.at(tile)} mm"
+  what = match making.shown_verdict.ground.at(tile) {
+    :water => "waves of {making.shown_verdict.waves.at(tile)} mm"
     :quay => "quay"
     :sponge => "sponge"
     :deck => "jetty"
   }
 
-  "Column {tile.x + 1}, row {tile.y + 1}: {what}."
+  "Column {tile.x + 1}, row {tile.y + 1}: {what}{looseness_at(tile)}."
+}
+
+fn looseness_at(tile: Tile) -> Text {
+  if not making.is_open { return "" }
+  harbor = making.shown_verdict.harbor
+  piece = harbor.piece_at(tile) else return ""
+  if harbor.placed.has(piece) { ", loose" } else { ", stuck down" }
 }
 
 fn animate(canvas: HTMLCanvasElement) {
   pen = canvas.get_context("2d") else return
   easel = new_easel()
-  var scene = Scene(play.rhythm, play.verdict)
+  var scene = Scene(making.shown_rhythm, making.shown_verdict)
   var last_frame = await Window.next_frame()
   loop {
     now = await Window.next_frame()
     seconds = min((now - last_frame) / 1000.0, longest_frame_seconds)
     last_frame = now
-    if scene.verdict != play.verdict or scene.rhythm != play.rhythm { show_change(edit scene) }
+    if scene.verdict != making.shown_verdict or scene.rhythm != making.shown_rhythm { show_change(edit scene) }
     if options.is_rolling { scene.roll_waves(seconds) }
     scene.advance(seconds)
     paint(pen, easel, fit(canvas), scene)
@@ -71,30 +83,38 @@ fn animate(canvas: HTMLCanvasElement) {
 }
 
 fn show_change(edit scene: Scene) {
-  if play.harbor.placed.size < scene.verdict.harbor.placed.size {
+  if making.shown_verdict.harbor.placed.size < scene.verdict.harbor.placed.size {
     sounds.slurp()
   } else {
     sounds.plop()
   }
 
-  if play.verdict.is_everyone_happy() and not scene.verdict.is_everyone_happy() {
+  if making.shown_verdict.is_everyone_happy() and not scene.verdict.is_everyone_happy() {
     sounds.fanfare()
     scene.solved_at = scene.seconds
   }
 
-  scene.rebuild(play.rhythm, play.verdict)
+  scene.rebuild(making.shown_rhythm, making.shown_verdict)
 }
 
 fn paint(pen: CanvasRenderingContext2D, easel: OffscreenCanvas, stage: Stage, scene: Scene) {
   stage.begin(pen)
   draw_bath(pen, easel, scene)
   if options.shows_wave_map { draw_wave_map(pen, scene.verdict) }
-  draw_out_of_reach(pen, play.out_of_reach)
+  draw_out_of_reach(pen, @out_of_reach)
   draw_port(pen, scene)
+  if making.is_open { draw_looseness(pen, scene.verdict.harbor) }
   if options.shows_wave_map { draw_frames(pen, scene) }
   draw_fleet(pen, scene)
   draw_falling_pieces(pen, scene)
-  if hand.over is some(tile) { draw_preview(pen, play.bench, hand.tool, tile, hand.facing) }
+  if hand.over is some(tile) {
+    if making.is_open {
+      draw_cursor(pen, scene.verdict.harbor, tile)
+    } else {
+      draw_preview(pen, play.bench, hand.tool, tile, hand.facing)
+    }
+  }
+
   if not options.shows_wave_map { draw_tags(pen, stage, scene) }
   if scene.solved_at is some(moment) { draw_bubbles(pen, scene.seconds - moment) }
   if options.shows_wave_map { draw_wave_numbers(pen, stage, scene.verdict) }

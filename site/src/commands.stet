@@ -3,6 +3,7 @@ import icons { Icon }
 import widgets/dialog
 import widgets/shortcuts { Command }
 import ./hand
+import ./making
 import ./options
 import ./play
 import ./rules/workbench { Tool }
@@ -29,6 +30,9 @@ var shows_help = false
 
 pub fn hear(event: KeyEvent) {
   deed = @listener.press(event, @commands) else return
+
+  // The keys for building would change free play behind the maker's back.
+  if making.is_open and deed is not :wave_map | :help { return }
   match deed {
     :hold(tool) => hand.choose(tool)
     :turn => hand.turn()

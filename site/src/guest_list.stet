@@ -1,12 +1,12 @@
 // A card for each guest, which says how it's getting on and what it wants.
 import browser
 import ./art/toys { draw_portrait }
-import ./play
+import ./making
 import ./rules/guests { Stay }
 
 pub view GuestList() {
   <ol class="guests" aria-label="Guests, in the order that they choose">
-    for stay in play.verdict.stays key stay.guest.name { <GuestCard stay={stay}/> }
+    for stay in making.shown_verdict.stays key stay.guest.name { <GuestCard stay={stay}/> }
   </ol>
 }
 

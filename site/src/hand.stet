@@ -1,6 +1,7 @@
 // What the player is holding, and where over the bath it is.
 import widgets/toasts
 import ./art/stage { Stage }
+import ./making
 import ./play
 import ./rules/grid { Direction, Point, Tile }
 import ./rules/harbor { Refusal }
@@ -27,6 +28,7 @@ pub var over: Tile? = none
 
 // The pointer that began the latest stroke.
 var pointer = 0
+live is_stroking = play.bench.is_stroking() or making.is_stroking
 
 pub fn choose(wanted: Tool) { @chosen = wanted }
 
@@ -45,16 +47,19 @@ pub fn pointer_move(event: PointerEvent) {
   if is_another_finger(event) { return }
   under = point_under(event) else return
   @over = under.tile()
-  if play.bench.is_stroking() { play.drag(under) }
+  if not @is_stroking { return }
+  if making.is_open { making.drag(under) } else { play.drag(under) }
 }
 
 pub fn pointer_up(event: PointerEvent) {
-  if not is_another_finger(event) { play.release() }
+  if not is_another_finger(event) { release() }
 }
 
-fn is_another_finger(event: PointerEvent) -> Bool {
-  play.bench.is_stroking() and event.id != @pointer
+pub fn release() {
+  if making.is_open { making.release() } else { play.release() }
 }
+
+fn is_another_finger(event: PointerEvent) -> Bool { @is_stroking and event.id != @pointer }
 
 pub fn withdraw() { @over = none }
 
@@ -67,7 +72,7 @@ pub fn key_down(event: KeyEvent, is_on_end: Bool) {
     "ArrowRight" => step(if is_on_end { :north } else { :east })
     "ArrowDown" => step(if is_on_end { :east } else { :south })
     "Enter" | " " => if not event.repeat { tap(@tool) }
-    "Delete" | "Backspace" => if not event.repeat { tap(:lift) }
+    "Delete" | "Backspace" => if not event.repeat and not making.is_open { tap(:lift) }
     else => return
   }
 
@@ -81,7 +86,7 @@ fn step(direction: Direction) {
 fn tap(held: Tool) {
   if @over is some(tile) {
     press(held, tile)
-    play.release()
+    release()
   } else {
     @over = cursor_start
   }
@@ -92,6 +97,7 @@ fn point_under(event: PointerEvent) -> Point? {
 }
 
 fn press(held: Tool, tile: Tile) {
+  if making.is_open { return making.press(tile) }
   if play.press(held, tile, @facing) is some(refusal) {
     toasts.show(explain(refusal), duration: 3s)
   }

@@ -1,5 +1,6 @@
 // The switches for how the bath looks and sounds, and for how the bather slides in free play.
 import storage
+import ./making
 import ./play
 import ./rules/rhythm { Rhythm }
 
@@ -19,7 +20,7 @@ pub view Options() {
       <input type="checkbox" role="switch" checked={@has_sound} on.change={@sound.set(checked)}/>
       "Sound"
     </label>
-    if play.level.is_free_play() {
+    if play.level.is_free_play() and not making.is_open {
       <div class="segmented" role="group" aria-label="How the bather slides">
         for rhythm in Rhythm.all {
           <button

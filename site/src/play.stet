@@ -34,7 +34,6 @@ pub live rhythm = if @level.is_free_play() { @progress.free_play_rhythm } else {
 
 // This follows the harbor, so the waves are run again after every change to it.
 pub live verdict = judge(@harbor, @rhythm, @level.guests)
-pub live out_of_reach = @verdict.out_of_reach()
 
 // Every page test checks these after each event.
 tested claim @verdict.harbor == @bench.harbor

@@ -1,5 +1,6 @@
-// How the level is going, and the way on to the next one.
+// How the level is going, and the way on to the next one, or to making a puzzle.
 import icons { Icon }
+import ./making
 import ./play
 import ./rules/levels { levels }
 import ./rules/progress { Medal, medal_for }
@@ -27,6 +28,9 @@ pub view Score() {
       <button class="primary" on.click={play.open_level(number + 1)}>
         "Next bath"<Icon name={icons.arrow_right}/>
       </button>
+    }
+    if play.level.is_free_play() {
+      <button id="make" on.click={making.open(); Window.focus("bath")}>"Make a puzzle"</button>
     }
   </section>
 }

@@ -2,6 +2,7 @@
 import browser
 import router
 import widgets/toasts
+import ./making
 import ./play
 import ./rules/links { puzzle_in }
 import ./rules/progress { most_puzzles }
@@ -24,11 +25,16 @@ pub fn open_link(code: Str) {
     return refuse("You have {most_puzzles} puzzles. Remove one, and open this link again.")
   }
 
-  play.open_puzzle(puzzle)
+  show(puzzle)
 }
 
 // Unlike a link, this doesn't bring back a puzzle that another tab has just removed.
-pub fn return_to(code: Str) { play.open_puzzle(checked(code) else return) }
+pub fn return_to(code: Str) { show(checked(code) else return) }
+
+fn show(puzzle: Playable) {
+  making.close()
+  play.open_puzzle(puzzle)
+}
 
 fn checked(code: Str) -> Playable? {
   puzzle = puzzle_in(code)?.playable()

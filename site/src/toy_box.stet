@@ -63,14 +63,13 @@ view PieceButton(kind: Kind) {
     data-tip={purpose(kind)}
     on.click={hand.choose(:build(kind))}
   >
-    <canvas
-      width="96"
-      height="96"
-      aria-hidden="true"
-      on.mount={draw_sample(element, kind)}
-    ></canvas>
+    <Sample kind={kind}/>
     <span>"{kind.label} "<small>"{play.harbor.left(kind)} left"</small></span>
   </button>
+}
+
+pub view Sample(kind: Kind) {
+  <canvas width="96" height="96" aria-hidden="true" on.mount={draw_sample(element, kind)}></canvas>
 }
 
 table purpose(kind: Kind) -> Str {

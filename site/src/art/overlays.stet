@@ -1,8 +1,9 @@
-// What the judging found, laid over the water.
+// What the judging found, and what a puzzle's maker chose, laid over the bath.
 import browser
 import ../rules/grid { Tile, all_tiles, first_open_column }
+import ../rules/harbor { Harbor }
 import ../rules/verdict { Verdict }
-import ./shapes { Pen, ink, outline, placed_at, slab, write }
+import ./shapes { Pen, disc, ink, line, outline, placed_at, slab, write }
 import ./stage { Stage }
 
 pub fn draw_wave_map(pen: Pen, verdict: Verdict) {
@@ -57,4 +58,23 @@ pub fn draw_out_of_reach(pen: Pen, tiles: [Tile]) {
   }
 
   outline(pen, 0.07, "rgb(23 56 74 / 0.25)")
+}
+
+// A stuck piece is grayed and screwed down. A loose one keeps its colors, and is ringed in white.
+pub fn draw_looseness(pen: Pen, harbor: Harbor) {
+  for fixture in harbor.fixtures {
+    body = fixture.body()
+    (x, y) = body.middle()
+    slab(pen, F64(body.x), F64(body.y), F64(body.width), F64(body.height), 0.1, "rgb(88 104 116 / 0.62)")
+    disc(pen, x, y, 0.17, "#d5dde2")
+    line(pen, (x - 0.08, y + 0.08), (x + 0.08, y - 0.08), 0.06, ink)
+  }
+
+  for piece in harbor.placed {
+    body = piece.body()
+    pen.begin_path()
+    pen.round_rect(body.x, body.y, body.width, body.height, 0.25)
+    outline(pen, 0.24, "#14804f")
+    outline(pen, 0.12, "#ffffff")
+  }
 }

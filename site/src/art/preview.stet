@@ -1,22 +1,15 @@
 // Shows what a press would do, before it's made.
 import browser
 import ../rules/grid { Area, Direction, Tile }
+import ../rules/harbor { Harbor }
 import ../rules/pieces { Piece }
 import ../rules/workbench { Tool, Workbench, fitted }
 import ./port { at_piece, draw_piece }
 import ./shapes { Pen, ink, outline }
 
 pub fn draw_preview(pen: Pen, bench: Workbench, tool: Tool, tile: Tile, facing: Direction) {
-  if bench.harbor.piece_at(tile) is some(there) {
-    draw_frame(pen, there.footprint(), "#ffffff")
-    return
-  }
-
-  :build(kind) = tool else {
-    draw_frame(pen, tile.square(1), "#ffffff")
-    return
-  }
-
+  if bench.harbor.piece_at(tile) is not none { return draw_cursor(pen, bench.harbor, tile) }
+  :build(kind) = tool else return draw_cursor(pen, bench.harbor, tile)
   piece = fitted(bench.harbor, Piece { kind, tile, facing })
   is_allowed = bench.harbor.refusal(piece) is none
   at_piece(pen, piece, 0.0, () => {
@@ -25,6 +18,11 @@ pub fn draw_preview(pen: Pen, bench: Workbench, tool: Tool, tile: Tile, facing: 
   })
 
   draw_frame(pen, piece.footprint(), if is_allowed { "#ffffff" } else { "#ff5a5a" })
+}
+
+// Frames the piece that's at a tile, or else the tile.
+pub fn draw_cursor(pen: Pen, harbor: Harbor, tile: Tile) {
+  draw_frame(pen, harbor.piece_at(tile)?.footprint() else tile.square(1), "#ffffff")
 }
 
 fn draw_frame(pen: Pen, area: Area, color: Str) {

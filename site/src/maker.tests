@@ -1,0 +1,150 @@
+import test_tabs { BrowserTab, css, wait }
+import ./helpers { bath, color_at, link_to, listed, open_at, open_game, pieces_left, pixel_of }
+import ./helpers { saved_text, score, stroke, title, waves }
+import ./rules/design { mind_the_gap }
+
+with test_tabs
+
+const already_solved = "It’s already solved. Loosen more pieces."
+const unhappy = "Your answer must please every guest."
+const ready = "It’s ready to send!"
+
+fn open_free_play() -> BrowserTab {
+  tab = open_game()
+  tab.click("Free play")
+  tab
+}
+
+fn toy_box(tab: BrowserTab) -> List<Text> { tab.texts(css("li.tool small")) }
+
+fn can_send(tab: BrowserTab) -> Bool {
+  has_link = tab.is_visible("Link")
+  expect tab.is_enabled("Try it") == has_link and tab.is_enabled("Copy link") == has_link
+  has_link
+}
+
+// The link that's shown, from its path on.
+fn link_in(tab: BrowserTab) -> Text { "/" + (tab.value("Link").cut_last('/').1 else "") }
+
+fn make_the_gap() -> BrowserTab {
+  tab = open_free_play()
+  tab.click(css("#tool-dinghy_jetty"))
+  stroke(tab, [(20, 9)])
+  tab.click("Make a puzzle")
+  expect score(tab) == ["Give it a name.", "Par is 0."] and not can_send(tab)
+  tab.type("Name", "Mind the gap")
+  expect score(tab)[0] == already_solved and not can_send(tab)
+  stroke(tab, [(20, 9)])
+  stroke(tab, [(13, 8), (13, 10)])
+  expect score(tab) == [ready, "Par is 4."] and can_send(tab)
+  tab
+}
+
+test "a puzzle is made and its link copied, and free play is left as it was" {
+  set_time_limit(3m)
+  tab = make_the_gap()
+  expect toy_box(tab) == ["× 6", "× 0", "× 1", "× 0", "× 0"] and tab.count(css(".guest.happy")) == 6
+  tab.click("Copy link")
+  expect tab.copied() == tab.value("Link") and link_in(tab) == link_to("Mind the gap")
+  friend = open_at(link_in(tab), browser: "friend")
+  expect score(friend) == ["4 of 6 happy", "0 pieces used. Par is 4, for a star."]
+
+  tab.click("Back to free play")
+  expect score(tab) == ["Everyone’s happy!", "59 pieces used. Your best on Steady is 59."]
+  tab.click("Undo")
+  expect score(tab)[1].starts_with("58 pieces") and tab.is_disabled("Undo")
+  expect listed(tab).is_empty()
+}
+
+test "going back keeps the name and the loose pieces, and takes up the new rhythm" {
+  set_time_limit(3m)
+  tab = make_the_gap()
+  expect not tab.is_visible("Lazy")
+  tab.click("Back to free play")
+  tab.click("Lazy")
+  tab.click("Make a puzzle")
+  expect tab.value("Name") == "Mind the gap" and score(tab) == [unhappy, "Par is 4."]
+  expect not can_send(tab)
+  tab.click(css("[role=tab]:last-child"))
+  tab.click("Giddy")
+  tab.click("Make a puzzle")
+  expect link_in(tab) == link_to("Mind the gap", design: mind_the_gap(rhythm: :giddy))
+  tab.click("Try it")
+  expect title(tab) == "Mind the gap" and score(tab)[0] == "4 of 6 happy"
+  expect pieces_left(tab) == ["6 left", "1 left"] and listed(tab) == [("Mind the gap", "Par 4")]
+}
+
+test "a name that's blank or too long is no name, and any other is sent trimmed" {
+  set_time_limit(3m)
+  tab = make_the_gap()
+  tab.type("Name", "  ")
+  expect score(tab) == ["Give it a name.", "Par is 4."]
+  tab.type("Name", "🦆".repeat(41))
+  expect score(tab) == ["Give it a name.", "Par is 4. The name is 1 character too long."]
+  expect not can_send(tab)
+  tab.type("Name", " {"🦆".repeat(40)} ")
+  expect link_in(tab) == link_to("🦆".repeat(40))
+}
+
+test "the keys loosen a piece, and no key or button changes free play meanwhile" {
+  set_time_limit(3m)
+  tab = open_free_play()
+  stroke(tab, [(18, 6)])
+  stroke(tab, [(18, 7)])
+  tab.click("Undo")
+  before = saved_text(tab)
+  tab.press_in("Make a puzzle", "enter")
+  expect tab.is_focused(bath())
+
+  // The first arrow only shows the cursor, at (15, 6).
+  for key in ["down", "left", "left", "down", "down"] { tab.press(key) }
+  expect tab.texts(css("#cursor")) == ["Column 14, row 9: quay, stuck down."]
+  for key in ["enter", "delete", "ctrl+z", "ctrl+shift+z", "l"] {
+    tab.press(key)
+    expect tab.texts(css("#cursor")) == ["Column 14, row 9: quay, loose."]
+    expect saved_text(tab) == before
+  }
+
+  helpers.point_at(tab, 13, 9)
+  tab.right_click(bath())
+  tab.press_in("Back to free play", "enter")
+  expect tab.is_focused("Make a puzzle") and saved_text(tab) == before
+  expect tab.is_enabled("Undo") and tab.is_enabled("Redo")
+}
+
+test "one finger loosens what it crosses, and loose pieces look unlike stuck ones" {
+  set_time_limit(3m)
+  tab = open_free_play()
+  tab.click("Make a puzzle")
+  (from, to, other) = (pixel_of(tab, 20.5, 0.5), pixel_of(tab, 21.5, 0.5), pixel_of(tab, 23.5, 6.5))
+  tab.finger_down(bath(), from.0, from.1)
+  tab.finger_down(bath(), other.0, other.1, finger: 2)
+  tab.finger_move(bath(), to.0, to.1)
+  tab.cancel_touch()
+  expect toy_box(tab)[..2] == ["× 2", "× 2"]
+  wait(1s)
+  for (loose, stuck) in [(20.3, 18.3), (21.3, 23.3)] {
+    expect color_at(tab, loose, 0.2).r > color_at(tab, stuck, 0.2).r + 70
+  }
+}
+
+test "another tab's work in free play doesn't change a puzzle that's being made" {
+  set_time_limit(3m)
+  (maker, other) = (make_the_gap(), open_game())
+  before = waves(maker)
+  other.click("Lazy")
+  other.click("Start over")
+  wait(250ms)
+  expect link_in(maker) == link_to("Mind the gap") and waves(maker) == before
+  maker.click("2")
+  expect title(maker) == "The innocent basin"
+}
+
+test "a good link takes the maker's place, and a bad one leaves it open" {
+  tab = open_free_play()
+  tab.click("Make a puzzle")
+  tab.visit("/#puzzle-")
+  expect title(tab) == "Make a puzzle"
+  tab.visit(link_to("Mind the gap"))
+  expect title(tab) == "Mind the gap" and not tab.is_visible("Make a puzzle")
+}

@@ -1,0 +1,47 @@
+// The puzzle that's being made. None of it is saved, and it lasts until the page is closed.
+import ./play
+import ./rules/design { Flaw }
+import ./rules/grid { Point, Tile }
+import ./rules/links { code_for }
+import ./rules/puzzle { Puzzle, name_from }
+import ./rules/sketch { Sketch }
+
+pub var is_open = false
+pub var typed_name = ""
+var sketch = Sketch()
+
+pub live design = @sketch.design()
+pub live is_stroking = @sketch.is_stroking()
+
+// While a puzzle is being made, the canvas and the cards show it with its answer in place.
+pub live shown_verdict = if @is_open { @design.verdict_on(@design.solution()) } else { play.verdict }
+pub live shown_rhythm = if @is_open { @design.rhythm } else { play.rhythm }
+
+// This is apart from the name, so that typing doesn't run the waves again.
+live design_flaw = @design.flaw()
+pub live flaw: Flaw? = if name_from(@typed_name) is none { :no_name } else { @design_flaw }
+
+// Only a sound puzzle has a code.
+pub live code: Text? = if @flaw is none and name_from(@typed_name) is some(name) {
+  code_for(Puzzle { name, design: @design })
+} else {
+  none
+}
+
+tested claim not @is_open or play.level.is_free_play()
+
+pub fn open() {
+  play.release()
+  @sketch.start_from(play.harbor, play.rhythm)
+  @is_open = true
+}
+
+pub fn close() {
+  @sketch.release()
+  @is_open = false
+}
+
+pub fn set_name(typed: Str) { @typed_name = typed }
+pub fn press(tile: Tile) { @sketch.press(tile) }
+pub fn drag(to: Point) { @sketch.drag(to) }
+pub fn release() { @sketch.release() }
