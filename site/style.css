@@ -131,11 +131,19 @@ aside { grid-area: guests; display: flex; flex-direction: column; gap: 8px }
 .score.won { background: #fff6d6; box-shadow: var(--lip); animation: pop 0.45s }
 .score button { height: 40px; font-weight: 700 }
 
-.level.making { grid-template: "brief name guests" auto "bath bath guests" auto "toys toys guests" 1fr / minmax(0, 1fr) 300px 280px }
+.level.making { grid-template: "brief name guests" auto "bath bath guests" auto "toys toys guests" 1fr / minmax(0, 1fr) 280px 304px }
 .puzzle-name { grid-area: name; align-self: center; display: flex; align-items: center; gap: 8px; font-weight: 700 }
 .puzzle-name input { flex: 1; min-width: 0 }
 ul.tools { margin: 0; padding: 0; list-style: none }
 li.tool { display: flex; align-items: center; margin: 0; background: rgb(255 255 255 / 0.45); box-shadow: none; font-size: 0.875rem }
+.invitations { display: grid; grid-template-columns: repeat(3, 1fr); gap: 0 4px; margin: 0; padding: 8px 14px; border: 0; border-radius: 16px; background: rgb(255 255 255 / 0.65) }
+.invitations legend { float: left; grid-column: 1 / -1; margin: 0 0 2px; padding: 0; color: var(--soft-ink); font-size: 0.8rem; font-weight: 400 }
+.invitations label { align-content: center; align-items: center; gap: 5px; min-height: 32px; margin: 0; font-size: 0.8rem; font-weight: 700 }
+.making .guests { align-items: start }
+.sortable { gap: 6px }
+.sortable-row { gap: 0; padding: 0 0 0 4px; border: 0; border-radius: 16px }
+.sortable-row .guest { flex: 1; grid-template-columns: 40px 1fr; gap: 7px; padding: 4px 10px 4px 0; background: none; box-shadow: none }
+.sortable-row .guest canvas { width: 40px; height: 40px }
 .readiness { grid-template-columns: 1fr 1fr }
 .readiness :is(h3, p) { grid-column: 1 / -1 }
 

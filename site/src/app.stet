@@ -58,7 +58,10 @@ view LevelTabs() {
     aria-label="Levels"
     items={List.filled_by(levels.size, number => number)}
     selected={if making.is_open { no_tab } else { play.level_number else no_tab }}
-    on.select={making.close(); play.open_level(value)}
+    on.select={
+      making.close()
+      play.open_level(value)
+    }
   >
     view label(number) {
       if levels[number].is_free_play() { {levels[number].title} } else { "{number + 1}" }

@@ -75,7 +75,10 @@ fn animate(canvas: HTMLCanvasElement) {
     now = await Window.next_frame()
     seconds = min((now - last_frame) / 1000.0, longest_frame_seconds)
     last_frame = now
-    if scene.verdict != making.shown_verdict or scene.rhythm != making.shown_rhythm { show_change(edit scene) }
+    if scene.verdict != making.shown_verdict or scene.rhythm != making.shown_rhythm {
+      show_change(edit scene)
+    }
+
     if options.is_rolling { scene.roll_waves(seconds) }
     scene.advance(seconds)
     paint(pen, easel, fit(canvas), scene)

@@ -1,35 +1,35 @@
 // A card for each guest, which says how it's getting on and what it wants.
 import browser
 import ./art/toys { draw_portrait }
-import ./making
+import ./play
 import ./rules/guests { Stay }
 
 pub view GuestList() {
   <ol class="guests" aria-label="Guests, in the order that they choose">
-    for stay in making.shown_verdict.stays key stay.guest.name { <GuestCard stay={stay}/> }
+    for stay in play.verdict.stays_of(play.level.guests) key stay.guest.name {
+      <li class="guest" class.happy={stay.is_happy()}><GuestCard stay={stay}/></li>
+    }
   </ol>
 }
 
-view GuestCard(stay: Stay) {
+pub view GuestCard(stay: Stay) {
   live guest = stay.guest
 
-  <li class="guest" class.happy={stay.is_happy()}>
-    <canvas
-      width="112"
-      height="112"
-      aria-hidden="true"
-      key={stay.mood()}
-      on.mount={draw_portrait(element, stay)}
-    ></canvas>
-    <div>
-      <h3>"{@guest.name} "<small>"the {@guest.toy.name}"</small></h3>
-      if stay.outcome is :settled(_, waves) {
-        <strong class="waves">"{waves} mm"</strong>
-        <Gauge waves={waves} wish={@guest.wish} wants_more={@guest.toy == :surfer}/>
-      }
-      <p>{describe(stay)}</p>
-    </div>
-  </li>
+  <canvas
+    width="112"
+    height="112"
+    aria-hidden="true"
+    key={stay.mood()}
+    on.mount={draw_portrait(element, stay)}
+  ></canvas>
+  <div>
+    <h3>"{@guest.name} "<small>"the {@guest.toy.name}"</small></h3>
+    if stay.outcome is :settled(_, waves) {
+      <strong class="waves">"{waves} mm"</strong>
+      <Gauge waves={waves} wish={@guest.wish} wants_more={@guest.toy == :surfer}/>
+    }
+    <p>{describe(stay)}</p>
+  </div>
 }
 
 // The shaded part of the gauge is where the guest wants the waves to be.

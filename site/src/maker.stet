@@ -1,11 +1,13 @@
 // What's round the bath while a puzzle is being made.
 import icons { Icon }
 import unicode
+import extra/sortable { Sortable }
 import ./bath { Bath }
-import ./guest_list { GuestList }
+import ./guest_list { GuestCard }
 import ./making
 import ./options { Options }
 import ./rules/design { Flaw }
+import ./rules/levels { whole_fleet }
 import ./rules/pieces { Kind }
 import ./rules/puzzle { longest_name }
 import ./sharing { LinkField }
@@ -17,9 +19,7 @@ live excess = unicode.trim(making.typed_name).char_count() - longest_name
 pub view Maker() {
   <hgroup>
     <h2>"Make a puzzle"</h2>
-    <p>
-      "Press or drag to loosen pieces for a friend to put in. The rest stay stuck down."
-    </p>
+    <p>"Press or drag to loosen pieces for a friend to put in. The rest stay stuck down."</p>
   </hgroup>
   <NameField/>
   <Bath key={making.design.guests}/>
@@ -27,7 +27,7 @@ pub view Maker() {
   <aside>
     <Readiness/>
     if making.code is some(code) { <LinkField code={code}/> }
-    <GuestList/>
+    <Invitations/>
     <Options/>
   </aside>
 }
@@ -68,6 +68,35 @@ view PuzzleToyBox() {
       <Icon name={icons.arrow_left}/><span>"Back"</span>
     </button>
   </div>
+}
+
+view Invitations() {
+  <section class="guests" aria-label="Guests">
+    <fieldset class="invitations">
+      <legend>"Invite guests, and put them in order"</legend>
+      for guest in whole_fleet key guest.name {
+        <label>
+          <input
+            type="checkbox"
+            checked={making.design.guests.has(guest)}
+            on.change={making.invite(guest, checked)}
+          />
+          {guest.name}
+        </label>
+      }
+    </fieldset>
+    <Sortable
+      items={making.shown_verdict.stays_of(making.design.guests)}
+      id={stay => stay.guest.name}
+      name={stay => stay.guest.name}
+      label="Guests, in the order that they choose"
+      on.move={making.move_guest(value)}
+    >
+      view row(stay) {
+        <div class="guest" class.happy={stay.is_happy()}><GuestCard stay={stay}/></div>
+      }
+    </Sortable>
+  </section>
 }
 
 view Readiness() {

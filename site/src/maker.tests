@@ -2,6 +2,7 @@ import test_tabs { BrowserTab, css, wait }
 import ./helpers { bath, color_at, link_to, listed, open_at, open_game, pieces_left, pixel_of }
 import ./helpers { saved_text, score, stroke, title, waves }
 import ./rules/design { mind_the_gap }
+import ./rules/levels { whole_fleet }
 
 with test_tabs
 
@@ -147,4 +148,108 @@ test "a good link takes the maker's place, and a bad one leaves it open" {
   expect title(tab) == "Make a puzzle"
   tab.visit(link_to("Mind the gap"))
   expect title(tab) == "Mind the gap" and not tab.is_visible("Make a puzzle")
+}
+
+fn invite_only(tab: BrowserTab, names: [Str]) {
+  for guest in whole_fleet { tab.click(guest.name) }
+  expect score(tab)[0] == "Invite a guest." and tab.count(css(".guest")) == 0
+  for name in names { tab.click(name) }
+}
+
+fn make_from_the_port(names: [Str]) -> BrowserTab {
+  tab = open_free_play()
+  tab.click("Make a puzzle")
+  tab.type("Name", "The port")
+  invite_only(tab, names)
+  tab
+}
+
+fn guests(tab: BrowserTab) -> List<Text> {
+  tab.texts(css(".guest h3")).map(heading => "{heading.cut(' ').0}")
+}
+
+test "which jetties are loose settles a tie, for the maker and for the player" {
+  set_time_limit(3m)
+  tab = make_from_the_port(["Pip", "Tuck", "Duchess"])
+  dinghy_jetty = (19, 1)
+  tug_jetty = (14, 9)
+  for jetty in [dinghy_jetty, tug_jetty, dinghy_jetty] {
+    expect score(tab)[0] == unhappy and waves(tab) == ["8 mm", "10 mm"]
+    expect tab.texts(css(".guest p"))[2] == "Every berth that fits is taken."
+    stroke(tab, [jetty])
+  }
+
+  expect score(tab) == [ready, "Par is 1."] and waves(tab) == ["8 mm", "8 mm", "10 mm"]
+  tab.click("Try it")
+  expect score(tab)[0] == "2 of 3 happy" and waves(tab) == ["8 mm", "10 mm"]
+  expect tab.texts(css(".tool[id]")) == ["Tug jetty 1 left"]
+  stroke(tab, [(14, 9)])
+  expect pieces_left(tab) == ["0 left"]
+
+  tab.click("Free play")
+  tab.click("Make a puzzle")
+  expect guests(tab) == ["Pip", "Tuck", "Duchess"] and score(tab) == [ready, "Par is 1."]
+}
+
+test "the guests are put in order by the keys, by a drag or by taps" {
+  set_time_limit(3m)
+  tab = make_from_the_port(["Luna", "Kai"])
+  expect guests(tab) == ["Luna", "Kai"] and waves(tab) == ["104 mm", "67 mm"]
+  expect score(tab)[0] == unhappy
+  tab.focus("Move Kai")
+  for key in ["space", "up", "space"] { tab.press(key) }
+  expect guests(tab) == ["Kai", "Luna"] and waves(tab) == ["104 mm", "67 mm"]
+  expect score(tab)[0] == already_solved
+  wait(1s)
+  tab.drag("Move Kai", "Move Luna")
+  expect guests(tab) == ["Luna", "Kai"]
+  wait(1s)
+  tab.tap("Move Kai")
+  tab.tap("Move Luna")
+  expect guests(tab) == ["Kai", "Luna"]
+}
+
+test "a puzzle's cards are in its maker's order, even with a surfer ahead of a boat" {
+  set_time_limit(3m)
+  tab = make_from_the_port(["Kai", "Duchess"])
+  stroke(tab, [(15, 1)])
+  expect guests(tab) == ["Kai", "Duchess"] and waves(tab) == ["104 mm", "10 mm"]
+  tab.click("Try it")
+  expect guests(tab) == ["Kai", "Duchess"] and score(tab)[0] == "1 of 2 happy"
+}
+
+// The corners of a drag that goes up and down each of these columns in turn.
+fn sweep(from: Int, to: Int) -> List<(Int, Int)> {
+  var corners = List<(Int, Int)>()
+  for x in from..=to {
+    corners.extend(if x % 2 == 0 { [(x, 11), (x, 0)] } else { [(x, 0), (x, 11)] })
+  }
+
+  corners
+}
+
+test "a bath that's full of loose pieces makes a link, under a name that needs escaping" {
+  set_time_limit(5m)
+  name = "<b>Zoë’s</b> 100% wild & wet #1? 🦆"
+  tab = open_free_play()
+  tab.click("Start over")
+  stroke(tab, sweep(8, 15))
+  tab.click(css("#tool-sponge"))
+  stroke(tab, sweep(16, 23))
+  tab.click("Lift out")
+  stroke(tab, [(8, 5)])
+  tab.click("Make a puzzle")
+  tab.type("Name", name)
+  invite_only(tab, ["Luna"])
+  expect waves(tab) == ["83 mm"]
+  stroke(tab, sweep(8, 23))
+  link = link_in(tab)
+  expect link.size <= 1500
+  tab.close()
+
+  friend = open_at(link, browser: "friend")
+  expect title(friend) == name and listed(friend) == [(name, "Par 191")]
+  expect waves(friend) == ["29 mm"] and pieces_left(friend) == ["190 left", "192 left"]
+  expect score(friend) == ["0 of 1 happy", "0 pieces used. Par is 191, for a star."]
+  expect [8, 16].map(x => helpers.look_of(friend, x, 2)) == ["water", "water"]
 }

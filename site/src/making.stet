@@ -1,7 +1,9 @@
 // The puzzle that's being made. None of it is saved, and it lasts until the page is closed.
+import extra/sortable { Move }
 import ./play
 import ./rules/design { Flaw }
 import ./rules/grid { Point, Tile }
+import ./rules/guests { Guest }
 import ./rules/links { code_for }
 import ./rules/puzzle { Puzzle, name_from }
 import ./rules/sketch { Sketch }
@@ -14,7 +16,12 @@ pub live design = @sketch.design()
 pub live is_stroking = @sketch.is_stroking()
 
 // While a puzzle is being made, the canvas and the cards show it with its answer in place.
-pub live shown_verdict = if @is_open { @design.verdict_on(@design.solution()) } else { play.verdict }
+pub live shown_verdict = if @is_open {
+  @design.verdict_on(@design.solution())
+} else {
+  play.verdict
+}
+
 pub live shown_rhythm = if @is_open { @design.rhythm } else { play.rhythm }
 
 // This is apart from the name, so that typing doesn't run the waves again.
@@ -42,6 +49,14 @@ pub fn close() {
 }
 
 pub fn set_name(typed: Str) { @typed_name = typed }
+pub fn invite(guest: Guest, is_invited: Bool) { @sketch.invite(guest, is_invited) }
+
+pub fn move_guest(move: Move<Text>) {
+  var guests = copy @design.guests
+  move.apply(edit guests, guest => guest.name)
+  @sketch.put_in_order(guests)
+}
+
 pub fn press(tile: Tile) { @sketch.press(tile) }
 pub fn drag(to: Point) { @sketch.drag(to) }
 pub fn release() { @sketch.release() }

@@ -21,6 +21,7 @@ pub live progress = @saved.value
 
 var place = last_place()
 pub live level_number: Int? = if @place is :level(number) { number } else { none }
+
 pub live level = match @place {
   :level(number) => levels[number]
   :puzzle(puzzle) => puzzle.level
@@ -37,8 +38,10 @@ pub live verdict = judge(@harbor, @rhythm, @level.guests)
 
 // Every page test checks these after each event.
 tested claim @verdict.harbor == @bench.harbor
+
 tested claim @bench.is_stroking()
   or @desks.all((_, desk) => @progress.draft_in(desk.level) == desk.bench.draft())
+
 tested claim not @progress.has_forgotten(@level)
 
 fn last_place() -> Place {
@@ -52,7 +55,7 @@ fn last_place() -> Place {
 
 fn new_desk(played: Level, from: Progress) -> Desk {
   kept = from.draft_in(played)
-  Desk { level: played, kept, bench: Workbench(kept.harbor, cleared: kept.cleared) }
+  Desk { level: copy played, kept, bench: Workbench(kept.harbor, cleared: kept.cleared) }
 }
 
 pub fn open_level(number: Int) {

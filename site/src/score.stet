@@ -30,7 +30,15 @@ pub view Score() {
       </button>
     }
     if play.level.is_free_play() {
-      <button id="make" on.click={making.open(); Window.focus("bath")}>"Make a puzzle"</button>
+      <button
+        id="make"
+        on.click={
+          making.open()
+          Window.focus("bath")
+        }
+      >
+        "Make a puzzle"
+      </button>
     }
   </section>
 }

@@ -65,7 +65,15 @@ pub fn draw_looseness(pen: Pen, harbor: Harbor) {
   for fixture in harbor.fixtures {
     body = fixture.body()
     (x, y) = body.middle()
-    slab(pen, F64(body.x), F64(body.y), F64(body.width), F64(body.height), 0.1, "rgb(88 104 116 / 0.62)")
+    slab(
+      pen,
+      F64(body.x),
+      F64(body.y),
+      F64(body.width),
+      F64(body.height),
+      0.1,
+      "rgb(88 104 116 / 0.62)",
+    )
     disc(pen, x, y, 0.17, "#d5dde2")
     line(pen, (x - 0.08, y + 0.08), (x + 0.08, y - 0.08), 0.06, ink)
   }

@@ -10,10 +10,11 @@ import ./verdict { judge }
 pub const longest_name = 40
 
 // A text field can't hold a line break, so no maker could have typed one.
-pub type Name = Text where 1 <= it.char_count() <= longest_name
-  and unicode.trim(it) == it
-  and not it.has('\n')
-  and not it.has('\r')
+pub type Name = Text
+  where 1 <= it.char_count() <= longest_name
+    and unicode.trim(it) == it
+    and not it.has('\n')
+    and not it.has('\r')
 
 pub fn name_from(typed: Str) -> Name? { Name.of(unicode.trim(typed)) }
 

@@ -100,6 +100,11 @@ pub fn Verdict.is_everyone_happy(self) -> Bool {
   @stays.all(stay => stay.is_happy())
 }
 
+// The stays in the order of a guest list, which may have a surfer ahead of a boat.
+pub fn Verdict.stays_of(self, guests: [Guest]) -> List<Stay> {
+  guests.flat_map(guest => @stays.filter(stay => stay.guest == guest))
+}
+
 // The water that the narrowest guest who's shut out can't get to. It's empty if nobody is.
 pub fn Verdict.out_of_reach(self) -> List<Tile> {
   shut_out = @stays.filter(stay => stay.outcome == :no_channel)
