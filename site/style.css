@@ -172,7 +172,7 @@ dialog.help, dialog.puzzles { width: min(42rem, 100vw - 2rem); max-width: none }
 .puzzles-button.current { background: var(--ink); color: white }
 main > header > .puzzles-button svg { width: 16px; height: 16px }
 .puzzles li { flex-wrap: wrap; gap: 6px 8px }
-.puzzles .open { flex: 1 1 8rem; display: grid; justify-content: start; min-width: 0; min-height: 40px; text-align: start }
+.puzzles .open { flex: 1 1 8rem; display: grid; gap: 0; justify-content: start; min-width: 0; min-height: 40px; text-align: start }
 .puzzles .name { font-weight: 700 }
 .link-field { width: 100%; font-size: 0.8rem }
 
@@ -181,10 +181,8 @@ main > header > .puzzles-button svg { width: 16px; height: 16px }
 
 @media (max-width: 1000px) {
   .level { grid-template: "brief" "bath" "toys" "guests" / minmax(0, 1fr) }
+  .level.making { grid-template: "brief" "name" "bath" "toys" "guests" / minmax(0, 1fr) }
   .guests { grid-template-columns: repeat(auto-fit, minmax(260px, 1fr)) }
-}
-
-@media (max-width: 880px) {
   [role="tablist"] { order: 1; width: 100% }
 }
 
@@ -211,6 +209,17 @@ main > header > .puzzles-button svg { width: 16px; height: 16px }
   .score h3 { gap: 5px; font-size: 0.9rem }
   .score p { font-size: 0.7rem; line-height: 1.2 }
 
+  /* However long a puzzle's name is, it takes no more room than a level's brief. */
+  .level.puzzle > hgroup { max-height: var(--brief-room); overflow: clip }
+  .level.puzzle > hgroup h2 { font-size: 0.9rem }
+
+  .making .link-field { grid-area: link }
+  .puzzle-name { font-size: 0.8rem }
+  .puzzle-name input { height: 34px; min-height: 0 }
+  li.tool { font-size: 0.66rem }
+  .readiness h3 { font-size: 0.8rem }
+  .readiness button { height: 34px; min-height: 0 }
+
   /* At the foot of the screen, a notice would hide the score. */
   .toasts { --toasts-inset: 4px auto auto 16px }
 }
@@ -219,10 +228,11 @@ main > header > .puzzles-button svg { width: 16px; height: 16px }
 @media (max-width: 620px) {
   main > header { gap: 0 }
   main > header > button { margin-block: -6px }
-  .puzzles-button { height: 28px }
+  .puzzles-button { height: 28px; margin-top: -6px }
 
   .level {
     --header-room: 88px;
+    --brief-room: 72px;
     grid-template: "brief brief" auto "bath toys" 1fr "score score" 60px "guests guests" "options options" / minmax(0, 1fr) 58px;
   }
 
@@ -235,9 +245,17 @@ main > header > .puzzles-button svg { width: 16px; height: 16px }
   .tool canvas { width: 24px; height: 24px }
   .tool small { font-size: inherit }
 
-  .score.won { grid-template-columns: 1fr auto }
-  .score.won p { grid-row: 2 }
-  .score.won button { grid-area: 1 / 2 / 3; align-self: center }
+  .score:has(button) { grid-template-columns: 1fr auto }
+  .score p { grid-row: 2 }
+  .score button { grid-area: 1 / 2 / 3; align-self: center }
+
+  .level.making { grid-template: "brief brief" auto "name name" auto "bath toys" 1fr "score score" 60px "link link" "guests guests" "options options" / minmax(0, 1fr) 58px }
+  .level.making::before { grid-row: 1 / 5 }
+  .level.making > hgroup { font-size: 0.8rem; line-height: 1.3 }
+  .level.making > hgroup :is(h2, p) { display: inline; margin-inline-end: 8px; font-size: inherit; line-height: inherit }
+  .score.readiness { grid-template-columns: 1fr auto auto; align-items: center; padding-block: 0 }
+  .readiness p { grid-column: 1 }
+  .readiness button { grid-area: 2 / auto }
 }
 
 /* On its side, the bath lies flat, with the toy box and the score beyond the taps. */
@@ -248,6 +266,7 @@ main > header > .puzzles-button svg { width: 16px; height: 16px }
 
   .level {
     --header-room: 52px;
+    --brief-room: 38px;
     grid-template: "brief toys" auto "bath toys" 1fr "bath score" auto "guests guests" "options options" / minmax(0, 1fr) 224px;
   }
 
@@ -264,4 +283,12 @@ main > header > .puzzles-button svg { width: 16px; height: 16px }
   .tool small { font-size: inherit }
 
   .score { gap: 3px; padding-block: 6px }
+
+  .level.making { grid-template: "brief name" auto "bath toys" 1fr "bath score" auto "link link" "guests guests" "options options" / minmax(0, 1fr) 224px }
+  .making .toy-box { display: grid; grid-template-columns: 1fr 1fr }
+  .making .tools { display: contents }
+}
+
+@media (min-width: 621px) and (max-width: 720px) and (max-height: 500px) {
+  .puzzles-button { gap: 0; font-size: 0 }
 }

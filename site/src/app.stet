@@ -33,7 +33,12 @@ view Page() {
       <Puzzles/>
       <Help/>
     </header>
-    <tabs.Panel id="levels" class="level" class.making={making.is_open}>
+    <tabs.Panel
+      id="levels"
+      class="level"
+      class.making={making.is_open}
+      class.puzzle={play.level.is_puzzle()}
+    >
       if making.is_open { <Maker/> } else { <Game/> }
     </tabs.Panel>
     <dialog.ConfirmDialog/>

@@ -1,8 +1,9 @@
 import json
 import test_tabs { BoundingBox, BrowserTab, css, wait }
-import ./helpers { bath, color_at, look_of, open_game, open_with_saved, pieces_left }
+import ./helpers { bath, color_at, link_to, look_of, open_game, open_with_saved, pieces_left }
+import ./rules/design { Design }
 import ./rules/grid { Area }
-import ./rules/levels { solutions }
+import ./rules/levels { free_play, solutions, whole_fleet }
 import ./rules/pieces { one }
 import ./rules/progress { Progress }
 
@@ -137,4 +138,59 @@ test "every level fits a phone either way up, both won and not" {
     expect_playable(tab, width, height)
     expect tab.bounding_box(bath()) == canvas
   }
+}
+
+fn touch(tab: BrowserTab, x: Int, y: Int) {
+  (canvas, tile) = (tab.bounding_box(bath()), box_of(tab, Area { x, y, width: 1, height: 1 }))
+  tab.finger_down(
+    bath(),
+    tile.x + tile.width / 2.0 - canvas.x,
+    tile.y + tile.height / 2.0 - canvas.y,
+  )
+  tab.finger_up()
+}
+
+test "a puzzle with every tool and the widest name fits a phone, both won and not" {
+  set_time_limit(3m)
+  (width, height) = each((844, 390), (390, 800))
+  answer = free_play.head_start + [one(:dinghy_jetty, 20, 9)]
+  design = Design { rhythm: :steady, guests: whole_fleet, fixtures: [], answer }
+  var progress = Progress {}
+  progress.harbors[link_to("🦆".repeat(40), design: design)[2..]] = answer
+  tab = open_with_saved(json.encode(progress), has_touch: true)
+  tab.resize(width, height)
+  for name in ["🦆".repeat(40), "W".repeat(40), "﷽".repeat(40)] {
+    tab.visit(link_to(name, design: design))
+    expect tab.count(css(".tool")) == 6
+    expect tab.is_visible("Happy, and on par!") == name.starts_with("🦆")
+    expect_playable(tab, width, height)
+  }
+
+  tab.tap("Puzzles")
+  expect tab.count(css(".puzzles li")) == 3 and not tab.overflows_horizontally(css(".puzzles"))
+}
+
+test "on a phone the maker shows all the water, which stays put whatever it has to say" {
+  set_time_limit(3m)
+  (width, height) = each((844, 390), (390, 800))
+  var progress = Progress { last_level: free_play.id }
+  progress.harbors[free_play.id] = free_play.head_start + [one(:dinghy_jetty, 20, 9)]
+  tab = open_with_saved(json.encode(progress), has_touch: true)
+  tab.resize(width, height)
+  tab.tap("Make a puzzle")
+  canvas = tab.bounding_box(bath())
+  for name in ["", "x".repeat(99), "Mind the gap"] {
+    tab.type("Name", name)
+    expect_playable(tab, width, height)
+    expect tab.bounding_box(bath()) == canvas
+  }
+
+  touch(tab, 20, 9)
+  expect tab.is_visible("It’s ready to send!") and tab.bounding_box(bath()) == canvas
+  expect_playable(tab, width, height)
+  tab.tap("Try it")
+  expect pieces_left(tab) == ["1 left"]
+  touch(tab, 20, 9)
+  expect tab.is_visible("Happy, and on par!")
+  expect_playable(tab, width, height)
 }

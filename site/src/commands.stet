@@ -6,6 +6,7 @@ import ./hand
 import ./making
 import ./options
 import ./play
+import ./rules/progress { most_puzzles }
 import ./rules/workbench { Tool }
 
 type Deed = hold(Tool) | turn | wave_map | undo | redo | help
@@ -61,9 +62,12 @@ pub view Help() {
         </button>
       </header>
       <Rules/>
+      <h3>"Puzzles"</h3>
+      <PuzzleRules/>
       <h3>"Keys"</h3>
       <p>
         "Tab to the bath, and move with the arrows. Enter places a piece, and Delete lifts one out."
+        " In the maker, Enter loosens a piece or sticks it down."
       </p>
       <shortcuts.Sheet commands={@commands}/>
     </dialog.Dialog>
@@ -94,6 +98,25 @@ view Rules() {
     <li>
       <b>"Surfers"</b>
       " go to the roughest water past the buoys, and keep clear of the berths and each other."
+    </li>
+  </ul>
+}
+
+view PuzzleRules() {
+  <ul>
+    <li>
+      <b>"Make a puzzle"</b>
+      " from your harbor in free play. Name it, invite its guests, and move their cards into the"
+      " order that they choose. Then press or drag to loosen the pieces that a friend must put in."
+    </li>
+    <li>
+      <b>"Your answer"</b>
+      " is the loose pieces, and their number is the par. It must please every guest, and the stuck"
+      " pieces alone mustn’t. The toy box gets the loose jetties, and twice the loose quay and sponge."
+    </li>
+    <li>
+      <b>"Copy link"</b>
+      " to send it. The puzzles that you open are kept under Puzzles, up to {most_puzzles} of them."
     </li>
   </ul>
 }

@@ -37,7 +37,7 @@ test "the help opens and closes, and keys do nothing behind it" {
   tab = open_game()
   stroke(tab, [(10, 0)])
   tab.press("?")
-  expect tab.is_visible(role(:dialog))
+  expect tab.is_visible(role(:dialog)) and tab.has_text(role(:dialog), "Make a puzzle")
   tab.press("ctrl+z")
   tab.press("escape")
   expect not tab.is_visible(role(:dialog)) and pieces_left(tab) == ["11 left"]

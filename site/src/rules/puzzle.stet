@@ -25,7 +25,7 @@ pub fn Puzzle.level(self) -> Level {
   Level {
     id: code_for(self),
     title: @name,
-    brief: "Somebody made this puzzle. Can you please every guest?",
+    brief: "A homemade puzzle. Can you please every guest?",
     rhythm: @design.rhythm,
     fixtures: @design.fixtures,
     toy_box: @design.toy_box(),
