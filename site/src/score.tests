@@ -3,9 +3,12 @@
 import json
 import random
 import test_tabs { BrowserTab, becomes_true, css, wait }
-import ./helpers { color_at, open_game, point_at, stroke }
+import ./helpers { color_at, link_to, open_game, point_at, stroke }
+import ./rules/design { Design }
 import ./rules/grid { Point, Tile }
-import ./rules/harbor { Harbor }
+import ./rules/harbor { Harbor, ToyBox }
+import ./rules/levels { Level }
+import ./rules/pieces { line_of }
 import ./rules/progress { Progress }
 import ./rules/rhythm { Rhythm }
 import ./rules/verdict { Verdict, judge }
@@ -19,6 +22,30 @@ table Bath | number: Int {
   free     | 8
 }
 
+// Both puzzles are the first bath under one name, with a short wall or a long one for an answer.
+table Sent | number: Int | par: Int {
+  short    | 9           | 3
+  long     | 10          | 4
+}
+
+fn Sent.link(self) -> Text {
+  answer = line_of(:quay, (16, 10), (16, 11 - @par))
+  link_to("Twin", design: Design {
+    rhythm: :steady,
+    guests: levels[0].guests,
+    fixtures: levels[0].fixtures,
+    answer,
+  })
+}
+
+const baths: List<Level> = levels + Sent.all.map(sent => Level {
+  ..levels[0],
+  id: sent.link()[2..],
+  title: "Twin",
+  toy_box: ToyBox { quays: 2 * sent.par },
+  par: sent.par,
+})
+
 // There are few moves, so that they often meet. Either wall solves the first bath, and the jetty
 // solves free play unless the bather is lazy. Pressing the jetty again turns it.
 table Move   | tool: Tool            | from: (Int, Int) | to: (Int, Int) {
@@ -29,7 +56,18 @@ table Move   | tool: Tool            | from: (Int, Int) | to: (Int, Int) {
   sweep      | :lift                 | (20, 6)          | (16, 9)
 }
 
-type Step = make(Move) | undo | redo | start_over | open(Bath) | slide(Rhythm) | reload | change_tab
+type Step =
+  | make(Move)
+  | undo
+  | redo
+  | start_over
+  | open(Bath)
+  | slide(Rhythm)
+  | reload
+  | change_tab
+  | follow(Sent)
+  | remove(Sent)
+  | sketch
 
 // A level's harbor. If Start over made it, `cleared` is the one that was there before.
 data Version { harbor: Harbor, cleared: Harbor? = none }
@@ -53,10 +91,11 @@ data Model {
   bests: Map<(Int, Rhythm), Int> = Map(),
   rhythm: Rhythm = :steady,
   last_saved: Int = 0,
+  listed: List<Sent> = [],
 }
 
 fn new_model() -> Model {
-  versions = levels.map(level => {
+  versions = baths.map(level => {
     var harbor = Harbor(level.fixtures, level.toy_box)
     for piece in level.head_start { _ = harbor.place(piece) }
     Version { harbor }
@@ -67,11 +106,11 @@ fn new_model() -> Model {
 }
 
 fn Model.rhythm_in(self, number: Int) -> Rhythm {
-  if number == Bath.free.number { @rhythm } else { levels[number].rhythm }
+  if number == Bath.free.number { @rhythm } else { baths[number].rhythm }
 }
 
 fn Model.verdict(self, number: Int) -> Verdict {
-  judge(@versions[number].harbor, @rhythm_in(number), levels[number].guests)
+  judge(@versions[number].harbor, @rhythm_in(number), baths[number].guests)
 }
 
 fn Model.take_step(edit self, step: Step) {
@@ -118,6 +157,19 @@ fn Model.take_step(edit self, step: Step) {
       @sittings[0] = Sitting { tab, number: @last_saved, trails: @versions.map(fresh_trail) }
       return
     }
+    :follow(sent) => {
+      tab.visit(sent.link())
+      if not @listed.has(sent) { @listed.insert(0, sent) }
+      @sittings[0].number = sent.number
+    }
+    :remove(sent) => return @remove(sent)
+    :sketch => {
+      if number != Bath.free.number { return }
+      tab.click("Make a puzzle")
+      stroke(tab, [(20, 6), (23, 6)])
+      tab.click("Back to free play")
+      return
+    }
     :change_tab => {
       @sittings.reverse()
       return
@@ -126,6 +178,29 @@ fn Model.take_step(edit self, step: Step) {
 
   if @versions[number] != before { @sittings[1].trails[number] = fresh_trail(@versions[number]) }
   @score(@sittings[0].number)
+}
+
+fn Model.remove(edit self, sent: Sent) {
+  row = @listed.find(sent) else return
+  tab = @sittings[0].tab
+  for target in ["Puzzles", css(".puzzles li:nth-child({row + 1}) .remove"), "Remove it", "Close"] {
+    tab.click(target)
+  }
+
+  _ = @listed.remove(row)
+  _ = @bests.swap_remove((sent.number, :steady))
+  @versions[sent.number] = Version {
+    harbor: Harbor(baths[sent.number].fixtures, baths[sent.number].toy_box),
+  }
+
+  if @last_saved == sent.number or @sittings[0].number == sent.number {
+    @last_saved = Bath.free.number
+  }
+
+  for edit sitting in @sittings {
+    sitting.trails[sent.number] = Trail {}
+    if sitting.number == sent.number { sitting.number = Bath.free.number }
+  }
 }
 
 fn Model.build(edit self, version: Version) {
@@ -146,7 +221,7 @@ fn Model.score(edit self, number: Int) {
 }
 
 fn Model.expect_shown_in(self, sitting: Sitting) {
-  (tab, level, verdict) = (sitting.tab, levels[sitting.number], @verdict(sitting.number))
+  (tab, level, verdict) = (sitting.tab, baths[sitting.number], @verdict(sitting.number))
   expect tab.texts(css("hgroup h2")) == [level.title]
   expect tab.texts(css(".waves"))
     == verdict.stays.filter_map(stay => if stay.outcome is :settled(_, waves) {
@@ -172,7 +247,8 @@ fn Model.expect_shown_in(self, sitting: Sitting) {
   best = @bests.get((sitting.number, @rhythm_in(sitting.number)))
   expect tally.cut_text(" Your best").1.map(rest => "{rest}")
     == best.map(n => "{on_rhythm} is {n}.")
-  expect tab.count(css("header .medal")) == Set.of(@bests.keys().map(contest => contest.0)).size
+  solved = Set.of(@bests.keys().map(contest => contest.0)).keys()
+  expect tab.count(css("header .medal")) == solved.count(number => number < levels.size)
   expect tab.is_disabled("Undo") == sitting.trails[sitting.number].past.is_empty()
   expect tab.is_disabled("Redo") == sitting.trails[sitting.number].future.is_empty()
 
@@ -198,8 +274,9 @@ fn has_tags_of(tab: BrowserTab, verdict: Verdict) -> Bool {
 fn Model.expect_saved(self) {
   saved = json.decode<Progress>(@sittings[0].tab.stored(:local, "bathtub-harbor") else "\{}")
   expect saved.free_play_rhythm == @rhythm
+  expect saved.puzzles == @listed.map(sent => baths[sent.number].id)
   expect saved.fewest_pieces.values().sorted() == @bests.values().sorted()
-  for number, level in levels {
+  for number, level in baths {
     expect (saved.harbors.get(level.id) else level.head_start) == @versions[number].harbor.placed
     for rhythm in Rhythm.all {
       expect saved.best_in(level, rhythm) == @bests.get((number, rhythm))
@@ -257,5 +334,26 @@ test "the score follows any steps" {
     + Rhythm.all.map(rhythm => Step.slide(rhythm))
   var steps = List<Step>()
   for _ in 0..20 { steps.push(choices[rng.below(choices.size)]) }
+  _ = play_through(steps)
+}
+
+test "puzzles are played, shared and removed without touching each other or any level" {
+  set_time_limit(5m)
+  steps: List<Step> = [
+    :make(:long_wall), :follow(:short), :make(:short_wall), :change_tab, :follow(:long),
+    :make(:long_wall), :start_over, :follow(:short), :make(:sweep), :change_tab, :remove(:short),
+    :make(:jetty), :sketch, :undo, :follow(:long), :undo, :follow(:short), :open(:first), :undo,
+  ]
+  expect play_through(steps) is (some(4), some(_))
+}
+
+test "the score follows any steps among puzzles" {
+  set_time_limit(5m)
+  var rng = random.new(each(1..=2))
+  choices: List<Step> = [:make(:long_wall), :make(:short_wall), :make(:sweep), :undo, :redo]
+    + [:start_over, :reload, :change_tab, :change_tab, :open(:first), :sketch]
+    + Sent.all.flat_map(sent => [Step.follow(sent), Step.follow(sent), Step.remove(sent)])
+  var steps: List<Step> = [:follow(:short), :change_tab, :follow(:long)]
+  for _ in 0..17 { steps.push(choices[rng.below(choices.size)]) }
   _ = play_through(steps)
 }
