@@ -5,7 +5,7 @@ import ./rules/harbor { Refusal }
 import ./rules/levels { Level, free_play, free_play_number, levels }
 import ./rules/links { puzzle_in }
 import ./rules/progress { Progress }
-import ./rules/puzzle { Playable }
+import ./rules/puzzle { Playable, Puzzle }
 import ./rules/rhythm { Rhythm }
 import ./rules/verdict { judge }
 import ./rules/workbench { Draft, Tool, Workbench }
@@ -83,12 +83,11 @@ pub fn open_puzzle(puzzle: Playable) {
   save()
 }
 
-pub fn remove_puzzle(puzzle: Level) {
-  proved require puzzle.is_puzzle()
-
-  is_on_show = @level == puzzle
+pub fn remove_puzzle(puzzle: Puzzle) {
+  removed = puzzle.level()
+  is_on_show = @level.id == removed.id
   @saved.change(it => {
-    it.remove_puzzle(puzzle)
+    it.remove_puzzle(removed)
     if is_on_show { it.last_level = free_play.id }
   })
 
@@ -127,12 +126,13 @@ pub fn start_over() {
   save()
 }
 
-// A tab that was asleep may have missed another's save, so it catches up before it writes.
+// A tab that was asleep may have missed another's save, so it catches up before it writes. That may
+// take its puzzle away.
 fn save() {
-  played = copy @level
+  was_on_show = copy @level.id
   @saved.read_again()
-  if @progress.has_forgotten(played) { return }
-  (slid, judged, cleared) = (@rhythm, @verdict, @bench.draft().cleared)
+  if @level.id != was_on_show { return }
+  (played, slid, judged, cleared) = (@level, @rhythm, @verdict, @bench.draft().cleared)
   @saved.change(it => if not it.has_forgotten(played) { it.keep(played, slid, judged, cleared) })
   kept = @progress.draft_in(played)
   if edit @desks.get(played.id) is some(desk) { desk.kept = kept }

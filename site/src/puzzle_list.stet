@@ -2,9 +2,9 @@
 import icons { Icon }
 import widgets/dialog
 import ./play
-import ./rules/levels { Level }
 import ./rules/links { puzzle_in }
 import ./rules/progress { most_puzzles }
+import ./rules/puzzle { Puzzle }
 import ./score { MedalBadge }
 import ./sharing { LinkField }
 
@@ -39,55 +39,56 @@ pub view Puzzles() {
 }
 
 view PuzzleList() {
-  live puzzles = play.progress.puzzles.filter_map(code => puzzle_in(code)?.level())
+  live codes = play.progress.puzzles
 
   <ul class="list" aria-label="Puzzles" tabindex="-1">
-    for puzzle in @puzzles key puzzle.id { <PuzzleRow puzzle={puzzle}/> }
+    for code in @codes key code {
+      if puzzle_in(code) is some(puzzle) { <PuzzleRow puzzle={puzzle}/> }
+    }
   </ul>
   <p class="muted">
-    if @puzzles.is_empty() {
+    if @codes.is_empty() {
       "There are none yet. Open a friend’s link, or make a puzzle in free play."
     } else {
-      "{@puzzles.size} of {most_puzzles} kept."
+      "{@codes.size} of {most_puzzles} kept."
     }
   </p>
 }
 
-view PuzzleRow(puzzle: Level) {
+view PuzzleRow(puzzle: Puzzle) {
   var shows_link = false
+  live level = puzzle.level()
 
   <li>
     <button
       class="plain open"
-      aria-current={puzzle.id == play.level.id}
+      aria-current={@level.id == play.level.id}
       on.click={
         @shows_list = false
-        sharing.return_to(puzzle.id)
+        sharing.return_to(@level.id)
       }
     >
-      <bdi class="name">{puzzle.title}</bdi>
-      if puzzle.par is some(par) { <small>"Par {par}"</small> }
+      <bdi class="name">{puzzle.name}</bdi>
+      <small>"Par {puzzle.design.par()}"</small>
     </button>
-    <MedalBadge medal={play.progress.medal_in(puzzle)}/>
+    <MedalBadge medal={play.progress.medal_in(@level)}/>
     <button
       class="small copy"
       on.click={
         @shows_link = true
-        await sharing.copy_link(puzzle.id)
+        await sharing.copy_link(@level.id)
       }
     >
       "Copy link"
     </button>
     <button class="small remove" on.click={await ask_to_remove(puzzle)}>"Remove"</button>
-    if @shows_link { <LinkField code={puzzle.id}/> }
+    if @shows_link { <LinkField code={@level.id}/> }
   </li>
 }
 
-fn ask_to_remove(puzzle: Level) {
-  claim before play.remove_puzzle(_) { dialog.confirm returned true }
-
+fn ask_to_remove(puzzle: Puzzle) {
   is_sure = await dialog.confirm(
-    "Remove “{puzzle.title}”?",
+    "Remove “{puzzle.name}”?",
     detail: "Its harbor and your best go with it. Only its link can bring the puzzle back.",
     accept: "Remove it",
     decline: "Keep it",

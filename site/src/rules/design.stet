@@ -47,7 +47,28 @@ pub fn Design.flaw(self) -> Flaw? {
 
 // Whether free play has these guests, one of each, and could hold all of these pieces at once.
 pub fn Design.could_be_made(self) -> Bool {
+  // This is what keeps a link short.
+  claim if result { @guests.size <= 6 and @fixtures.size + @answer.size <= 216 }
+
   pieces = @fixtures + @answer
-  @guests.all(guest => whole_fleet.has(guest) and @guests.count(other => other == guest) == 1)
-    and Harbor([], free_play.toy_box).with_pieces(pieces).placed == pieces
+  harbor = Harbor([], free_play.toy_box).with_pieces(pieces)
+  proof counts_by_kind(harbor.placed)
+  proof counts_by_guest(@guests)
+  @guests.all(guest => whole_fleet.has(guest))
+    and whole_fleet.all(guest => @guests.count(other => other == guest) <= 1)
+    and harbor.placed == pieces
+}
+
+proof fn counts_by_kind(pieces: [Piece]) {
+  claim pieces.size == Kind.all.sum(kind => pieces.count(piece => piece.kind == kind))
+
+  if pieces.size > 0 { counts_by_kind(pieces[..pieces.size - 1]) }
+}
+
+proof fn counts_by_guest(guests: [Guest]) {
+  claim if guests.all(guest => whole_fleet.has(guest)) {
+    guests.size <= whole_fleet.sum(guest => guests.count(other => other == guest))
+  }
+
+  if guests.size > 0 { counts_by_guest(guests[..guests.size - 1]) }
 }

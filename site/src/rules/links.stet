@@ -14,6 +14,13 @@ pub const code_prefix = "puzzle-"
 const header_size = 5
 
 pub fn code_for(puzzle: Puzzle) -> Text {
+  // So two puzzles that differ never share a code.
+  claim puzzle_in(result) == puzzle
+  claim result.starts_with(code_prefix)
+
+  // A link adds a `#` and the code to the game's address.
+  claim if puzzle.design.could_be_made() { 1 + result.size <= 1500 }
+
   Design { rhythm, guests, fixtures, answer } = puzzle.design
   sizes = [puzzle.name.size, guests.size, fixtures.size, answer.size]
   bytes = concat([
@@ -54,6 +61,9 @@ fn guests_in(bytes: [u8]) -> List<Guest>? {
 
 // A piece is two bytes, one for its kind and column, and one for its facing and row.
 fn packed(pieces: [Piece]) -> List<u8> {
+  claim result.size == 2 * pieces.size
+  claim every i, piece in pieces { piece_in(result[2 * i], result[2 * i + 1]) == piece }
+
   var bytes = List<u8>()
   for piece in pieces {
     bytes.push(u8(Int(piece.kind) * columns + piece.tile.x))
@@ -64,6 +74,13 @@ fn packed(pieces: [Piece]) -> List<u8> {
 }
 
 fn unpacked(bytes: [u8]) -> List<Piece>? {
+  claim (result is none)
+    == any i in 0..bytes.size / 2 { piece_in(bytes[2 * i], bytes[2 * i + 1]) is none }
+  claim if result is some(pieces) {
+    pieces.size == bytes.size / 2
+      and every i, piece in pieces { piece_in(bytes[2 * i], bytes[2 * i + 1]) == piece }
+  }
+
   var pieces = List<Piece>()
   for i in 0..bytes.size / 2 { pieces.push(try piece_in(bytes[2 * i], bytes[2 * i + 1])) }
   pieces

@@ -41,6 +41,23 @@ pub proof fn scores_are_kept_apart(first: Level, second: Level, a: Rhythm, b: Rh
   claim (score_key(first, a) == score_key(second, b)) == (first == second and a == b)
 }
 
+// Every level, free play and every other puzzle has the harbor and the best that it had before, and
+// whatever Start over took from it.
+spec fn Progress.differs_only_in(self, puzzle: Level, before: Progress) -> Bool {
+  (every level in levels {
+    every rhythm: Rhythm { @agrees_on(level, rhythm, before) }
+  })
+    and every other: Level {
+      if other.is_puzzle() and other.id != puzzle.id { @agrees_on(other, other.rhythm, before) }
+    }
+}
+
+spec fn Progress.agrees_on(self, level: Level, rhythm: Rhythm, other: Progress) -> Bool {
+  @harbors.get(level.id) == other.harbors.get(level.id)
+    and @cleared.get(level.id) == other.cleared.get(level.id)
+    and @best_in(level, rhythm) == other.best_in(level, rhythm)
+}
+
 pub fn Progress.best_in(self, level: Level, rhythm: Rhythm) -> Int? {
   @fewest_pieces.get(score_key(level, rhythm))
 }
@@ -79,6 +96,8 @@ pub fn Progress.keep(edit self, level: Level, rhythm: Rhythm, verdict: Verdict, 
     id == level.id
       or (@harbors.get(id) == old @harbors.get(id) and @cleared.get(id) == old @cleared.get(id))
   }
+
+  claim if level.is_puzzle() and rhythm == level.rhythm { @differs_only_in(level, old self) }
 
   @last_level = level.id
   @harbors[level.id] = verdict.harbor.placed
@@ -124,7 +143,7 @@ pub fn Progress.remove_puzzle(edit self, puzzle: Level) {
   claim not @harbors.has(puzzle.id) and not @cleared.has(puzzle.id)
   claim @best_in(puzzle, puzzle.rhythm) is none
   claim @last_level == if old @last_level == puzzle.id { free_play.id } else { old @last_level }
-  claim @free_play_rhythm == old @free_play_rhythm
+  claim @free_play_rhythm == old @free_play_rhythm and @differs_only_in(puzzle, old self)
 
   @puzzles.retain(id => id != puzzle.id)
   _ = @harbors.swap_remove(puzzle.id)

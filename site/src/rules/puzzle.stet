@@ -38,6 +38,7 @@ pub fn Puzzle.level(self) -> Level {
 pub type Playable { pub readonly level: Level }
   claim can_be_won_at_par(@level)
   claim not is_won_at_start(@level)
+  claim @level.is_puzzle()
 
 // A harbor never has more pieces than its toy box.
 spec fn can_be_won_at_par(level: Level) -> Bool {
