@@ -178,13 +178,35 @@ pub fn Harbor.with_pieces(self, pieces: [Piece]) -> Harbor {
   claim result.fixtures == @fixtures and result.toy_box == @toy_box
   claim result.placed.size <= @placed.size + pieces.size
 
+  // If some harbor has just these pieces, then none is refused.
+  claim every built: Harbor {
+    if @is_bare_form_of(built) and pieces == built.placed { result == built }
+  }
+
   var harbor = self
-  for piece in pieces { _ = harbor.place(piece) }
+  for done, piece in pieces {
+    invariant every built: Harbor {
+      if @is_bare_form_of(built) and pieces == built.placed { harbor.placed == pieces[..done] }
+    }
+
+    prove every built: Harbor {
+      if @is_bare_form_of(built) and pieces == built.placed { harbor.refusal(piece) is none }
+    } by {
+      takes_next_piece(harbor, built)
+    }
+
+    _ = harbor.place(piece)
+  }
+
   harbor
 }
 
+pub spec fn Harbor.is_bare_form_of(self, built: Harbor) -> Bool {
+  @placed.is_empty() and @fixtures == built.fixtures and @toy_box == built.toy_box
+}
+
 // A harbor can be built again, piece by piece, with none refused.
-pub proof fn takes_next_piece(part: Harbor, whole: Harbor) {
+proof fn takes_next_piece(part: Harbor, whole: Harbor) {
   require part.fixtures == whole.fixtures, part.toy_box == whole.toy_box
   require part.placed.size < whole.placed.size, part.placed == whole.placed[..part.placed.size]
   claim part.refusal(whole.placed[part.placed.size]) is none

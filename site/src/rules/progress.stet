@@ -1,6 +1,6 @@
 // What's kept between visits. Levels are named by their ids, and so are puzzles.
 import json { Json }
-import ./harbor { Harbor, takes_next_piece }
+import ./harbor { Harbor }
 import ./levels { Level, free_play, levels }
 import ./pieces { Piece }
 import ./puzzle { Playable }
@@ -192,22 +192,7 @@ fn rebuilt(level: Level, pieces: [Piece]) -> Harbor {
     if is_built_in(built, level) and pieces == built.placed { result == built }
   }
 
-  var harbor = Harbor(level.fixtures, level.toy_box)
-  for done, piece in pieces {
-    invariant every built: Harbor {
-      if is_built_in(built, level) and pieces == built.placed { harbor.placed == pieces[..done] }
-    }
-
-    prove every built: Harbor {
-      if is_built_in(built, level) and pieces == built.placed { harbor.refusal(piece) is none }
-    } by {
-      takes_next_piece(harbor, built)
-    }
-
-    _ = harbor.place(piece)
-  }
-
-  harbor
+  Harbor(level.fixtures, level.toy_box).with_pieces(pieces)
 }
 
 pub spec fn is_built_in(harbor: Harbor, level: Level) -> Bool {
