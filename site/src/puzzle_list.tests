@@ -58,6 +58,19 @@ test "Remove asks first, and a no keeps everything" {
   expect saved_text(tab) == before and title(tab) == "Mind the gap"
 }
 
+test "a puzzle is returned to and removed by the keys alone" {
+  tab = open_at(link_to("Mind the gap"))
+  tab.click("1")
+  tab.press_in("Puzzles", "enter")
+  for key in ["tab", "enter"] { tab.press(key) }
+  expect title(tab) == "Mind the gap" and tab.is_focused("Puzzles")
+  for key in ["enter", "tab", "tab", "tab", "enter"] { tab.press(key) }
+  tab.press_in("Remove it", "enter")
+  expect tab.has_text(role(:dialog), "There are none yet.")
+  tab.press("escape")
+  expect title(tab) == "Free play" and not tab.is_visible(role(:dialog))
+}
+
 test "the list holds 30, and a puzzle that's removed comes back only by its link, and afresh" {
   set_time_limit(5m)
   first = open_game()

@@ -119,6 +119,26 @@ test "a puzzle that isn't sound isn't shown, even if it's in the save" {
   expect title(tab) == "Pip feels sick" and tab.is_visible(unplayable)
 }
 
+test "with no room to save, a link still opens, and its harbor lasts until a reload" {
+  tab = open_game()
+  tab.set_storage_full(true)
+  tab.visit(link_to("Mind the gap"))
+  stroke(tab, [(22, 4)])
+  tab.click("1")
+  expect listed(tab) == [("Mind the gap", "Par 4")]
+  tab.visit(link_to("Mind the gap"))
+  expect pieces_left(tab) == ["5 left", "1 left"]
+}
+
+test "a tab that's behind counts the puzzles that another has added" {
+  tab = open_game()
+  full = json.encode(Progress { puzzles: List.filled_by(30, i => link_to("Gap {i}")[2..]) })
+  tab.store(:local, "bathtub-harbor", full, is_heard: false)
+  tab.visit(link_to("One more"))
+  expect tab.is_visible("You have 30 puzzles. Remove one, and open this link again.")
+  expect title(tab) == "Pip feels sick" and saved_text(tab) == full
+}
+
 test "the keys lead from a puzzle back to the levels" {
   tab = open_at(link_to("Mind the gap"))
   expect tab.count(css("[role=tab][aria-selected=true]")) == 0
