@@ -27,7 +27,7 @@ view Page() {
   claim never uses Speaker.play except [sounds.sound]
 
   <main class="light" on.keydown={commands.hear(event)}>
-    <header>
+    <header id="top">
       <h1>"Bathtub Harbor"</h1>
       <LevelTabs/>
       <Puzzles/>

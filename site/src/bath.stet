@@ -43,6 +43,12 @@ pub view Bath() {
   </p>
 }
 
+// The button that changed what's in the bath has gone, and may have been far down the page.
+pub fn turn_to_bath() {
+  Window.scroll_into_view("top")
+  Window.focus("bath")
+}
+
 fn is_on_end() -> Bool {
   canvas = document.element("canvas#bath")
   canvas.client_height > canvas.client_width

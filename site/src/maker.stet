@@ -2,7 +2,7 @@
 import icons { Icon }
 import unicode
 import extra/sortable { Sortable }
-import ./bath { Bath }
+import ./bath { Bath, turn_to_bath }
 import ./guest_list { GuestCard }
 import ./making
 import ./options { Options }
@@ -123,7 +123,7 @@ view Readiness() {
 
 fn try_it() {
   sharing.open_link(copy making.code else return)
-  Window.focus("bath")
+  turn_to_bath()
 }
 
 table explain(flaw: Flaw) -> Str {

@@ -253,3 +253,11 @@ test "a bath that's full of loose pieces makes a link, under a name that needs e
   expect score(friend) == ["0 of 1 happy", "0 pieces used. Par is 191, for a star."]
   expect [8, 16].map(x => helpers.look_of(friend, x, 2)) == ["water", "water"]
 }
+
+test "the maker opens with its name in sight, however far down the page its button was" {
+  tab = open_free_play()
+  tab.resize(900, 700)
+  tab.click("Make a puzzle")
+  wait(1s)
+  expect 0.0 <= tab.bounding_box("Name").y < 700.0
+}

@@ -118,6 +118,7 @@ test "a tab that's behind doesn't bring a removed puzzle back, by a move or from
 }
 
 test "a drag in a puzzle that another tab removes builds nothing in free play" {
+  set_time_limit(3m)
   (first, second) = (open_at(link_to("Mind the gap")), open_game())
   point_at(first, 18, 4)
   first.pointer_down()

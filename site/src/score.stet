@@ -1,5 +1,6 @@
 // How the level is going, and the way on to the next one, or to making a puzzle.
 import icons { Icon }
+import ./bath { turn_to_bath }
 import ./making
 import ./play
 import ./rules/levels { levels }
@@ -34,7 +35,7 @@ pub view Score() {
         id="make"
         on.click={
           making.open()
-          Window.focus("bath")
+          turn_to_bath()
         }
       >
         "Make a puzzle"

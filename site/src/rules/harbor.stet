@@ -206,7 +206,7 @@ pub spec fn Harbor.is_bare_form_of(self, built: Harbor) -> Bool {
 }
 
 // A harbor can be built again, piece by piece, with none refused.
-proof fn takes_next_piece(part: Harbor, whole: Harbor) {
+pub proof fn takes_next_piece(part: Harbor, whole: Harbor) {
   require part.fixtures == whole.fixtures, part.toy_box == whole.toy_box
   require part.placed.size < whole.placed.size, part.placed == whole.placed[..part.placed.size]
   claim part.refusal(whole.placed[part.placed.size]) is none
