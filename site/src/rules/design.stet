@@ -7,7 +7,15 @@ import ./rhythm { Rhythm }
 import ./verdict { Verdict, judge }
 
 // The guests are in the order that they choose, and each list of pieces has its oldest first.
-pub data Design { rhythm: Rhythm, guests: List<Guest>, fixtures: List<Piece>, answer: List<Piece> }
+pub data Design {
+  rhythm: Rhythm,
+  guests: List<Guest>,
+  fixtures: List<Piece>,
+  answer: List<Piece>,
+
+  // If it was sent back, this is how many of each piece were loose when it was first made.
+  first_loose: ToyBox? = none,
+}
 
 pub type Flaw = no_name | no_guest | unhappy_guest | already_solved
 
@@ -16,19 +24,22 @@ pub fn Design.par(self) -> Int { @answer.size }
 pub fn Design.toy_box(self) -> ToyBox {
   claim every kind: Kind {
     result.count(kind)
-      == @answer.count(piece => piece.kind == kind) * if kind.is_jetty { 1 } else { 2 }
+      == (@first_loose?.count(kind) else @answer.count(piece => piece.kind == kind))
+        * if kind.is_jetty { 1 } else { 2 }
   }
 
-  ToyBox {
-    quays: 2 * @loose(:quay),
-    sponges: 2 * @loose(:sponge),
-    dinghy_jetties: @loose(:dinghy_jetty),
-    tug_jetties: @loose(:tug_jetty),
-    ferry_jetties: @loose(:ferry_jetty),
-  }
+  loose = @loose()
+  ToyBox { ..loose, quays: 2 * loose.quays, sponges: 2 * loose.sponges }
 }
 
-fn Design.loose(self, kind: Kind) -> Size { @answer.count(piece => piece.kind == kind) }
+fn Design.loose(self) -> ToyBox {
+  @first_loose else ToyBox.of(kind => @answer.count(piece => piece.kind == kind))
+}
+
+// The same puzzle and toy box, with another answer and so another par.
+pub fn Design.sent_back(self, answer: [Piece]) -> Design {
+  Design { ..self, answer, first_loose: @loose() }
+}
 
 pub fn Design.start(self) -> Harbor { Harbor(@fixtures, @toy_box()) }
 
@@ -45,18 +56,39 @@ pub fn Design.flaw(self) -> Flaw? {
   none
 }
 
-// Whether free play has these guests, one of each, and could hold all of these pieces at once.
+// Whether free play has these guests, one of each, and these pieces could have come from it.
 pub fn Design.could_be_made(self) -> Bool {
   // This is what keeps a link short.
   claim if result { @guests.size <= 6 and @fixtures.size + @answer.size <= 216 }
 
-  pieces = @fixtures + @answer
-  harbor = Harbor([], free_play.toy_box).with_pieces(pieces)
-  proof counts_by_kind(harbor.placed)
   proof counts_by_guest(@guests)
   @guests.all(guest => whole_fleet.has(guest))
     and whole_fleet.all(guest => @guests.count(other => other == guest) <= 1)
-    and harbor.placed == pieces
+    and if @first_loose is some(loose) { @improves_on(loose) } else { @fits_in_free_play() }
+}
+
+fn Design.fits_in_free_play(self) -> Bool {
+  claim if result { @fixtures.size + @answer.size <= 216 }
+
+  pieces = @fixtures + @answer
+  harbor = Harbor([], free_play.toy_box).with_pieces(pieces)
+  proof counts_by_kind(harbor.placed)
+  harbor.placed == pieces
+}
+
+// Free play has to have had the first puzzle's pieces. A better answer comes from that puzzle's toy
+// box, so it may have more quay or sponge than free play does.
+fn Design.improves_on(self, loose: ToyBox) -> Bool {
+  claim if result { @fixtures.size + @answer.size <= 216 }
+
+  proof counts_by_kind(@fixtures)
+  Kind.all.all(kind => {
+    @fixtures.count(piece => piece.kind == kind) + loose.count(kind)
+      <= free_play.toy_box.count(kind)
+  })
+    and @par() < Kind.all.sum(kind => loose.count(kind))
+    and @start().fixtures == @fixtures
+    and @solution().placed == @answer
 }
 
 proof fn counts_by_kind(pieces: [Piece]) {

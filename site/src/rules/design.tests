@@ -21,6 +21,12 @@ pub fn wall_to_wall() -> Design {
   Design { rhythm: :steady, guests: [luna], fixtures: [], answer: blocks }
 }
 
+// "Mind the gap" as it's sent back by a player who did without its first block.
+pub fn narrower_gap(rhythm: Rhythm = :steady) -> Design {
+  gap = mind_the_gap(rhythm: rhythm)
+  gap.sent_back(gap.answer[1..])
+}
+
 fn port_with(guests: List<Guest>, loose: [Kind]) -> Design {
   Design {
     rhythm: :steady,
@@ -94,4 +100,34 @@ test "however a harbor is split, the puzzle's start and solution leave out no pi
 
   expect design.could_be_made() and design.start().pieces() == design.fixtures
   expect design.solution().pieces() == design.fixtures + design.answer
+}
+
+test "a puzzle that's sent back has the first toy box, however often it goes to and fro" {
+  once = narrower_gap(rhythm: :giddy)
+  twice = once.sent_back(once.answer[1..])
+  for (design, par) in [(once, 3), (twice, 2)] {
+    expect design.par() == par and design.toy_box() == ToyBox { quays: 6, dinghy_jetties: 1 }
+    expect design.could_be_made() and design.flaw() is none
+  }
+}
+
+test "a better answer may have more quay than free play does" {
+  full = wall_to_wall()
+  back = full.sent_back(full.answer[1..].map(piece => Piece { ..piece, kind: :quay }))
+  expect back.par() == 190 and back.could_be_made() and back.solution().left(:quay) == 0
+}
+
+test "nobody can send back an answer that's no better, or that the first puzzle couldn't hold" {
+  (gap, back) = (mind_the_gap(), narrower_gap())
+  expect not gap.sent_back(gap.answer).could_be_made()
+  for extra in [one(:quay, 13, 11), one(:quay, 13, 9), one(:quay, 6, 0), one(:sponge, 18, 6)] {
+    expect not gap.sent_back([one(:quay, 13, 9), extra]).could_be_made()
+  }
+
+  expect not Design { ..back, fixtures: back.fixtures + [one(:quay, 13, 11)] }.could_be_made()
+  expect not Design { ..back, guests: [pip, pip] }.could_be_made()
+
+  // Free play has 9 dinghy jetties, and one is a fixture.
+  expect Design { ..back, first_loose: ToyBox { quays: 3, dinghy_jetties: 8 } }.could_be_made()
+  expect not Design { ..back, first_loose: ToyBox { quays: 3, dinghy_jetties: 9 } }.could_be_made()
 }

@@ -18,6 +18,16 @@ pub data ToyBox {
   ferry_jetties: Size = 0,
 }
 
+pub fn ToyBox.of(count: fn(Kind) -> Size) -> ToyBox {
+  ToyBox {
+    quays: count(:quay),
+    sponges: count(:sponge),
+    dinghy_jetties: count(:dinghy_jetty),
+    tug_jetties: count(:tug_jetty),
+    ferry_jetties: count(:ferry_jetty),
+  }
+}
+
 pub fn ToyBox.count(self, kind: Kind) -> Size {
   match kind {
     :quay => @quays
