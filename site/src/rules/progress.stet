@@ -21,6 +21,9 @@ pub data Progress {
 
   // The puzzles that were opened here, the latest added first. Each one's id is its whole code.
   puzzles: List<Text> = [],
+
+  // The pieces that earned the best, in each puzzle where that's under par.
+  best_harbors: Map<Text, List<Piece>> = Map(),
 }
 
 pub const most_puzzles = 30
@@ -56,10 +59,39 @@ spec fn Progress.agrees_on(self, level: Level, rhythm: Rhythm, other: Progress) 
   @harbors.get(level.id) == other.harbors.get(level.id)
     and @cleared.get(level.id) == other.cleared.get(level.id)
     and @best_in(level, rhythm) == other.best_in(level, rhythm)
+    and @best_harbors.get(level.id) == other.best_harbors.get(level.id)
 }
 
 pub fn Progress.best_in(self, level: Level, rhythm: Rhythm) -> Int? {
   @fewest_pieces.get(score_key(level, rhythm))
+}
+
+// A puzzle's best, if it's good enough to send back.
+pub fn Progress.best_under_par(self, level: Level) -> Int? {
+  best = try @best_in(level, level.rhythm)
+  if level.is_puzzle() and best < try level.par { best } else { none }
+}
+
+// An older save didn't set this harbor aside, but it may still be in the bath, or just cleared.
+pub fn Progress.best_harbor_in(self, level: Level) -> Harbor? {
+  best = try @best_under_par(level)
+  for kept in [@best_harbors.get(level.id), @harbors.get(level.id), @cleared.get(level.id)] {
+    pieces = kept else continue
+    if pieces.size != best { continue }
+    harbor = rebuilt(level, pieces)
+    if harbor.placed == pieces and judge(harbor, level.rhythm, level.guests).is_everyone_happy() {
+      return harbor
+    }
+  }
+
+  none
+}
+
+// The first harbor to earn a best stays, so that a best is always sent back as the same puzzle.
+fn Progress.set_best_aside(edit self, level: Level) {
+  if @best_harbors.get(level.id)?.size == @best_under_par(level) { return }
+  harbor = @best_harbor_in(level) else return
+  @best_harbors[level.id] = harbor.placed
 }
 
 pub fn Progress.keep(edit self, level: Level, rhythm: Rhythm, verdict: Verdict, cleared: Harbor?) {
@@ -99,6 +131,8 @@ pub fn Progress.keep(edit self, level: Level, rhythm: Rhythm, verdict: Verdict, 
 
   claim if level.is_puzzle() and rhythm == level.rhythm { @differs_only_in(level, old self) }
 
+  // An older save's best harbor may be the one that's about to be replaced.
+  @set_best_aside(level)
   @last_level = level.id
   @harbors[level.id] = verdict.harbor.placed
   if cleared is some(harbor) {
@@ -110,6 +144,7 @@ pub fn Progress.keep(edit self, level: Level, rhythm: Rhythm, verdict: Verdict, 
   used = verdict.harbor.placed.size
   if verdict.is_everyone_happy() {
     @fewest_pieces[score_key(level, rhythm)] = min(used, @best_in(level, rhythm) else used)
+    @set_best_aside(level)
   }
 }
 
@@ -141,13 +176,14 @@ pub fn Progress.remove_puzzle(edit self, puzzle: Level) {
   proved require puzzle.is_puzzle()
   claim @puzzles == (old @puzzles).filter(id => id != puzzle.id)
   claim not @harbors.has(puzzle.id) and not @cleared.has(puzzle.id)
-  claim @best_in(puzzle, puzzle.rhythm) is none
+  claim @best_in(puzzle, puzzle.rhythm) is none and not @best_harbors.has(puzzle.id)
   claim @last_level == if old @last_level == puzzle.id { free_play.id } else { old @last_level }
   claim @free_play_rhythm == old @free_play_rhythm and @differs_only_in(puzzle, old self)
 
   @puzzles.retain(id => id != puzzle.id)
   _ = @harbors.swap_remove(puzzle.id)
   _ = @cleared.swap_remove(puzzle.id)
+  _ = @best_harbors.swap_remove(puzzle.id)
   _ = @fewest_pieces.swap_remove(score_key(puzzle, puzzle.rhythm))
   if @last_level == puzzle.id { @last_level = free_play.id }
 }

@@ -1,4 +1,4 @@
-import ./design { mind_the_gap }
+import ./design { mind_the_gap, narrower_gap }
 import ./grid { Tile }
 import ./guests { pip }
 import ./harbor { ToyBox }
@@ -122,7 +122,66 @@ test "removing a puzzle leaves the save as if it had never been opened" {
   before = Progress { ..progress, last_level: "free-play" }
   progress.add_puzzle(removed)
   progress.keep(removed.level, :steady, verdict, solution)
+  keep_pieces(edit progress, removed.level, narrower_gap().answer)
   expect progress.medal_in(removed.level) == :gold and not progress.has_forgotten(removed.level)
   progress.remove_puzzle(removed.level)
   expect progress == before and progress.has_forgotten(removed.level)
+}
+
+fn keep_pieces(edit progress: Progress, level: Level, pieces: [Piece]) {
+  if progress.has_forgotten(level) { return }
+  progress.keep(
+    level,
+    level.rhythm,
+    judge(rebuilt(level, pieces), level.rhythm, level.guests),
+    none,
+  )
+}
+
+test "the first harbor to earn a best under par is set aside, until a better one comes" {
+  design = mind_the_gap(rhythm: :giddy)
+  level = Puzzle { name: "Gap", design }.level()
+  (four, three, two) = (design.answer, design.answer[1..], design.answer[2..])
+  var progress = Progress { puzzles: [level.id] }
+  keep_pieces(edit progress, level, four)
+  expect progress.best_under_par(level) is none and progress.best_harbors.is_empty()
+  keep_pieces(edit progress, level, three)
+  for pieces in [three.reversed(), four, four[..2], four[..0]] {
+    keep_pieces(edit progress, level, pieces)
+    expect progress.best_under_par(level) == 3 and progress.best_harbor_in(level)?.placed == three
+  }
+
+  keep_pieces(edit progress, level, two)
+  keep_pieces(edit progress, level, three)
+  expect json.decode<Progress>(json.encode(progress)).best_harbor_in(level)?.placed == two
+}
+
+// A best of 3 in "Mind the gap", as it was saved before its harbor was set aside.
+fn older_save(level: Level, harbor: [Piece]) -> Progress {
+  var progress = Progress { puzzles: [level.id] }
+  progress.fewest_pieces[level.id] = 3
+  progress.harbors[level.id] = harbor
+  progress
+}
+
+test "an older save's best harbor is found in the bath or just cleared, and outlasts the next move" {
+  (level, three) = (puzzle_named("Gap").level, narrower_gap().answer)
+  var progress = older_save(level, three)
+  if each(false, true) {
+    (progress.harbors[level.id], progress.cleared[level.id]) = ([], three)
+  }
+
+  expect progress.best_harbor_in(level)?.placed == three
+  keep_pieces(edit progress, level, [one(:quay, 22, 4)])
+  expect progress.best_harbor_in(level)?.placed == three
+}
+
+test "no other harbor stands in for an older save's best, until that's built again" {
+  (level, four) = (puzzle_named("Gap").level, mind_the_gap().answer)
+  var progress = older_save(level, each(four[..], four[..3], four[..0]))
+  keep_pieces(edit progress, level, four)
+  expect progress.best_under_par(level) == 3 and progress.best_harbor_in(level) is none
+  keep_pieces(edit progress, level, four[1..])
+  keep_pieces(edit progress, level, four)
+  expect progress.best_harbor_in(level)?.placed == four[1..]
 }
