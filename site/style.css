@@ -130,6 +130,9 @@ aside { grid-area: guests; display: flex; flex-direction: column; gap: 8px }
 .score p { margin: 0; color: var(--soft-ink); font-size: 0.8rem }
 .score.won { background: #fff6d6; box-shadow: var(--lip); animation: pop 0.45s }
 .score button { height: 40px; font-weight: 700 }
+.beat-that { display: flex; align-items: center; gap: 6px }
+.beat-that button { flex: 1 0 auto }
+.beat-that .link-field { min-width: 0; height: 40px; min-height: 0 }
 
 .level.making { grid-template: "brief name guests" auto "bath bath guests" auto "toys toys guests" 1fr / minmax(0, 1fr) 280px 304px }
 .puzzle-name { grid-area: name; align-self: center; display: flex; align-items: center; gap: 8px; font-weight: 700 }

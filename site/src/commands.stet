@@ -118,5 +118,10 @@ view PuzzleRules() {
       <b>"Copy link"</b>
       " to send it. The puzzles that you open are kept under Puzzles, up to {most_puzzles} of them."
     </li>
+    <li>
+      <b>"Beat that"</b>
+      " appears once your best in a puzzle is under its par. It copies a link to the same puzzle and"
+      " toy box, with your best as the par. Whoever beats that can send it back in turn."
+    </li>
   </ul>
 }

@@ -38,6 +38,7 @@ test "the help opens and closes, and keys do nothing behind it" {
   stroke(tab, [(10, 0)])
   tab.press("?")
   expect tab.is_visible(role(:dialog)) and tab.has_text(role(:dialog), "Make a puzzle")
+  expect tab.has_text(role(:dialog), "Beat that")
   tab.press("ctrl+z")
   tab.press("escape")
   expect not tab.is_visible(role(:dialog)) and pieces_left(tab) == ["11 left"]

@@ -65,6 +65,9 @@ pub fn saved_text(tab: BrowserTab) -> Text? { tab.stored(:local, "bathtub-harbor
 
 pub fn link_to(name: Str, design: Design = mind_the_gap()) -> Text { "/#{code_of(name, design)}" }
 
+// The link that's shown, from its path on.
+pub fn link_in(tab: BrowserTab) -> Text { "/" + (tab.value("Link").cut_last('/').1 else "") }
+
 // The name and par in each row of the list, which this opens and closes.
 pub fn listed(tab: BrowserTab) -> List<(Text, Text)> {
   tab.click("Puzzles")

@@ -1,6 +1,6 @@
 import test_tabs { BrowserTab, css, wait }
 import ./helpers { bath, color_at, link_to, listed, open_at, open_game, pieces_left, pixel_of }
-import ./helpers { saved_text, score, stroke, title, waves }
+import ./helpers { link_in, saved_text, score, stroke, title, waves }
 import ./rules/design { mind_the_gap }
 import ./rules/levels { whole_fleet }
 
@@ -23,9 +23,6 @@ fn can_send(tab: BrowserTab) -> Bool {
   expect tab.is_enabled("Try it") == has_link and tab.is_enabled("Copy link") == has_link
   has_link
 }
-
-// The link that's shown, from its path on.
-fn link_in(tab: BrowserTab) -> Text { "/" + (tab.value("Link").cut_last('/').1 else "") }
 
 fn make_the_gap() -> BrowserTab {
   tab = open_free_play()

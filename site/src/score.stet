@@ -1,10 +1,11 @@
-// How the level is going, and the way on to the next one, or to making a puzzle.
+// How the level is going, and the way on to the next one, to making a puzzle, or to sending one back.
 import icons { Icon }
 import ./bath { turn_to_bath }
 import ./making
 import ./play
 import ./rules/levels { levels }
 import ./rules/progress { Medal, medal_for }
+import ./sharing { LinkField }
 
 pub view Score() {
   live stays = play.verdict.stays
@@ -41,7 +42,28 @@ pub view Score() {
         "Make a puzzle"
       </button>
     }
+    if play.progress.best_under_par(play.level) is some(best) {
+      <BeatThat key={(play.level.id, best)} best={best}/>
+    }
   </section>
+}
+
+// Its key puts the link away when the puzzle or the best changes.
+view BeatThat(best: Int) {
+  var code: Text? = none
+
+  <div class="beat-that">
+    <button
+      class="primary"
+      on.click={
+        @code = sharing.code_to_beat(best)
+        await sharing.copy_link(copy @code else return)
+      }
+    >
+      "Beat that"
+    </button>
+    if @code is some(code) { <LinkField code={code}/> }
+  </div>
 }
 
 fn tally(used: Int) -> Text {

@@ -4,7 +4,7 @@ import router
 import widgets/toasts
 import ./making
 import ./play
-import ./rules/links { puzzle_in }
+import ./rules/links { code_for, puzzle_in }
 import ./rules/progress { most_puzzles }
 import ./rules/puzzle { Playable }
 
@@ -43,6 +43,17 @@ fn checked(code: Str) -> Playable? {
 }
 
 fn refuse(why: Str) { toasts.show(why, duration: 15s) }
+
+// The code that sends back the puzzle on show. If there's none, this says why.
+pub fn code_to_beat(best: Int) -> Text? {
+  puzzle = puzzle_in(play.level.id) else panic("only a puzzle is sent back")
+  if play.progress.sent_back(puzzle) is some(harder) { return code_for(harder) }
+  refuse(
+    "The link needs your best harbor, which wasn’t saved. "
+      + "Please everyone with {best.with_noun("piece", "pieces")} again, and then send it."
+  )
+  none
+}
 
 live game_address = window.origin + router.url.cut('#').0
 

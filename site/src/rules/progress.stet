@@ -3,7 +3,7 @@ import json { Json }
 import ./harbor { Harbor }
 import ./levels { Level, free_play, levels }
 import ./pieces { Piece }
-import ./puzzle { Playable }
+import ./puzzle { Playable, Puzzle }
 import ./rhythm { Rhythm }
 import ./verdict { Verdict, judge }
 import ./workbench { Draft }
@@ -85,6 +85,12 @@ pub fn Progress.best_harbor_in(self, level: Level) -> Harbor? {
   }
 
   none
+}
+
+// The puzzle that Beat that sends. It needs the best harbor, since a link has to carry an answer.
+pub fn Progress.sent_back(self, puzzle: Puzzle) -> Puzzle? {
+  harbor = try @best_harbor_in(puzzle.level())
+  Puzzle { ..puzzle, design: puzzle.design.sent_back(harbor.placed) }
 }
 
 // The first harbor to earn a best stays, so that a best is always sent back as the same puzzle.
