@@ -250,7 +250,11 @@ main > header > .puzzles-button svg { width: 16px; height: 16px }
 
   .score:has(button) { grid-template-columns: 1fr auto }
   .score p { grid-row: 2 }
-  .score button { grid-area: 1 / 2 / 3; align-self: center }
+  .score button, .beat-that { grid-area: 1 / 2 / 3; align-self: center }
+  .beat-that { display: grid; gap: 2px; width: 108px }
+  .beat-that button { grid-area: auto }
+  .beat-that:has(.link-field) button { height: 32px; min-height: 0 }
+  .beat-that .link-field { height: 18px; padding: 0 6px; font-size: 0.7rem }
 
   .level.making { grid-template: "brief brief" auto "name name" auto "bath toys" 1fr "score score" 60px "link link" "guests guests" "options options" / minmax(0, 1fr) 58px }
   .level.making::before { grid-row: 1 / 5 }

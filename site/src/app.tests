@@ -1,7 +1,7 @@
 import json
 import test_tabs { BoundingBox, BrowserTab, css, wait }
 import ./helpers { bath, color_at, link_to, look_of, open_game, open_with_saved, pieces_left }
-import ./rules/design { Design }
+import ./rules/design { Design, mind_the_gap }
 import ./rules/grid { Area }
 import ./rules/levels { free_play, solutions, whole_fleet }
 import ./rules/pieces { one }
@@ -61,7 +61,8 @@ fn box_of(tab: BrowserTab, area: Area) -> BoundingBox {
 // apart.
 fn expect_playable(tab: BrowserTab, width: Int, height: Int) {
   water = box_of(tab, Area { x: 0, y: 0, width: 24, height: 12 })
-  controls = tab.bounding_boxes(css(".tool, [aria-label=Undo], .score h3, .score button, .toast"))
+  controls =
+    tab.bounding_boxes(css(".tool, [aria-label=Undo], .score :is(h3, button, input), .toast"))
   boxes = [water] + controls
   top = tab.bounding_box(css("html")).y
   for i, box in boxes {
@@ -168,6 +169,54 @@ test "a puzzle with every tool and the widest name fits a phone, both won and no
 
   tab.tap("Puzzles")
   expect tab.count(css(".puzzles li")) == 3 and not tab.overflows_horizontally(css(".puzzles"))
+}
+
+test "on a phone a finger sends a puzzle back, and the water stays put" {
+  set_time_limit(3m)
+  (width, height) = each((844, 390), (390, 800))
+  tab = open_with_saved("\{}", has_touch: true)
+  tab.resize(width, height)
+  tab.visit(link_to("Mind the gap"))
+  canvas = tab.bounding_box(bath())
+  for row in 8..=10 { touch(tab, 13, row) }
+  tab.tap(css("#tool-dinghy_jetty"))
+  touch(tab, 20, 9)
+  tab.tap("Lift out")
+  touch(tab, 13, 8)
+  expect_playable(tab, width, height)
+  tab.tap("Beat that")
+  wait(1s)
+  expect tab.copied() == tab.value("Link") and tab.bounding_box(bath()) == canvas
+  expect_playable(tab, width, height)
+}
+
+test "Beat that fits a phone beside every tool, with its link or with why there's none" {
+  set_time_limit(3m)
+  (width, height) = each((844, 390), (390, 800))
+  gap = mind_the_gap()
+  design = Design { ..gap, fixtures: [], answer: gap.fixtures + gap.answer }
+  code = link_to("W".repeat(40), design: design)[2..]
+  var progress = Progress { last_level: code, puzzles: [code] }
+  progress.harbors[code] = design.answer
+  progress.fewest_pieces[code] = 58
+  tab = open_with_saved(json.encode(progress), has_touch: true)
+  tab.resize(width, height)
+  tab.tap("Beat that")
+  wait(1s)
+  expect tab.count(css(".tool")) == 6 and tab.has_text(css(".toast"), "wasn’t saved")
+  expect_playable(tab, width, height)
+
+  tab.tap("Dismiss")
+  tab.tap("Lift out")
+  touch(tab, 13, 8)
+  tab.tap("Beat that")
+  wait(1s)
+  expect tab.copied() == tab.value("Link")
+  expect_playable(tab, width, height)
+  panel = tab.bounding_box(css(".score"))
+  for box in tab.bounding_boxes(css(".score :is(h3, p, button, input)")) {
+    expect panel.y <= box.y and box.y + box.height <= panel.y + panel.height
+  }
 }
 
 test "on a phone the maker shows all the water, which stays put whatever it has to say" {

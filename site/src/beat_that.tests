@@ -198,7 +198,7 @@ test "an older save whose best harbor has gone says so, and is sent once that's 
   expect score(tab)[1] == "4 pieces used. Par is 4, for a star. Your best is 3."
   before = saved_text(tab)
   tab.click("Beat that")
-  expect tab.has_text(css(".toast"), "wasn’t saved. Please everyone with 3 pieces again")
+  expect tab.is_visible("Your best harbor wasn’t saved. Win with 3 pieces again to send it.")
   expect not shows_link(tab) and tab.copied() is none and saved_text(tab) == before
   lift(tab, 13, 8)
   expect send_back(tab) == link_to("Mind the gap", design: narrower_gap())

@@ -48,10 +48,8 @@ fn refuse(why: Str) { toasts.show(why, duration: 15s) }
 pub fn code_to_beat(best: Int) -> Text? {
   puzzle = puzzle_in(play.level.id) else panic("only a puzzle is sent back")
   if play.progress.sent_back(puzzle) is some(harder) { return code_for(harder) }
-  refuse(
-    "The link needs your best harbor, which wasn’t saved. "
-      + "Please everyone with {best.with_noun("piece", "pieces")} again, and then send it."
-  )
+  pieces = best.with_noun("piece", "pieces")
+  refuse("Your best harbor wasn’t saved. Win with {pieces} again to send it.")
   none
 }
 
