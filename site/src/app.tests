@@ -1,10 +1,10 @@
 import json
-import test_tabs { BoundingBox, BrowserTab, css, wait }
+import test_tabs { BoundingBox, BrowserTab, TestColor, css, wait }
 import ./helpers { bath, color_at, link_to, look_of, open_game, open_with_saved, pieces_left }
 import ./rules/design { Design, mind_the_gap }
 import ./rules/grid { Area }
 import ./rules/levels { free_play, solutions, whole_fleet }
-import ./rules/pieces { one }
+import ./rules/pieces { Piece, one }
 import ./rules/progress { Progress }
 
 with test_tabs
@@ -242,4 +242,35 @@ test "on a phone the maker shows all the water, which stays put whatever it has 
   touch(tab, 20, 9)
   expect tab.is_visible("Happy, and on par!")
   expect_playable(tab, width, height)
+}
+
+// The color of each piece, where neither a screw nor a ring is drawn. One fixture has a lighthouse,
+// whose beam goes round all but its corners.
+fn colors_of(tab: BrowserTab, pieces: [Piece]) -> List<TestColor> {
+  wait(1s)
+  canvas = tab.bounding_box(bath())
+  pieces.map(piece => {
+    tile = box_of(tab, piece.tile.square(1))
+    inset = tile.width * if piece == one(:quay, 7, 8) { 0.88 } else { 0.72 }
+    tab.color_at(bath(), tile.x + inset - canvas.x, tile.y + inset - canvas.y)
+  })
+}
+
+test "Lift out grays every fixture and none of the player's pieces, until it's put down" {
+  set_time_limit(3m)
+  (width, height) = each((1280, 800), (844, 390), (390, 800))
+  (gap, code) = (mind_the_gap(), link_to("Mind the gap")[2..])
+  mine = gap.answer[1..]
+  var progress = Progress { last_level: code, puzzles: [code] }
+  progress.harbors[code] = mine
+  tab = open_with_saved(json.encode(progress))
+  tab.resize(width, height)
+  wait(8s)
+  (stuck_before, mine_before) = (colors_of(tab, gap.fixtures), colors_of(tab, mine))
+  tab.click("Lift out")
+  expect colors_of(tab, mine) == mine_before and stuck_before.size == 55
+  for i, color in colors_of(tab, gap.fixtures) { expect color != stuck_before[i] and color.r < 170 }
+
+  tab.click(css("#tool-quay"))
+  expect colors_of(tab, gap.fixtures) == stuck_before
 }

@@ -20,6 +20,9 @@ const longest_frame_seconds = 0.25
 
 live out_of_reach = making.shown_verdict.out_of_reach()
 
+// Nothing is stuck down in free play, so there's nothing to tell apart.
+live shows_looseness = making.is_open or (hand.tool == :lift and not play.level.is_free_play())
+
 pub view Bath() {
   live deed: Text = if making.is_open { "loosen a piece or stick it down" } else { "place a piece" }
 
@@ -66,10 +69,11 @@ fn describe(tile: Tile) -> Text {
 }
 
 fn looseness_at(tile: Tile) -> Text {
-  if not making.is_open { return "" }
+  if not @shows_looseness { return "" }
   harbor = making.shown_verdict.harbor
   piece = harbor.piece_at(tile) else return ""
-  if harbor.placed.has(piece) { ", loose" } else { ", stuck down" }
+  if not harbor.placed.has(piece) { return ", stuck down" }
+  if making.is_open { ", loose" } else { ", yours" }
 }
 
 fn animate(canvas: HTMLCanvasElement) {
@@ -112,7 +116,7 @@ fn paint(pen: CanvasRenderingContext2D, easel: OffscreenCanvas, stage: Stage, sc
   if options.shows_wave_map { draw_wave_map(pen, scene.verdict) }
   draw_out_of_reach(pen, @out_of_reach)
   draw_port(pen, scene)
-  if making.is_open { draw_looseness(pen, scene.verdict.harbor) }
+  if @shows_looseness { draw_looseness(pen, scene.verdict.harbor) }
   if options.shows_wave_map { draw_frames(pen, scene) }
   draw_fleet(pen, scene)
   draw_falling_pieces(pen, scene)

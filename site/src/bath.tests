@@ -1,5 +1,5 @@
 import test_tabs { BrowserTab, css, wait }
-import ./helpers { color_at, open_game, stroke }
+import ./helpers { color_at, open_game, point_at, stroke }
 
 with test_tabs
 
@@ -81,4 +81,25 @@ test "a boat that's lifted over another is drawn on top of it, and larger than i
   }
 
   expect widest > 0.72
+}
+
+test "Lift out rings the player's pieces in a level, but not in free play" with test_tabs {
+  set_time_limit(3m)
+  (place, is_ringed) = each(("1", true), ("Free play", false))
+  tab = open_game()
+  tab.click(place)
+  stroke(tab, [(18, 5), (19, 5)])
+  for (tool, is_lift) in [
+    (css("#tool-quay"), false), ("Lift out", true), (css("#tool-quay"), false),
+  ] {
+    tab.click(tool)
+    wait(1s)
+    joint = color_at(tab, 19.0, 5.25)
+    expect (min(joint.g, joint.b) > 240) == (is_ringed and is_lift)
+    for (x, y, whose) in [(18, 5, ", yours."), (13, 0, ", stuck down.")] {
+      point_at(tab, x, y)
+      expect tab.texts(css("#cursor"))[0]
+        .ends_with(if is_ringed and is_lift { whose } else { "quay." })
+    }
+  }
 }

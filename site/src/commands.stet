@@ -86,6 +86,11 @@ view Rules() {
       " makes a berth for one boat. Waves run under it. Click it with a jetty in hand to turn it."
     </li>
     <li>
+      <b>"Lift out"</b>
+      " puts a piece back in the toy box. While it’s in hand in a level or a puzzle, your own pieces"
+      " are ringed, and those that are stuck down are gray."
+    </li>
+    <li>
       <b>"After every change,"</b>
       " the same 18 seconds of waves are run from still water."
       " A berth’s tag is its highest wave, in millimeters."

@@ -1,4 +1,5 @@
-// How the level is going, and the way on to the next one, to making a puzzle, or to sending one back.
+// How the level is going, and the way on to the next one, to making a puzzle, or to sending one
+// back.
 import icons { Icon }
 import ./bath { turn_to_bath }
 import ./making

@@ -1,4 +1,4 @@
-// What the judging found, and what a puzzle's maker chose, laid over the bath.
+// What the judging found, and which pieces are stuck down, laid over the bath.
 import browser
 import ../rules/grid { Tile, all_tiles, first_open_column }
 import ../rules/harbor { Harbor }
