@@ -3,12 +3,13 @@
 import json
 import random
 import test_tabs { BrowserTab, becomes_true, css, wait }
-import ./helpers { color_at, link_to, open_game, point_at, stroke }
+import ./helpers { color_at, link_in, link_to, open_game, point_at, stroke }
 import ./rules/design { Design }
 import ./rules/grid { Point, Tile }
 import ./rules/harbor { Harbor, ToyBox }
 import ./rules/levels { Level }
-import ./rules/pieces { line_of }
+import ./rules/links { puzzle_in }
+import ./rules/pieces { Piece, line_of }
 import ./rules/progress { Progress }
 import ./rules/rhythm { Rhythm }
 import ./rules/verdict { Verdict, judge }
@@ -22,10 +23,12 @@ table Bath | number: Int {
   free     | 8
 }
 
-// Both puzzles are the first bath under one name, with a short wall or a long one for an answer.
-table Sent | number: Int | par: Int {
-  short    | 9           | 3
-  long     | 10          | 4
+// The puzzles are the first bath under one name, with a short wall or a long one for an answer. The
+// last is the long one, sent back with the short wall.
+table Sent | number: Int | par: Int | first_par: Int {
+  short    | 9           | 3        | 3
+  long     | 10          | 4        | 4
+  back     | 11          | 3        | 4
 }
 
 fn Sent.link(self) -> Text {
@@ -35,6 +38,7 @@ fn Sent.link(self) -> Text {
     guests: levels[0].guests,
     fixtures: levels[0].fixtures,
     answer,
+    first_loose: if self == :back { ToyBox { quays: @first_par } } else { none },
   })
 }
 
@@ -42,7 +46,7 @@ const baths: List<Level> = levels + Sent.all.map(sent => Level {
   ..levels[0],
   id: sent.link()[2..],
   title: "Twin",
-  toy_box: ToyBox { quays: 2 * sent.par },
+  toy_box: ToyBox { quays: 2 * sent.first_par },
   par: sent.par,
 })
 
@@ -68,6 +72,7 @@ type Step =
   | follow(Sent)
   | remove(Sent)
   | sketch
+  | send_back
 
 // A level's harbor. If Start over made it, `cleared` is the one that was there before.
 data Version { harbor: Harbor, cleared: Harbor? = none }
@@ -89,6 +94,7 @@ data Model {
   sittings: List<Sitting>,
   versions: List<Version>,
   bests: Map<(Int, Rhythm), Int> = Map(),
+  best_harbors: Map<Int, List<Piece>> = Map(),
   rhythm: Rhythm = :steady,
   last_saved: Int = 0,
   listed: List<Sent> = [],
@@ -163,6 +169,7 @@ fn Model.take_step(edit self, step: Step) {
       @sittings[0].number = sent.number
     }
     :remove(sent) => return @remove(sent)
+    :send_back => return @send_back()
     :sketch => {
       if number != Bath.free.number { return }
       tab.click("Make a puzzle")
@@ -178,6 +185,22 @@ fn Model.take_step(edit self, step: Step) {
 
   if @versions[number] != before { @sittings[1].trails[number] = fresh_trail(@versions[number]) }
   @score(@sittings[0].number)
+}
+
+fn Model.can_send_back(self, number: Int) -> Bool {
+  Sent.all.any(sent => sent.number == number and (@bests.get((number, :steady)) else 99) < sent.par)
+}
+
+// This changes nothing in the model, so it mustn't in either tab or in the save.
+fn Model.send_back(self) {
+  Sitting { tab, number, .. } = @sittings[0]
+  if not @can_send_back(number) { return }
+  tab.click("Beat that")
+  puzzle = puzzle_in(link_in(tab)[2..]) else panic("that's no link")
+  sent = puzzle.playable()?.level else panic("that can't be played")
+  expect sent.id != baths[number].id and puzzle.design.answer == @best_harbors[number]
+  expect sent
+    == Level { ..baths[number], id: sent.id, brief: sent.brief, par: @bests[(number, :steady)] }
 }
 
 fn Model.remove(edit self, sent: Sent) {
@@ -217,6 +240,7 @@ fn Model.score(edit self, number: Int) {
   contest = (number, @rhythm_in(number))
   if @verdict(number).is_everyone_happy() and used < (@bests.get(contest) else 9999) {
     @bests[contest] = used
+    @best_harbors[number] = @versions[number].harbor.placed
   }
 }
 
@@ -249,6 +273,7 @@ fn Model.expect_shown_in(self, sitting: Sitting) {
     == best.map(n => "{on_rhythm} is {n}.")
   solved = Set.of(@bests.keys().map(contest => contest.0)).keys()
   expect tab.count(css("header .medal")) == solved.count(number => number < levels.size)
+  expect tab.count(css(".beat-that")) == if @can_send_back(sitting.number) { 1 } else { 0 }
   expect tab.is_disabled("Undo") == sitting.trails[sitting.number].past.is_empty()
   expect tab.is_disabled("Redo") == sitting.trails[sitting.number].future.is_empty()
 
@@ -347,11 +372,21 @@ test "puzzles are played, shared and removed without touching each other or any 
   expect play_through(steps) is (some(4), some(_))
 }
 
+test "either tab sends back the best, whatever was built since, and nothing changes for it" {
+  set_time_limit(5m)
+  steps: List<Step> = [
+    :follow(:long), :make(:long_wall), :make(:trim), :undo, :send_back, :change_tab, :follow(:long),
+    :start_over, :send_back, :follow(:back), :make(:long_wall), :change_tab, :send_back, :undo,
+    :remove(:long), :follow(:long), :make(:long_wall), :send_back, :follow(:back), :make(:trim),
+  ]
+  expect play_through(steps) == (none, none)
+}
+
 test "the score follows any steps among puzzles" {
   set_time_limit(5m)
   var rng = random.new(each(1..=2))
   choices: List<Step> = [:make(:long_wall), :make(:short_wall), :make(:sweep), :undo, :redo]
-    + [:start_over, :reload, :change_tab, :change_tab, :open(:first), :sketch]
+    + [:start_over, :reload, :change_tab, :change_tab, :open(:first), :sketch, :send_back]
     + Sent.all.flat_map(sent => [Step.follow(sent), Step.follow(sent), Step.remove(sent)])
   var steps: List<Step> = [:follow(:short), :change_tab, :follow(:long)]
   for _ in 0..17 { steps.push(choices[rng.below(choices.size)]) }
