@@ -46,6 +46,8 @@ fn refuse(why: Str) { toasts.show(why, duration: 15s) }
 
 // The code that sends back the puzzle on show. If there's none, this says why.
 pub fn code_to_beat(best: Int) -> Text? {
+  claim never uses Storage
+
   puzzle = puzzle_in(play.level.id) else panic("only a puzzle is sent back")
   if play.progress.sent_back(puzzle) is some(harder) { return code_for(harder) }
   pieces = best.with_noun("piece", "pieces")

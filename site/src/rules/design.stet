@@ -41,6 +41,17 @@ pub fn Design.sent_back(self, answer: [Piece]) -> Design {
   Design { ..self, answer, first_loose: @loose() }
 }
 
+// Any harbor of a puzzle's that's under its par can be the answer that it's sent back with.
+pub proof fn can_be_sent_back(design: Design, better: Harbor, back: Design) {
+  require design.could_be_made(), design.start().is_bare_form_of(better)
+  require better.placed.size < design.par(), back == design.sent_back(better.placed)
+  claim if back.could_be_made() returns could { could }
+  claim if back.start() returns start { start == design.start() }
+  claim if back.solution() returns solution { solution == better }
+
+  counts_by_kind(design.answer)
+}
+
 pub fn Design.start(self) -> Harbor { Harbor(@fixtures, @toy_box()) }
 
 // The answer goes in after the fixtures, so a loose jetty loses a tie to any that's stuck down.

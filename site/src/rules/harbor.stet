@@ -70,9 +70,12 @@ fn are_apart(a: Piece, b: Piece) -> Bool { not a.footprint().overlaps(b.footprin
 // A fixture that there's no room for is left out.
 pub fn Harbor.new(wanted: [Piece], toy_box: ToyBox) -> Harbor {
   claim result.placed.is_empty() and result.toy_box == toy_box
+  claim if is_sound(wanted) { result.fixtures == wanted }
 
   var fixtures = List<Piece>()
-  for piece in wanted {
+  for done, piece in wanted {
+    invariant if is_sound(wanted) { fixtures == wanted[..done] }
+
     if building_area.contains(piece.footprint())
         and fixtures.all(other => are_apart(other, piece)) {
       fixtures.push(piece)

@@ -1,9 +1,10 @@
 // What's kept between visits. Levels are named by their ids, and so are puzzles.
 import json { Json }
+import ./design { can_be_sent_back }
 import ./harbor { Harbor }
 import ./levels { Level, free_play, levels }
 import ./pieces { Piece }
-import ./puzzle { Playable, Puzzle }
+import ./puzzle { Playable, Puzzle, pleases_everyone }
 import ./rhythm { Rhythm }
 import ./verdict { Verdict, judge }
 import ./workbench { Draft }
@@ -68,12 +69,34 @@ pub fn Progress.best_in(self, level: Level, rhythm: Rhythm) -> Int? {
 
 // A puzzle's best, if it's good enough to send back.
 pub fn Progress.best_under_par(self, level: Level) -> Int? {
+  spec is_under =
+    @best_in(level, level.rhythm) is some(best) and level.par is some(par) and best < par
+  claim result == if level.is_puzzle() and is_under { @best_in(level, level.rhythm) } else { none }
+
   best = try @best_in(level, level.rhythm)
   if level.is_puzzle() and best < try level.par { best } else { none }
 }
 
+// Whether a harbor wins a puzzle with just as many pieces as a best that's under par.
+spec fn Progress.is_best(self, harbor: Harbor, level: Level) -> Bool {
+  is_built_in(harbor, level)
+    and pleases_everyone(harbor, level)
+    and @best_under_par(level) == harbor.placed.size
+}
+
 // An older save didn't set this harbor aside, but it may still be in the bath, or just cleared.
 pub fn Progress.best_harbor_in(self, level: Level) -> Harbor? {
+  claim if result is some(harbor) { @is_best(harbor, level) }
+
+  // It's found if it's saved anywhere, and the one that was set aside comes first.
+  claim every harbor: Harbor {
+    if @is_best(harbor, level) {
+      (if @best_harbors.get(level.id) == harbor.placed { result == harbor })
+        and (if @harbors.get(level.id) == harbor.placed { result is not none })
+        and (if @cleared.get(level.id) == harbor.placed { result is not none })
+    }
+  }
+
   best = try @best_under_par(level)
   for kept in [@best_harbors.get(level.id), @harbors.get(level.id), @cleared.get(level.id)] {
     pieces = kept else continue
@@ -89,15 +112,40 @@ pub fn Progress.best_harbor_in(self, level: Level) -> Harbor? {
 
 // The puzzle that Beat that sends. It needs the best harbor, since a link has to carry an answer.
 pub fn Progress.sent_back(self, puzzle: Puzzle) -> Puzzle? {
+  spec first = puzzle.level()
+  claim (result is none) == (@best_harbor_in(first) is none)
+
+  // It's a puzzle of its own, with the best as its par, and all else the same.
+  claim if result is some(back) and back.level() returns level {
+    level == Level { ..first, id: level.id, par: @best_in(first, first.rhythm) }
+      and level.id != first.id
+  }
+
+  // Nobody is given a link that the game would refuse to play.
+  claim if result is some(back) and puzzle.playable() is not none {
+    if back.playable() returns opened { opened is not none }
+  }
+
   harbor = try @best_harbor_in(puzzle.level())
-  Puzzle { ..puzzle, design: puzzle.design.sent_back(harbor.placed) }
+  design = puzzle.design.sent_back(harbor.placed)
+  proof if puzzle.playable() is not none { can_be_sent_back(puzzle.design, harbor, design) }
+  Puzzle { ..puzzle, design }
 }
 
 // The first harbor to earn a best stays, so that a best is always sent back as the same puzzle.
 fn Progress.set_best_aside(edit self, level: Level) {
-  if @best_harbors.get(level.id)?.size == @best_under_par(level) { return }
+  claim identical(self, Progress { ..old self, best_harbors: @best_harbors })
+  claim every id: Text {
+    id == level.id or @best_harbors.get(id) == old @best_harbors.get(id)
+  }
+
+  if @has_best_aside(level) { return }
   harbor = @best_harbor_in(level) else return
   @best_harbors[level.id] = harbor.placed
+}
+
+fn Progress.has_best_aside(self, level: Level) -> Bool {
+  @best_harbors.get(level.id) is some(pieces) and @best_under_par(level) == pieces.size
 }
 
 pub fn Progress.keep(edit self, level: Level, rhythm: Rhythm, verdict: Verdict, cleared: Harbor?) {
@@ -136,6 +184,15 @@ pub fn Progress.keep(edit self, level: Level, rhythm: Rhythm, verdict: Verdict, 
   }
 
   claim if level.is_puzzle() and rhythm == level.rhythm { @differs_only_in(level, old self) }
+
+  // A best under par has a harbor set aside, which no move loses unless it earns a better one.
+  claim if rhythm == level.rhythm and @is_best(verdict.harbor, level) {
+    @best_harbors.get(level.id)?.size == pieces.size
+  }
+
+  claim if old @has_best_aside(level) and @best_under_par(level) == old @best_under_par(level) {
+    @best_harbors.get(level.id) == old @best_harbors.get(level.id)
+  }
 
   // An older save's best harbor may be the one that's about to be replaced.
   @set_best_aside(level)

@@ -55,7 +55,7 @@ spec fn is_won_at_start(level: Level) -> Bool {
   }
 }
 
-spec fn pleases_everyone(harbor: Harbor, level: Level) -> Bool {
+pub spec fn pleases_everyone(harbor: Harbor, level: Level) -> Bool {
   judge(harbor, level.rhythm, level.guests).is_everyone_happy()
 }
 
