@@ -117,6 +117,21 @@ test "the largest puzzle is sent back with two pieces, and its whole toy box" {
   expect score(friend) == ["0 of 1 happy", "0 pieces used. Par is 2, for a star."]
 }
 
+test "a best of 190 quay blocks is sent back, though free play has only 99" {
+  set_time_limit(3m)
+  (name, design) = ("🦆".repeat(40), wall_to_wall())
+  code = link_to(name, design: design)[2..]
+  var progress = Progress { last_level: code, puzzles: [code] }
+  progress.harbors[code] = design.answer[..189].map(piece => Piece { ..piece, kind: :quay })
+  tab = open_with_saved(json.encode(progress))
+  stroke(tab, [(22, 11)])
+  expect pieces_left(tab) == ["0 left", "192 left"]
+  link = send_back(tab)
+  friend = open_at(link, browser: "friend")
+  expect score(friend) == ["0 of 1 happy", "0 pieces used. Par is 190, for a star."]
+  expect pieces_left(friend) == ["190 left", "192 left"] and link.size <= 1500
+}
+
 test "neither a level nor free play is sent back" {
   set_time_limit(3m)
   tab = open_game()
