@@ -92,7 +92,6 @@ fn Design.fits_in_free_play(self) -> Bool {
 fn Design.improves_on(self, loose: ToyBox) -> Bool {
   claim if result { @fixtures.size + @answer.size <= 216 }
 
-  proof counts_by_kind(@fixtures)
   Kind.all.all(kind => {
     @fixtures.count(piece => piece.kind == kind) + loose.count(kind)
       <= free_play.toy_box.count(kind)

@@ -73,9 +73,7 @@ pub fn Harbor.new(wanted: [Piece], toy_box: ToyBox) -> Harbor {
   claim if is_sound(wanted) { result.fixtures == wanted }
 
   var fixtures = List<Piece>()
-  for done, piece in wanted {
-    invariant if is_sound(wanted) { fixtures == wanted[..done] }
-
+  for piece in wanted {
     if building_area.contains(piece.footprint())
         and fixtures.all(other => are_apart(other, piece)) {
       fixtures.push(piece)
