@@ -132,8 +132,8 @@ pub fn Progress.sent_back(self, puzzle: Puzzle) -> Puzzle? {
   Puzzle { ..puzzle, design }
 }
 
-// The first harbor to earn a best stays, so that a best is always sent back as the same puzzle.
-fn Progress.set_best_aside(edit self, level: Level) {
+// Sets aside an older save's best harbor, before a move can replace it.
+fn Progress.rescue_older_best(edit self, level: Level) {
   claim identical(self, Progress { ..old self, best_harbors: @best_harbors })
   claim every id: Text {
     id == level.id or @best_harbors.get(id) == old @best_harbors.get(id)
@@ -194,8 +194,7 @@ pub fn Progress.keep(edit self, level: Level, rhythm: Rhythm, verdict: Verdict, 
     @best_harbors.get(level.id) == old @best_harbors.get(level.id)
   }
 
-  // An older save's best harbor may be the one that's about to be replaced.
-  @set_best_aside(level)
+  @rescue_older_best(level)
   @last_level = level.id
   @harbors[level.id] = verdict.harbor.placed
   if cleared is some(harbor) {
@@ -207,7 +206,19 @@ pub fn Progress.keep(edit self, level: Level, rhythm: Rhythm, verdict: Verdict, 
   used = verdict.harbor.placed.size
   if verdict.is_everyone_happy() {
     @fewest_pieces[score_key(level, rhythm)] = min(used, @best_in(level, rhythm) else used)
-    @set_best_aside(level)
+
+    // The first harbor to earn a best stays, so that a best is always sent back as the same puzzle.
+    if @best_under_par(level) == used and not @has_best_aside(level) {
+      @best_harbors[level.id] = verdict.harbor.placed
+    }
+  }
+
+  prove every other: Level {
+    every pace: Rhythm {
+      if other.id != level.id and score_key(other, pace) != score_key(level, rhythm) {
+        @agrees_on(other, pace, old self)
+      }
+    }
   }
 }
 
