@@ -1,0 +1,90 @@
+#!/usr/bin/env node
+// Links that open in several windows at once.
+import { deepEqual } from "node:assert/strict"
+import { test } from "node:test"
+import { download, home, openWindows, sleep, soon } from "./support/game.mjs"
+
+const design =
+  "0001020304050c000c010b010b020a020a030a0409040905090608060807070707080d0b0d000e000f0010001100" +
+  "1200130014000e0b0f0b100b110b120b130b2d002e002f002f012f022f032f042f052f062f072f082f092f0a2f0b" +
+  "2e072e082e092e0a2e0b2d0a2d0b2c0b2e016f25562143250d080d090d0a4409"
+
+// The code of "Mind the gap", under any name.
+function codeOf(name) {
+  const header = Buffer.from([1, name.length, 6, 55, 4, ...Buffer.from(name)])
+  return `puzzle-${header.toString("hex")}${design}`
+}
+
+const [gap, step] = ["Mind the gap", "Mind the step"]
+const unplayed = ["4 of 6 happy", "0 pieces used. Par is 4, for a star."]
+const noRoom = "You have 30 puzzles. Remove one, and open this link again."
+
+async function listed(window) {
+  await window.click(".puzzles-button")
+  const names = await window.texts(".puzzles .name")
+  await window.click(".puzzles [aria-label=Close]")
+  return names.sort()
+}
+
+// Opens a link in each window, `apart` milliseconds after the one before.
+function openTogether(windows, names, { apart = 0, site = home } = {}) {
+  return Promise.all(windows.map(async (window, i) => {
+    await sleep(i * apart)
+    await window.visit(`${site}#${codeOf(names[i])}`)
+  }))
+}
+
+async function expectEachShownAndListed(windows, names) {
+  await soon(async () => {
+    for (const [i, window] of windows.entries()) {
+      deepEqual(await window.texts("hgroup h2"), [names[i]])
+      deepEqual(await window.score(), unplayed)
+      deepEqual(await listed(window), names.toSorted())
+    }
+  })
+}
+
+test("two links at once are both kept, and one that's then removed stays removed", async t => {
+  const windows = await openWindows(t, 2)
+  await openTogether(windows, [gap, step])
+  await expectEachShownAndListed(windows, [gap, step])
+
+  await windows[0].click(".puzzles-button")
+  await windows[0].click(`.puzzles li:nth-child(${await rowOf(windows[0], step)}) .remove`)
+  await windows[0].click("dialog button", "Remove it")
+  await soon(async () => deepEqual(await windows[1].texts("hgroup h2"), ["Free play"]))
+  for (const window of windows) await window.reload()
+  for (const window of windows) deepEqual(await listed(window), [gap])
+})
+
+async function rowOf(window, name) { return (await window.texts(".puzzles .name")).indexOf(name) + 1 }
+
+test("links a second apart are both kept, when the game takes two to download", async t => {
+  const windows = await openWindows(t, 2)
+  download.delay = 2000
+  await openTogether(windows, [gap, step], { apart: 1000 })
+  download.delay = 0
+  await expectEachShownAndListed(windows, [gap, step])
+  await windows[1].reload()
+  deepEqual(await listed(windows[1]), [gap, step])
+})
+
+test("five links at once are all kept", async t => {
+  const [windows, names] = [await openWindows(t, 5), ["A", "B", "C", "D", "E"]]
+  await openTogether(windows, names)
+  await expectEachShownAndListed(windows, names)
+})
+
+test("of two links that want the last place, one gets it and the other says why not", async t => {
+  const [first, ...windows] = await openWindows(t, 3)
+  const older = Array.from({ length: 29 }, (_, i) => `Gap ${i}`)
+  await first.startFrom({ puzzles: older.map(codeOf) })
+  await openTogether(windows, [gap, step])
+  await soon(async () => {
+    const notices = await Promise.all(windows.map(window => window.texts(".toast")))
+    deepEqual(notices.flat(), [noRoom])
+    const winner = notices.findIndex(texts => texts.length === 0), name = [gap, step][winner]
+    deepEqual(await windows[winner].texts("hgroup h2"), [name])
+    for (const window of windows) deepEqual(await listed(window), [...older, name].sort())
+  })
+})

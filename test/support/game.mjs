@@ -1,0 +1,139 @@
+// Plays the built site in Chromium, in real time, for what a page test can't show: windows that run
+// at once, a busy page, scrollbars and zoom. As in helpers.tests, columns and rows count from 0.
+import { spawn } from "node:child_process"
+import { once } from "node:events"
+import { mkdtempSync, rmSync } from "node:fs"
+import { readFile } from "node:fs/promises"
+import { createServer } from "node:http"
+import { tmpdir } from "node:os"
+import { extname, join } from "node:path"
+import { after } from "node:test"
+import { setTimeout as sleep } from "node:timers/promises"
+
+export { sleep }
+
+const types = { ".html": "text/html", ".js": "text/javascript", ".css": "text/css" }
+
+// How many milliseconds the game's script takes to arrive.
+export const download = { delay: 0 }
+
+const server = createServer(async (request, response) => {
+  const path = new URL(request.url, "http://game").pathname.replace(/\/$/, "/index.html")
+  const body = await readFile(join(process.env.SITE, path)).catch(() => null)
+  if (!body) return response.writeHead(404).end()
+  if (extname(path) === ".js") await sleep(download.delay)
+
+  // Windows share the download of a file that may be cached, and so get it at the same moment.
+  response.setHeader("cache-control", "max-age=600")
+  response.setHeader("content-type", types[extname(path)] ?? "application/wasm").end(body)
+}).listen(0, "127.0.0.1")
+await once(server, "listening")
+
+// A browser trusts the first of these as it does https, and keeps some features from the second.
+export const home = `http://127.0.0.1:${server.address().port}/`
+export const untrustedHome = `http://bath.test:${server.address().port}/`
+
+const profile = mkdtempSync(join(tmpdir(), "bathtub-"))
+const chromium = spawn(
+  process.env.CHROME_PATH ?? "chromium",
+  ["--headless", "--remote-debugging-pipe", `--user-data-dir=${profile}`, "--mute-audio"]
+    .concat("--disable-background-networking", "--host-resolver-rules=MAP bath.test 127.0.0.1")
+    .concat(process.getuid() === 0 ? "--no-sandbox" : []),
+  { stdio: ["ignore", "ignore", "ignore", "pipe", "pipe"] },
+)
+
+const calls = new Map()
+let lastCall = 0, unread = ""
+chromium.stdio[4].setEncoding("utf8").on("data", text => {
+  const messages = (unread + text).split("\0")
+  unread = messages.pop()
+  for (const { id, result, error } of messages.map(message => JSON.parse(message))) {
+    if (error) calls.get(id)?.reject(new Error(error.message))
+    else calls.get(id)?.resolve(result)
+  }
+})
+
+function send(method, params = {}, sessionId) {
+  chromium.stdio[3].write(JSON.stringify({ id: ++lastCall, method, params, sessionId }) + "\0")
+  return new Promise((resolve, reject) => calls.set(lastCall, { resolve, reject }))
+}
+
+after(async () => {
+  send("Browser.close")
+  await once(chromium, "exit")
+  server.close().closeAllConnections()
+  rmSync(profile, { recursive: true, force: true, maxRetries: 5 })
+})
+
+// Repeats `check` until it doesn't throw, and throws what it did if that takes too long.
+export async function soon(check) {
+  for (const end = Date.now() + 20_000; ; await sleep(50)) {
+    try {
+      return await check()
+    } catch (error) {
+      if (Date.now() > end) throw error
+    }
+  }
+}
+
+// Blank windows that share their storage, which is empty, and that close as the test ends.
+export async function openWindows(test, count, { width = 640, height = 480, isPhone = false } = {}) {
+  const { browserContextId } = await send("Target.createBrowserContext")
+  test.after(() => send("Target.disposeBrowserContext", { browserContextId }))
+  return Promise.all(Array.from({ length: count }, async () => {
+    const blank = { url: "about:blank", browserContextId, newWindow: true }
+    const { targetId } = await send("Target.createTarget", blank)
+    const { sessionId } = await send("Target.attachToTarget", { targetId, flatten: true })
+    const window = new GameWindow(sessionId)
+    const screen = { width, height, deviceScaleFactor: 1, mobile: isPhone }
+    await window.send("Emulation.setDeviceMetricsOverride", screen)
+    await window.send("Emulation.setTouchEmulationEnabled", { enabled: isPhone, maxTouchPoints: 5 })
+    return window
+  }))
+}
+
+class GameWindow {
+  constructor(session) { this.send = (method, params) => send(method, params, session) }
+
+  // Calls a function in the page.
+  async run(code, ...args) {
+    const expression = `(${code})(...${JSON.stringify(args)})`
+    const call = { expression, returnByValue: true, awaitPromise: true }
+    const { result, exceptionDetails } = await this.send("Runtime.evaluate", call)
+    if (exceptionDetails) throw new Error(exceptionDetails.exception.description)
+    return result.value
+  }
+
+  async visit(url) {
+    await this.send("Page.navigate", { url })
+    await soon(() => this.run(() => document.querySelector("#bath").id))
+  }
+
+  async reload() {
+    const url = await this.run(() => location.href)
+    await this.send("Page.navigate", { url: "about:blank" })
+    await this.visit(url)
+  }
+
+  // Reloads with this as what's saved, in the format of rules/progress.stet.
+  async startFrom(save) {
+    await this.visit(home)
+    await this.run(text => localStorage.setItem("bathtub-harbor", text), JSON.stringify(save))
+    await this.reload()
+  }
+
+  saved() { return this.run(() => JSON.parse(localStorage.getItem("bathtub-harbor"))) }
+
+  texts(selector) {
+    return this.run(all => [...document.querySelectorAll(all)].map(it => it.textContent), selector)
+  }
+
+  score() { return this.texts(".score h3, .score p") }
+
+  // Clicks the first match that shows this text.
+  click(selector, text = "") {
+    return soon(() => this.run((selector, text) => {
+      [...document.querySelectorAll(selector)].find(it => it.textContent.includes(text)).click()
+    }, selector, text))
+  }
+}
