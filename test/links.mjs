@@ -1,8 +1,8 @@
 #!/usr/bin/env node
 // Links that open in several windows at once.
-import { deepEqual } from "node:assert/strict"
+import { deepEqual, ok } from "node:assert/strict"
 import { test } from "node:test"
-import { download, home, openWindows, sleep, soon } from "./support/game.mjs"
+import { dice, download, home, openWindows, sleep, soon, untrustedHome } from "./support/game.mjs"
 
 const design =
   "0001020304050c000c010b010b020a020a030a0409040905090608060807070707080d0b0d000e000f0010001100" +
@@ -27,10 +27,10 @@ async function listed(window) {
 }
 
 // Opens a link in each window, `apart` milliseconds after the one before.
-function openTogether(windows, names, { apart = 0, site = home } = {}) {
+function openTogether(windows, names, { apart = 0 } = {}) {
   return Promise.all(windows.map(async (window, i) => {
     await sleep(i * apart)
-    await window.visit(`${site}#${codeOf(names[i])}`)
+    await window.visit(`${home}#${codeOf(names[i])}`)
   }))
 }
 
@@ -88,3 +88,54 @@ test("of two links that want the last place, one gets it and the other says why 
     for (const window of windows) deepEqual(await listed(window), [...older, name].sort())
   })
 })
+
+// Open windows each follow a link, or remove a puzzle, within a few milliseconds of each other. Some
+// have just been too busy to hear what the others saved.
+for (const [seed, site] of [home, untrustedHome].entries()) {
+  test(`whatever happens together, each link is listed or refused, at ${new URL(site).hostname}`, async t => {
+    const roll = dice(seed), [remover, ...windows] = await openWindows(t, 4)
+    let kept = Array.from({ length: 25 }, (_, i) => `Old ${i}.`)
+    await remover.startFrom({ puzzles: kept.map(codeOf) }, site)
+    for (const window of windows) await window.visit(site)
+
+    for (let round = 0; round < 5; round++) {
+      const removed = `Old ${round}.`, names = windows.map(() => `New ${round}.${roll(4)}`)
+      await remover.click(".puzzles-button")
+      await remover.click(`.puzzles li:nth-child(${await rowOf(remover, removed)}) .remove`)
+      const start = Date.now() + 300
+      await Promise.all([remover, ...windows].map((window, i) => window.run(
+        async (at, busyFor, code) => {
+          await new Promise(resolve => setTimeout(resolve, at - busyFor - Date.now()))
+          while (Date.now() < at);
+          if (code) location.hash = code
+          else document.querySelector("dialog.confirm .danger").click()
+        },
+        start + roll(10), roll(2) * 200, window === remover ? null : codeOf(names[i - 1]),
+      )))
+
+      kept = await soon(async () => {
+        const wanted = new Set(kept.filter(name => name !== removed))
+        let isAnyRefused = false
+        for (const [i, window] of windows.entries()) {
+          if ((await window.texts(".toast")).includes(noRoom)) {
+            isAnyRefused = true
+          } else {
+            deepEqual(await window.texts("hgroup h2"), [names[i]])
+            wanted.add(names[i])
+          }
+        }
+
+        // A link may have been refused just before the removal made room.
+        ok(wanted.size <= 30 && (!isAnyRefused || wanted.size >= 29))
+        deepEqual((await remover.texts(".puzzles .name")).sort(), [...wanted].sort())
+        return [...wanted]
+      })
+
+      await remover.click(".puzzles [aria-label=Close]")
+      for (const window of windows) {
+        await window.run(() => document.querySelector(".toast button")?.click())
+        await soon(async () => deepEqual(await window.texts(".toast"), []))
+      }
+    }
+  })
+}

@@ -1,6 +1,7 @@
 // Plays the built site in Chromium, in real time, for what a page test can't show: windows that run
 // at once, a busy page, scrollbars and zoom. As in helpers.tests, columns and rows count from 0.
 import { spawn } from "node:child_process"
+import { createHash } from "node:crypto"
 import { once } from "node:events"
 import { mkdtempSync, rmSync } from "node:fs"
 import { readFile } from "node:fs/promises"
@@ -76,6 +77,12 @@ export async function soon(check) {
   }
 }
 
+// Draws whole numbers below a limit, and the same ones for the same seed.
+export function dice(seed) {
+  let count = 0
+  return limit => createHash("sha256").update(`${seed} ${count++}`).digest().readUInt32BE() % limit
+}
+
 // Blank windows that share their storage, which is empty, and that close as the test ends.
 export async function openWindows(test, count, { width = 640, height = 480, isPhone = false } = {}) {
   const { browserContextId } = await send("Target.createBrowserContext")
@@ -116,8 +123,8 @@ class GameWindow {
   }
 
   // Reloads with this as what's saved, in the format of rules/progress.stet.
-  async startFrom(save) {
-    await this.visit(home)
+  async startFrom(save, site = home) {
+    await this.visit(site)
     await this.run(text => localStorage.setItem("bathtub-harbor", text), JSON.stringify(save))
     await this.reload()
   }
