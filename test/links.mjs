@@ -81,12 +81,28 @@ test("of two links that want the last place, one gets it and the other says why 
   await first.startFrom({ puzzles: older.map(codeOf) })
   await openTogether(windows, [gap, step])
   await soon(async () => {
-    const notices = await Promise.all(windows.map(window => window.texts(".toast")))
+    const notices = await Promise.all(windows.map(window => window.texts(".toast span")))
     deepEqual(notices.flat(), [noRoom])
     const winner = notices.findIndex(texts => texts.length === 0), name = [gap, step][winner]
     deepEqual(await windows[winner].texts("hgroup h2"), [name])
     for (const window of windows) deepEqual(await listed(window), [...older, name].sort())
   })
+})
+
+test("a link's window shows no other bath first, and needs neither kind of storage", async t => {
+  for (const blocked of [[], ["indexedDB"], ["indexedDB", "localStorage"]]) {
+    const [window] = await openWindows(t, 1)
+    await window.runOnLoad(blocked => {
+      const refuse = () => { throw new DOMException("Blocked", "SecurityError") }
+      for (const name of blocked) Object.defineProperty(globalThis, name, { get: refuse })
+      new MutationObserver(() => globalThis.firstTitle ??= document.querySelector("h2")?.textContent)
+        .observe(document, { childList: true, subtree: true })
+    }, blocked)
+
+    await openTogether([window], [gap])
+    await expectEachShownAndListed([window], [gap])
+    deepEqual(await window.run(() => firstTitle), gap)
+  }
 })
 
 // Open windows each follow a link, or remove a puzzle, within a few milliseconds of each other. Some
@@ -117,7 +133,7 @@ for (const [seed, site] of [home, untrustedHome].entries()) {
         const wanted = new Set(kept.filter(name => name !== removed))
         let isAnyRefused = false
         for (const [i, window] of windows.entries()) {
-          if ((await window.texts(".toast")).includes(noRoom)) {
+          if ((await window.texts(".toast span")).includes(noRoom)) {
             isAnyRefused = true
           } else {
             deepEqual(await window.texts("hgroup h2"), [names[i]])
@@ -134,7 +150,7 @@ for (const [seed, site] of [home, untrustedHome].entries()) {
       await remover.click(".puzzles [aria-label=Close]")
       for (const window of windows) {
         await window.run(() => document.querySelector(".toast button")?.click())
-        await soon(async () => deepEqual(await window.texts(".toast"), []))
+        await soon(async () => deepEqual(await window.texts(".toast span"), []))
       }
     }
   })

@@ -13,6 +13,7 @@ import ./play
 import ./puzzle_list { Puzzles }
 import ./rules/levels { levels }
 import ./score { MedalBadge, Score }
+import ./sharing
 import ./sounds { BrowserSpeaker, Speaker }
 import ./toy_box { ToyBox }
 
@@ -39,7 +40,7 @@ view Page() {
       class.making={making.is_open}
       class.puzzle={play.level.is_puzzle()}
     >
-      if making.is_open { <Maker/> } else { <Game/> }
+      if making.is_open { <Maker/> } else if not sharing.is_arriving { <Game/> }
     </tabs.Panel>
     <dialog.ConfirmDialog/>
     <toasts.ToastList/>
@@ -62,7 +63,9 @@ view LevelTabs() {
     id="levels"
     aria-label="Levels"
     items={List.filled_by(levels.size, number => number)}
-    selected={if making.is_open { no_tab } else { play.level_number else no_tab }}
+    selected={
+      if making.is_open or sharing.is_arriving { no_tab } else { play.level_number else no_tab }
+    }
     on.select={
       making.close()
       play.open_level(value)

@@ -117,12 +117,12 @@ view Readiness() {
     >
       "Copy link"
     </button>
-    <button disabled={making.code is none} on.click={try_it()}>"Try it"</button>
+    <button disabled={making.code is none} on.click={await try_it()}>"Try it"</button>
   </section>
 }
 
 fn try_it() {
-  sharing.open_link(copy making.code else return)
+  await sharing.open_link(copy making.code else return)
   turn_to_bath()
 }
 

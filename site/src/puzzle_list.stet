@@ -7,6 +7,7 @@ import ./rules/progress { most_puzzles }
 import ./rules/puzzle { Puzzle }
 import ./score { MedalBadge }
 import ./sharing { LinkField }
+import ./turns { take_turn }
 
 var shows_list = false
 
@@ -94,5 +95,5 @@ fn ask_to_remove(puzzle: Puzzle) {
     decline: "Keep it",
     is_destructive: true,
   )
-  if is_sure { play.remove_puzzle(puzzle) }
+  if is_sure { await take_turn(() => play.remove_puzzle(puzzle)) }
 }

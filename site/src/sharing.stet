@@ -7,6 +7,10 @@ import ./play
 import ./rules/links { code_for, puzzle_in }
 import ./rules/progress { most_puzzles }
 import ./rules/puzzle { Playable }
+import ./turns { take_turn }
+
+// A page that's loaded by a link shows no other bath while that link waits its turn.
+pub var is_arriving = not router.fragment().is_empty()
 
 // The code is taken out of the address at once. Otherwise a reload would open it again, even if the
 // puzzle had been left or removed, and a second visit to the same link would go unheard.
@@ -16,11 +20,23 @@ task hear_links {
   code = router.fragment()
   if code.is_empty() { return }
   router.replace(Href.on_this_site(router.url.cut('#').0) else "/")
-  open_link(code)
+  follow_link(code)
+}
+
+// This outlasts the task, which starts again as the code leaves the address.
+action follow_link(code: Text) {
+  queue if running
+
+  await open_link(code)
+  @is_arriving = false
 }
 
 pub fn open_link(code: Str) {
   puzzle = checked(code) else return
+  await take_turn(() => add_and_show(puzzle))
+}
+
+fn add_and_show(puzzle: Playable) {
   if not play.add_puzzle(puzzle) {
     return refuse("You have {most_puzzles} puzzles. Remove one, and open this link again.")
   }

@@ -139,6 +139,19 @@ test "a tab that's behind counts the puzzles that another has added" {
   expect title(tab) == "Pip feels sick" and saved_text(tab) == full
 }
 
+test "a link waits to hear of the last turn at the save, but not for one that's been wiped" {
+  (is_wiped, tab) = (each(false, true), open_at(link_to("First")))
+  turn = tab.stored(:local, "bathtub-harbor-turn")
+  tab.store(:local, "bathtub-harbor-turn", none)
+  tab.visit(link_to("Second"))
+  tab.visit(link_to("Third"))
+  wait(500ms)
+  expect title(tab) == "First"
+  if not is_wiped { tab.store(:local, "bathtub-harbor-turn", turn) }
+  wait(if is_wiped { 2s } else { 250ms })
+  expect title(tab) == "Third" and listed(tab).map(row => row.0) == ["Third", "Second", "First"]
+}
+
 test "the keys lead from a puzzle back to the levels" {
   tab = open_at(link_to("Mind the gap"))
   expect tab.count(css("[role=tab][aria-selected=true]")) == 0

@@ -1,5 +1,6 @@
 // Plays the built site in Chromium, in real time, for what a page test can't show: windows that run
 // at once, a busy page, scrollbars and zoom. As in helpers.tests, columns and rows count from 0.
+import { ok } from "node:assert/strict"
 import { spawn } from "node:child_process"
 import { createHash } from "node:crypto"
 import { once } from "node:events"
@@ -56,7 +57,11 @@ chromium.stdio[4].setEncoding("utf8").on("data", text => {
 
 function send(method, params = {}, sessionId) {
   chromium.stdio[3].write(JSON.stringify({ id: ++lastCall, method, params, sessionId }) + "\0")
-  return new Promise((resolve, reject) => calls.set(lastCall, { resolve, reject }))
+  const silence = new Error(`Chromium didn't answer ${method}`)
+  return new Promise((resolve, reject) => {
+    calls.set(lastCall, { resolve, reject })
+    setTimeout(reject, 30_000, silence).unref()
+  })
 }
 
 after(async () => {
@@ -111,15 +116,21 @@ class GameWindow {
     return result.value
   }
 
-  async visit(url) {
-    await this.send("Page.navigate", { url })
-    await soon(() => this.run(() => document.querySelector("#bath").id))
+  // Calls a function as each page loads, before the game starts.
+  async runOnLoad(code, ...args) {
+    const source = `(${code})(...${JSON.stringify(args)})`
+    await this.send("Page.enable")
+    await this.send("Page.addScriptToEvaluateOnNewDocument", { source })
   }
 
-  async reload() {
-    const url = await this.run(() => location.href)
-    await this.send("Page.navigate", { url: "about:blank" })
-    await this.visit(url)
+  visit(url) { return this.load("Page.navigate", { url }) }
+  reload() { return this.load("Page.reload") }
+
+  async load(method, params) {
+    await this.run(() => globalThis.isLeaving = true)
+    await this.send(method, params)
+    const hasLoaded = () => !globalThis.isLeaving && document.querySelector("#bath") !== null
+    await soon(async () => ok(await this.run(hasLoaded), "the game didn't load"))
   }
 
   // Reloads with this as what's saved, in the format of rules/progress.stet.
