@@ -88,6 +88,15 @@ export function dice(seed) {
   return limit => createHash("sha256").update(`${seed} ${count++}`).digest().readUInt32BE() % limit
 }
 
+// The pixel at a place that's given in tiles, whether the bath lies flat or stands on end.
+export function pixelOf(bath, x, y) {
+  const tile = Math.max(bath.width, bath.height) / 28
+  const [along, across] = [(x + 2) * tile, (y + 1.25) * tile]
+  return bath.width > bath.height
+    ? { x: bath.left + along, y: bath.top + across }
+    : { x: bath.right - across, y: bath.top + along }
+}
+
 // Blank windows that share their storage, which is empty, and that close as the test ends.
 export async function openWindows(test, count, { width = 640, height = 480, isPhone = false } = {}) {
   const { browserContextId } = await send("Target.createBrowserContext")
@@ -153,5 +162,23 @@ class GameWindow {
     return soon(() => this.run((selector, text) => {
       [...document.querySelectorAll(selector)].find(it => it.textContent.includes(text)).click()
     }, selector, text))
+  }
+
+  // Where the canvas is in the window, once the page has been drawn again.
+  bath() {
+    return this.run(async () => {
+      for (const _ of [1, 2]) await new Promise(requestAnimationFrame)
+      return document.querySelector("#bath").getBoundingClientRect().toJSON()
+    })
+  }
+
+  mouse(type, point, button = "left") {
+    const held = button === "none" ? {} : { button, clickCount: 1 }
+    return this.send("Input.dispatchMouseEvent", { type: `mouse${type}`, ...point, ...held })
+  }
+
+  // The tiles that the saved pieces of a level stand on.
+  async builtIn(level) {
+    return ((await this.saved())?.harbors[level] ?? []).map(({ tile }) => [tile.x, tile.y])
   }
 }
