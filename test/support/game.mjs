@@ -106,8 +106,7 @@ export async function openWindows(test, count, { width = 640, height = 480, isPh
     const { targetId } = await send("Target.createTarget", blank)
     const { sessionId } = await send("Target.attachToTarget", { targetId, flatten: true })
     const window = new GameWindow(sessionId)
-    const screen = { width, height, deviceScaleFactor: 1, mobile: isPhone }
-    await window.send("Emulation.setDeviceMetricsOverride", screen)
+    await window.resize(width, height, isPhone)
     await window.send("Emulation.setTouchEmulationEnabled", { enabled: isPhone, maxTouchPoints: 5 })
     return window
   }))
@@ -130,6 +129,11 @@ class GameWindow {
     const source = `(${code})(...${JSON.stringify(args)})`
     await this.send("Page.enable")
     await this.send("Page.addScriptToEvaluateOnNewDocument", { source })
+  }
+
+  resize(width, height, mobile = false) {
+    const screen = { width, height, deviceScaleFactor: 1, mobile }
+    return this.send("Emulation.setDeviceMetricsOverride", screen)
   }
 
   visit(url) { return this.load("Page.navigate", { url }) }
