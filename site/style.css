@@ -11,6 +11,10 @@
   --lip: 0 3px 0 rgb(20 70 80 / 0.16);
 }
 
+/* A scrollbar that came and went with the score would shift the bath under the pointer. */
+html { overflow-y: scroll }
+@media (pointer: coarse) { html:has(:modal) { overflow-y: revert-layer } }
+
 /* The bathroom floor. */
 body {
   min-height: 100dvh;
@@ -70,6 +74,9 @@ h1 { margin: 0 auto 0 0; font-size: 1.7rem; font-weight: 800; color: #0f5f82; te
   cursor: pointer;
   touch-action: none;
 }
+
+/* bath.stet gives this a height, to keep the page from getting shorter. */
+.page-prop { position: absolute; top: 0; width: 1px; visibility: hidden }
 
 .toy-box { grid-area: toys; align-self: start; display: flex; flex-wrap: wrap; justify-content: center; align-items: center; gap: 8px 14px }
 .tools { display: flex; flex-wrap: wrap; justify-content: center; gap: 8px }

@@ -26,6 +26,10 @@ live shows_looseness = making.is_open or (hand.tool == :lift and not play.level.
 pub view Bath() {
   live deed: Text = if making.is_open { "loosen a piece or stick it down" } else { "place a piece" }
 
+  // A press may shorten the score or a card, and a page that's scrolled to its foot would then
+  // slide the bath away. So the page is propped at this height until the pointer has left.
+  var propped_height = 0
+
   <canvas
     id="bath"
     role="application"
@@ -33,14 +37,21 @@ pub view Bath() {
     aria-label="The bath. Move with the arrow keys, and press Enter to {@deed}."
     on.keydown={hand.key_down(event, is_on_end())}
     on.mount={await animate(element)}
-    on.pointerdown={hand.pointer_down(event)}
+    on.pointerdown={
+      @propped_height = document.element("html").scroll_height
+      hand.pointer_down(event)
+    }
     on.pointermove={hand.pointer_move(event)}
     on.pointerup={hand.pointer_up(event)}
     on.pointercancel={hand.pointer_up(event)}
     on.blur={hand.release()}
-    on.pointerleave={hand.withdraw()}
+    on.pointerleave={
+      if not hand.is_stroking { @propped_height = 0 }
+      hand.withdraw()
+    }
     on.contextmenu.prevent={}
   ></canvas>
+  <div class="page-prop" style.height="{@propped_height}px"></div>
   <p id="cursor" class="sr-only" role="status">
     if hand.over is some(tile) { {describe(tile)} }
   </p>

@@ -28,7 +28,7 @@ pub var over: Tile? = none
 
 // The pointer that began the latest stroke.
 var pointer = 0
-live is_stroking = play.bench.is_stroking() or making.is_stroking
+pub live is_stroking = play.bench.is_stroking() or making.is_stroking
 
 pub fn choose(wanted: Tool) { @chosen = wanted }
 
