@@ -57,12 +57,12 @@ fn box_of(tab: BrowserTab, area: Area) -> BoundingBox {
   }
 }
 
-// The water, the tools, Undo, the score, any way on and any notice are all on the first screen, and
+// The water, the toy box, the score, any way on and any notice are all on the first screen, and
 // apart.
 fn expect_playable(tab: BrowserTab, width: Int, height: Int) {
   water = box_of(tab, Area { x: 0, y: 0, width: 24, height: 12 })
   controls =
-    tab.bounding_boxes(css(".tool, [aria-label=Undo], .score :is(h3, button, input), .toast"))
+    tab.bounding_boxes(css(".tool, .history button, .score :is(h3, p, button, input), .toast"))
   boxes = [water] + controls
   top = tab.bounding_box(css("html")).y
   for i, box in boxes {
@@ -75,7 +75,11 @@ fn expect_playable(tab: BrowserTab, width: Int, height: Int) {
   canvas = tab.bounding_box(bath())
   expect (max(canvas.width, canvas.height) * 14.5 / 28.0 - min(canvas.width, canvas.height)).abs()
     < 1.0
-  expect max(water.width, water.height) >= 24.0 * 20.0
+  expect (canvas.width > canvas.height) == (width > height)
+  if (width, height) is (844, 390) | (390, 800) {
+    expect max(water.width, water.height) >= 24.0 * 20.0
+  }
+
   expect tab.bounding_boxes(css(".toy-box button, .score button"))
     .all(box => min(box.width, box.height) >= 32.0)
   expect not tab.bounding_box(css(".score")).overlaps(water)
@@ -241,6 +245,44 @@ test "on a phone the maker shows all the water, which stays put whatever it has 
   expect pieces_left(tab) == ["1 left"]
   touch(tab, 20, 9)
   expect tab.is_visible("Happy, and on par!")
+  expect_playable(tab, width, height)
+}
+
+// A quay at (17, 7) wins level 8 with these.
+const nearly_won: List<Piece> = [
+  one(:quay, 7, 9), one(:quay, 7, 11), one(:quay, 8, 1), one(:quay, 8, 10), one(:quay, 9, 0),
+  one(:sponge, 9, 7), one(:sponge, 12, 5), one(:sponge, 17, 8), one(:sponge, 18, 5),
+  one(:dinghy_jetty, 18, 4, :east), one(:tug_jetty, 10, 9, :east),
+  one(:dinghy_jetty, 20, 6, :south), one(:ferry_jetty, 22, 7, :north),
+]
+
+test "a short phone shows the water, the tools and the score wherever the game is" {
+  set_time_limit(3m)
+  (width, height) = each((375, 667), (390, 664), (360, 640), (320, 568), (640, 360), (568, 320))
+  var progress = Progress {}
+  progress.harbors["regatta"] = nearly_won
+  tab = open_with_saved(json.encode(progress), has_touch: true)
+  tab.resize(width, height)
+  for i, _ in levels {
+    tab.tap(css("[role=tab]:nth-child({i + 1})"))
+    expect_playable(tab, width, height)
+  }
+
+  tab.tap("Make a puzzle")
+  expect_playable(tab, width, height)
+  tab.tap("8")
+  touch(tab, 17, 7)
+  expect tab.is_visible("Happy, and on par!")
+  expect_playable(tab, width, height)
+
+  tab.visit(link_to("Mind the gap"))
+  expect_playable(tab, width, height)
+  for row in 9..=10 { touch(tab, 13, row) }
+  tab.tap(css("#tool-dinghy_jetty"))
+  touch(tab, 20, 9)
+  tab.tap("Beat that")
+  wait(1s)
+  expect tab.is_visible("Happy, and on par!") and tab.is_visible("Link copied.")
   expect_playable(tab, width, height)
 }
 
