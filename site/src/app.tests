@@ -1,4 +1,5 @@
 import json
+import random
 import test_tabs { BoundingBox, BrowserTab, TestColor, css, wait }
 import ./helpers { bath, color_at, link_to, look_of, open_game, open_with_saved, pieces_left }
 import ./rules/design { Design, mind_the_gap }
@@ -82,8 +83,14 @@ fn expect_playable(tab: BrowserTab, width: Int, height: Int) {
 
   expect tab.bounding_boxes(css(".toy-box button, .score button"))
     .all(box => min(box.width, box.height) >= 32.0)
-  expect not tab.bounding_box(css(".score")).overlaps(water)
-  expect not tab.overflows_horizontally(css("html"))
+  expect not tab.overflows_horizontally(css("html, .tool, .score"))
+
+  // The score's panel holds all that it says, and is on the screen too.
+  panel = tab.bounding_box(css(".score"))
+  expect not panel.overlaps(water) and panel.y - top + panel.height <= F64(height)
+  for box in tab.bounding_boxes(css(".score :is(h3, p, button, input)")) {
+    expect panel.y <= box.y and box.y + box.height <= panel.y + panel.height
+  }
 }
 
 test "a phone shows the water, the tools and the score together, and a win covers no tile" {
@@ -217,10 +224,6 @@ test "Beat that fits a phone beside every tool, with its link or with why there'
   wait(1s)
   expect tab.copied() == tab.value("Link")
   expect_playable(tab, width, height)
-  panel = tab.bounding_box(css(".score"))
-  for box in tab.bounding_boxes(css(".score :is(h3, p, button, input)")) {
-    expect panel.y <= box.y and box.y + box.height <= panel.y + panel.height
-  }
 }
 
 test "on a phone the maker shows all the water, which stays put whatever it has to say" {
@@ -284,6 +287,75 @@ test "a short phone shows the water, the tools and the score wherever the game i
   wait(1s)
   expect tab.is_visible("Happy, and on par!") and tab.is_visible("Link copied.")
   expect_playable(tab, width, height)
+}
+
+// Tries phones from 320 by 568 up, either way up, and returns where the canvas is on each.
+fn expect_playable_on_phones(tab: BrowserTab, seed: Int) -> List<BoundingBox> {
+  var rng = random.new(seed)
+  var phones: List<(Int, Int)> = [(320, 568), (320, 800), (360, 680), (390, 568)]
+  for _ in 0..4 { phones.push((320 + rng.below(120), 568 + rng.below(380))) }
+  var canvases = List<BoundingBox>()
+  for (short, long) in phones {
+    for (width, height) in [(short, long), (long, short)] {
+      tab.resize(width, height)
+      expect_playable(tab, width, height)
+      canvases.push(tab.bounding_box(bath()))
+    }
+  }
+
+  canvases
+}
+
+test "every level fits any phone, with its bath in one place whether it's won or not" {
+  set_time_limit(3m)
+  number = each(0..levels.size)
+  var progress = Progress { last_level: levels[number].id }
+  progress.harbors[levels[number].id] =
+    solutions.get(number) else (free_play.head_start + [one(:dinghy_jetty, 20, 9)])
+  tab = open_with_saved(json.encode(progress), has_touch: true)
+  tab.click("Start over")
+  canvases = expect_playable_on_phones(tab, number)
+  tab.tap("Undo")
+  expect tab.has_text(css(".score.won"), "Your best")
+  expect expect_playable_on_phones(tab, number) == canvases
+}
+
+test "the maker fits any phone, with its bath in one place whatever it has to say" {
+  set_time_limit(3m)
+  var progress = Progress { last_level: free_play.id }
+  progress.harbors[free_play.id] = free_play.head_start + [one(:dinghy_jetty, 20, 9)]
+  tab = open_with_saved(json.encode(progress), has_touch: true)
+  tab.tap("Make a puzzle")
+  canvases = expect_playable_on_phones(tab, 10)
+  for name in ["x".repeat(140), "Mind the gap"] {
+    tab.type("Name", name)
+    expect expect_playable_on_phones(tab, 10) == canvases
+  }
+
+  touch(tab, 20, 9)
+  expect tab.is_visible("It’s ready to send!") and expect_playable_on_phones(tab, 10) == canvases
+}
+
+test "a puzzle with every tool fits any phone, beside Beat that, its link and its notices" {
+  set_time_limit(3m)
+  gap = mind_the_gap()
+  design = Design { ..gap, fixtures: [], answer: gap.fixtures + gap.answer }
+  code = link_to(each("W".repeat(40), "A"), design: design)[2..]
+  var progress = Progress { last_level: code, puzzles: [code] }
+  progress.harbors[code] = design.answer
+  progress.fewest_pieces[code] = 58
+  tab = open_with_saved(json.encode(progress), has_touch: true)
+  tab.tap("Beat that")
+  wait(1s)
+  expect tab.count(css(".tool")) == 6 and tab.has_text(css(".toast"), "wasn’t saved")
+  canvases = expect_playable_on_phones(tab, 11)
+
+  tab.tap("Dismiss")
+  tab.tap("Lift out")
+  touch(tab, 13, 8)
+  tab.tap("Beat that")
+  wait(1s)
+  expect tab.is_visible("Link copied.") and expect_playable_on_phones(tab, 11) == canvases
 }
 
 // The color of each piece, where neither a screw nor a ring is drawn. One fixture has a lighthouse,
