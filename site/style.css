@@ -197,7 +197,7 @@ main > header > .puzzles-button svg { width: 16px; height: 16px }
 }
 
 /* A phone's first screen has all that's needed to play, and the cards and switches come after it. */
-@media (max-width: 620px), (max-height: 500px) {
+@media (max-width: 620px), (max-height: 500px), (max-height: 620px) and (pointer: coarse) {
   main { padding: 4px 8px 8px }
   h1 { font-size: 1.3rem }
   [role="tablist"] { gap: 3px; padding: 7px 5px 3px 0 }
@@ -235,7 +235,7 @@ main > header > .puzzles-button svg { width: 16px; height: 16px }
 }
 
 /* Upright, the bath stands on end, with the toy box down its side and the score at its foot. */
-@media (max-width: 620px) {
+@media (max-width: 500px), (max-width: 620px) and (min-height: 501px) {
   main > header { gap: 0 }
   main > header > button { margin-block: -6px }
   .puzzles-button { height: 28px; margin-top: -6px }
@@ -243,15 +243,17 @@ main > header > .puzzles-button svg { width: 16px; height: 16px }
   .level {
     --header-room: 88px;
     --brief-room: 72px;
-    grid-template: "brief brief" auto "bath toys" 1fr "score score" 60px "guests guests" "options options" / minmax(0, 1fr) 58px;
+    --score-room: 60px;
+    --toy-room: 58px;
+    grid-template: "brief brief" auto "bath toys" 1fr "score score" var(--score-room) "guests guests" "options options" / minmax(0, 1fr) var(--toy-room);
   }
 
-  #bath { max-height: calc((100vw - 80px) * 28 / 14.5); aspect-ratio: 14.5 / 28 }
+  #bath { max-height: calc((100vw - 22px - var(--toy-room)) * 28 / 14.5); aspect-ratio: 14.5 / 28 }
 
   .toy-box, .tools, .history { flex-direction: column; flex-wrap: nowrap; gap: 5px }
   .toy-box { align-self: center }
   .history { gap: 0 }
-  .tool { flex-direction: column; gap: 0; width: 58px; height: auto; padding: 0; font-size: 0.66rem; text-align: center; white-space: normal }
+  .tool { flex-direction: column; gap: 0; width: var(--toy-room); height: auto; padding: 0; font-size: 0.66rem; text-align: center; white-space: normal }
   .tool canvas { width: 24px; height: 24px }
   .tool small { font-size: inherit }
 
@@ -263,17 +265,48 @@ main > header > .puzzles-button svg { width: 16px; height: 16px }
   .beat-that:has(.link-field) button { height: 32px; min-height: 0 }
   .beat-that .link-field { height: 18px; padding: 0 6px; font-size: 0.7rem }
 
-  .level.making { grid-template: "brief brief" auto "name name" auto "bath toys" 1fr "score score" 60px "link link" "guests guests" "options options" / minmax(0, 1fr) 58px }
+  .level.making { grid-template: "brief brief" auto "name name" auto "bath toys" 1fr "score score" var(--score-room) "link link" "guests guests" "options options" / minmax(0, 1fr) var(--toy-room) }
   .level.making::before { grid-row: 1 / 5 }
   .level.making > hgroup { font-size: 0.8rem; line-height: 1.3 }
   .level.making > hgroup :is(h2, p) { display: inline; margin-inline-end: 8px; font-size: inherit; line-height: inherit }
   .score.readiness { grid-template-columns: 1fr auto auto; align-items: center; padding-block: 0 }
   .readiness p { grid-column: 1 }
   .readiness button { grid-area: 2 / auto }
+
+  /* A narrow phone has narrower buttons. */
+  @media (max-width: 389px) {
+    [role="tablist"] { gap: 2px }
+    [role="tab"] { min-width: 24px; padding: 0 5px }
+    .score button { padding-inline: 8px; font-size: 0.8rem }
+  }
+
+  /* A narrower one keeps its header to two rows, and gives the score another line. */
+  @media (max-width: 359px) {
+    h1 { font-size: 1.1rem; line-height: 1.4 }
+    .level { --score-room: 76px }
+    .score h3 { font-size: 0.8rem }
+  }
+
+  /* A short phone has smaller buttons. */
+  @media (max-height: 799px) {
+    .toy-box, .tools { gap: 3px }
+    .tool { border-width: 2px; line-height: 1.1 }
+    .tool :is(canvas, svg) { width: 20px; height: 20px; margin: 0 }
+    .history { padding: 0 }
+    .history button { width: 44px; height: 32px; min-height: 0 }
+  }
+
+  /* On a shorter one, the bath leaves room for each tool's name to go beside its picture. */
+  @media (max-height: 679px) {
+    .level { --toy-room: 104px }
+    .tool { flex-direction: row; justify-content: start; gap: 3px; height: 38px; min-height: 0; padding: 0 2px; border-radius: 12px; text-align: start; white-space: nowrap }
+    .history { flex-direction: row }
+    .history button { width: 34px; min-width: 0; height: 38px }
+  }
 }
 
 /* On its side, the bath lies flat, with the toy box and the score beyond the taps. */
-@media (min-width: 621px) and (max-height: 500px) {
+@media (min-width: 501px) and (max-height: 500px), (min-width: 621px) and (max-height: 620px) and (pointer: coarse) {
   main { padding-top: 0 }
   main > header { flex-wrap: nowrap; gap: 8px }
   [role="tablist"] { order: 0; width: auto }
@@ -301,8 +334,22 @@ main > header > .puzzles-button svg { width: 16px; height: 16px }
   .level.making { grid-template: "brief name" auto "bath toys" 1fr "bath score" auto "link link" "guests guests" "options options" / minmax(0, 1fr) 224px }
   .making .toy-box { display: grid; grid-template-columns: 1fr 1fr }
   .making .tools { display: contents }
-}
 
-@media (min-width: 621px) and (max-width: 720px) and (max-height: 500px) {
-  .puzzles-button { gap: 0; font-size: 0 }
+  /* A notice stays clear of the toy box and the water. */
+  .toasts { max-width: calc(100vw - 254px); font-size: 0.8rem }
+
+  @media (max-width: 720px) {
+    h1 { flex: 1; font-size: 1rem; line-height: 1 }
+    .puzzles-button { gap: 0; font-size: 0 }
+  }
+
+  @media (max-height: 389px) {
+    .toy-box, .tools { gap: 3px }
+    .tool { height: clamp(32px, (100dvh - 224px) / 3, 48px); min-height: 0; border-width: 2px; border-radius: 12px; font-size: 0.66rem; line-height: 1.1; white-space: nowrap }
+    .tool canvas { width: 20px; height: 20px }
+    .history { padding: 0 }
+    .history button { height: 32px; min-height: 0 }
+    .score { gap: 2px 8px; padding-block: 4px }
+    .score button, .beat-that .link-field { height: 32px; min-height: 0; font-size: 0.8rem }
+  }
 }

@@ -145,6 +145,10 @@ test "every level fits a phone either way up, both won and not" {
     expect tab.count(css(".score.won")) == 1 and tab.is_visible("Next bath") != level.is_free_play()
     expect_playable(tab, width, height)
     canvas = tab.bounding_box(bath())
+
+    // Upright, a long brief leaves a little less room for the tiles.
+    least_tile = if width > height { 20.59 } else if i is 1 | 3 | 6 { 20.25 } else { 20.84 }
+    expect max(canvas.width, canvas.height) >= 28.0 * least_tile
     tab.click("Start over")
     expect tab.has_text(css(".score h3"), " of {level.guests.size} happy")
     expect_playable(tab, width, height)
