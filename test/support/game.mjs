@@ -181,6 +181,11 @@ class GameWindow {
     return this.send("Input.dispatchMouseEvent", { type: `mouse${type}`, ...point, ...held })
   }
 
+  // `fingers` has a point and an id for each one that's down, or for "End" each one that lifts.
+  touch(type, ...fingers) {
+    return this.send("Input.dispatchTouchEvent", { type: `touch${type}`, touchPoints: fingers })
+  }
+
   // The tiles that the saved pieces of a level stand on.
   async builtIn(level) {
     return ((await this.saved())?.harbors[level] ?? []).map(({ tile }) => [tile.x, tile.y])
