@@ -2,7 +2,7 @@
 // Drags that are quicker than the page, so that the browser hands over their points in batches.
 import { deepEqual } from "node:assert/strict"
 import { test } from "node:test"
-import { dice, openWindows, pixelOf, sleep } from "./support/game.mjs"
+import { dice, openWindows, pixelOf, sleep, untrustedHome } from "./support/game.mjs"
 
 const laptop = { width: 1280, height: 900 }
 const phone = { width: 390, height: 800, isPhone: true }
@@ -128,3 +128,22 @@ for (const device of [laptop, phone]) {
     })
   }
 }
+
+test("over plain http, where the browser gives one point a frame, a drag still builds", async t => {
+  const [window] = await openWindows(t, 1, laptop)
+  await window.startFrom({ last_level: "regatta" }, untrustedHome)
+  await drag(window, laptop, [[11.5, 2.5], [12.5, 2.5], [14.5, 2.5]])
+  deepEqual(await window.builtIn("regatta"), upTo(4).map(i => [11 + i, 2]))
+})
+
+test("a page that's scrolled under a held mouse doesn't go over the last batch again", async t => {
+  const [window] = await openWindows(t, 1, { width: 1280, height: 560 })
+  await window.runOnLoad(stall)
+  await window.startFrom({ last_level: "regatta" })
+  const bath = await window.bath(), points = upTo(4).map(i => pixelOf(bath, 11.5 + i, 2.5))
+  await Promise.all(points.map((point, i) => window.mouse(i === 0 ? "Pressed" : "Moved", point)))
+  await window.run(tile => scrollBy(0, 2 * tile), bath.width / 28)
+  await window.bath()
+  await window.mouse("Released", points[3])
+  deepEqual(await window.builtIn("regatta"), [...upTo(4).map(i => [11 + i, 2]), [14, 3], [14, 4]])
+})

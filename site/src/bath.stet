@@ -43,7 +43,7 @@ pub view Bath() {
     }
     on.pointermove={hand.pointer_move(event)}
     on.pointerup={hand.pointer_up(event)}
-    on.pointercancel={hand.pointer_up(event)}
+    on.pointercancel={hand.pointer_cancel(event)}
     on.blur={hand.release()}
     on.pointerleave={
       if not hand.is_stroking { @propped_height = 0 }

@@ -1,4 +1,5 @@
 // What the player is holding, and where over the bath it is.
+import browser
 import widgets/toasts
 import ./art/stage { Stage }
 import ./making
@@ -37,10 +38,14 @@ pub fn turn() { @facing = @facing.turned() }
 pub fn pointer_down(event: PointerEvent) {
   if is_another_finger(event) { return }
   if event.button != main_button and event.button != right_button { return }
-  tile = point_under(event)?.tile() else return
+  point = point_under(event) else return
+  tile = point.tile() else return
   @pointer = event.id
   @over = tile
   press(if event.button == right_button { Tool.lift } else { @tool }, tile)
+
+  // The stroke goes on from the very place that was pressed, and not from the middle of its tile.
+  drag(point)
 }
 
 pub fn pointer_move(event: PointerEvent) {
@@ -48,11 +53,23 @@ pub fn pointer_move(event: PointerEvent) {
   under = point_under(event) else return
   @over = under.tile()
   if not @is_stroking { return }
-  if making.is_open { making.drag(under) } else { play.drag(under) }
+  for point in points_passed(event) { drag(point) }
+  drag(under)
 }
 
 pub fn pointer_up(event: PointerEvent) {
+  if is_another_finger(event) { return }
+  if point_under(event) is some(point) { drag(point) }
+  release()
+}
+
+// A touch that's cut short has no place where it ended.
+pub fn pointer_cancel(event: PointerEvent) {
   if not is_another_finger(event) { release() }
+}
+
+fn drag(to: Point) {
+  if making.is_open { making.drag(to) } else { play.drag(to) }
 }
 
 pub fn release() {
@@ -94,6 +111,19 @@ fn tap(held: Tool) {
 
 fn point_under(event: PointerEvent) -> Point? {
   Stage { width: event.width, height: event.height }.point_under(event.x, event.y)
+}
+
+// A page gets one move a frame, which holds all the points since the last. Over plain http, a
+// browser keeps those to itself.
+fn points_passed(event: PointerEvent) -> List<Point> {
+  move = browser.event_of(event.handle)?.as<browser.PointerEvent>() else return []
+  if not move.supports("getCoalescedEvents") { return [] }
+  (left, top) = (event.client_x - event.x, event.client_y - event.y)
+  move.get_coalesced_events().filter_map(passed => point_under(PointerEvent {
+    ..event,
+    x: passed.client_x - left,
+    y: passed.client_y - top,
+  }))
 }
 
 fn press(held: Tool, tile: Tile) {

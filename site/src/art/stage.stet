@@ -18,9 +18,7 @@ fn Stage.scale(self) -> F64 { max(@width, @height) / length }
 // Returns none only for a canvas that has no size.
 pub fn Stage.point_under(self, x: F64, y: F64) -> Point? {
   (along, across) = if @is_on_end() { (y, @width - x) } else { (x, y) }
-  column = try (along / @scale() - end_margin).floor().to_int()
-  row = try (across / @scale() - side_margin).floor().to_int()
-  Point { x: column, y: row }
+  Point.at(along / @scale() - end_margin, across / @scale() - side_margin)
 }
 
 // Wipes the canvas, and sets the pen to draw in tiles.
@@ -39,7 +37,13 @@ pub fn Stage.turn_upright(self, pen: CanvasRenderingContext2D) {
   if @is_on_end() { pen.rotate(-pi / 2.0) }
 }
 
-expect Stage { width: 280.0, height: 145.0 }.point_under(21.0, 13.0) == Point { x: 0, y: 0 }
-expect Stage { width: 280.0, height: 145.0 }.point_under(19.0, 13.0) == Point { x: -1, y: 0 }
-expect Stage { width: 145.0, height: 280.0 }.point_under(13.0, 259.0) == Point { x: 23, y: 11 }
+expect Stage { width: 280.0, height: 145.0 }.point_under(21.0, 13.0)
+  == Point { x: 0, y: 0, part_x: 1, part_y: 0 }
+
+expect Stage { width: 280.0, height: 145.0 }.point_under(19.0, 13.0)
+  == Point { x: -1, y: 0, part_x: 13, part_y: 0 }
+
+expect Stage { width: 145.0, height: 280.0 }.point_under(13.0, 259.0)
+  == Point { x: 23, y: 11, part_x: 13, part_y: 14 }
+
 expect Stage { width: 0.0, height: 0.0 }.point_under(0.0, 0.0) is none

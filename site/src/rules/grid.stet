@@ -59,22 +59,43 @@ pub fn all_tiles() -> List<Tile> {
   tiles
 }
 
-// A column and a row, which may be outside the bath.
-pub data Point { x: Int, y: Int }
+// A tile is cut into this many parts each way. It's odd, so that one is in the middle.
+const parts = 15
+type Part = Int where 0 <= it < parts
+
+// A column and a row, which may be outside the bath, and a place in that tile.
+pub data Point { x: Int, y: Int, part_x: Part = parts / 2, part_y: Part = parts / 2 }
+
+// The point at a place that's measured in tiles. Returns none if that isn't a number.
+pub fn Point.at(x: F64, y: F64) -> Point? {
+  (across, down) = (try (x * F64(parts)).floor().to_int(), try (y * F64(parts)).floor().to_int())
+  Point {
+    x: across.floor_div(parts),
+    y: down.floor_div(parts),
+    part_x: across.floor_mod(parts),
+    part_y: down.floor_mod(parts),
+  }
+}
 
 pub fn Point.tile(self) -> Tile? { Tile.at(@x, @y) }
 
-// The tiles along as much of a line as is in the bath, with its ends. Each shares a side with the
+// The tiles that a straight line crosses in the bath, with its ends. Each shares a side with the
 // last, so that pieces laid along it lock together.
 pub fn line_between(from: Point, to: Point) -> List<Tile> {
-  (across, down) = ((to.x - from.x).abs(), (to.y - from.y).abs())
+  across = (to.x - from.x) * parts + to.part_x - from.part_x
+  down = (to.y - from.y) * parts + to.part_y - from.part_y
+
+  // How far it is from the start to the next column and the next row, in halves of a part.
+  var to_column = 1 + 2 * if across > 0 { parts - 1 - from.part_x } else { from.part_x }
+  var to_row = 1 + 2 * if down > 0 { parts - 1 - from.part_y } else { from.part_y }
   var line: List<Point> = [from], here = from
-  while here != to {
-    (gone_across, gone_down) = ((here.x - from.x).abs(), (here.y - from.y).abs())
-    if (2 * gone_across + 1) * down < (2 * gone_down + 1) * across {
-      here.x += if to.x > from.x { 1 } else { -1 }
+  while here.x != to.x or here.y != to.y {
+    if to_column * down.abs() < to_row * across.abs() {
+      here.x += if across > 0 { 1 } else { -1 }
+      to_column += 2 * parts
     } else {
-      here.y += if to.y > from.y { 1 } else { -1 }
+      here.y += if down > 0 { 1 } else { -1 }
+      to_row += 2 * parts
     }
 
     line.push(here)
