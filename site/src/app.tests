@@ -2,6 +2,7 @@ import json
 import random
 import test_tabs { BoundingBox, BrowserTab, TestColor, css, wait }
 import ./helpers { bath, color_at, link_to, look_of, open_game, open_with_saved, pieces_left }
+import ./helpers { finger_on }
 import ./rules/design { Design, mind_the_gap }
 import ./rules/grid { Area }
 import ./rules/levels { free_play, solutions, whole_fleet }
@@ -157,12 +158,7 @@ test "every level fits a phone either way up, both won and not" {
 }
 
 fn touch(tab: BrowserTab, x: Int, y: Int) {
-  (canvas, tile) = (tab.bounding_box(bath()), box_of(tab, Area { x, y, width: 1, height: 1 }))
-  tab.finger_down(
-    bath(),
-    tile.x + tile.width / 2.0 - canvas.x,
-    tile.y + tile.height / 2.0 - canvas.y,
-  )
+  finger_on(tab, x, y)
   tab.finger_up()
 }
 

@@ -2,6 +2,7 @@ import json
 import random
 import test_tabs { BrowserTab, css, wait }
 import ./helpers { bath, look_of, open_game, pieces_left, pixel_of, point_at, stroke }
+import ./helpers { finger_on, open_with_saved, score, slide_to }
 import ./rules/progress { Progress }
 
 with test_tabs
@@ -155,4 +156,35 @@ test "a finger that was down as the level changed doesn't lock the others out" {
   tab.press_in("1", "right")
   stroke(tab, [(20, 1)])
   expect pieces_left(tab) == ["6 left"]
+}
+
+fn open_on_phone() -> BrowserTab {
+  tab = open_with_saved("\{}", has_touch: true)
+  tab.resize(390, 800)
+  tab
+}
+
+test "a second finger takes back a winning wall, which earns no best" {
+  tab = open_on_phone()
+  finger_on(tab, 16, 8)
+  slide_to(tab, 16, 10)
+  expect score(tab)[0] == "Happy, and on par!"
+  finger_on(tab, 10, 4, finger: 2)
+  for finger in 1..=2 { tab.finger_up(finger: finger) }
+  for _ in 0..2 {
+    expect score(tab) == ["0 of 1 happy", "0 pieces used. Par is 3, for a star."]
+    tab.reload()
+  }
+}
+
+test "a pinch that begins on a stuck piece loosens nothing" {
+  tab = open_on_phone()
+  tab.tap("Free play")
+  tab.tap("Make a puzzle")
+  finger_on(tab, 13, 9)
+  finger_on(tab, 15, 7, finger: 2)
+  slide_to(tab, 13, 11)
+  slide_to(tab, 19, 3, finger: 2)
+  for finger in 1..=2 { tab.finger_up(finger: finger) }
+  expect score(tab)[1] == "Par is 0."
 }

@@ -52,6 +52,24 @@ pub fn stroke(tab: BrowserTab, tiles: [(Int, Int)]) {
   tab.pointer_up()
 }
 
+// Puts a finger on the middle of a tile, whether the bath lies flat or stands on end.
+pub fn finger_on(tab: BrowserTab, x: Int, y: Int, finger: Int = 1) {
+  (across, down) = middle_of(tab, x, y)
+  tab.finger_down(bath(), across, down, finger: finger)
+}
+
+pub fn slide_to(tab: BrowserTab, x: Int, y: Int, finger: Int = 1) {
+  (across, down) = middle_of(tab, x, y)
+  tab.finger_move(bath(), across, down, finger: finger)
+}
+
+fn middle_of(tab: BrowserTab, x: Int, y: Int) -> (F64, F64) {
+  canvas = tab.bounding_box(bath())
+  scale = max(canvas.width, canvas.height) / 28.0
+  (along, across) = ((F64(x) + 2.5) * scale, (F64(y) + 1.75) * scale)
+  if canvas.width > canvas.height { (along, across) } else { (canvas.width - across, along) }
+}
+
 pub fn pieces_left(tab: BrowserTab) -> List<Text> { tab.texts(css(".tool[id] small")) }
 
 pub fn score(tab: BrowserTab) -> List<Text> { tab.texts(css(".score h3, .score p")) }
