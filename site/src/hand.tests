@@ -2,7 +2,7 @@ import json
 import random
 import test_tabs { BrowserTab, css, wait }
 import ./helpers { bath, look_of, open_game, pieces_left, pixel_of, point_at, stroke }
-import ./helpers { finger_on, open_with_saved, score, slide_to }
+import ./helpers { finger_on, open_with_saved, saved_text, score, slide_to }
 import ./rules/progress { Progress }
 
 with test_tabs
@@ -187,4 +187,74 @@ test "a pinch that begins on a stuck piece loosens nothing" {
   slide_to(tab, 19, 3, finger: 2)
   for finger in 1..=2 { tab.finger_up(finger: finger) }
   expect score(tab)[1] == "Par is 0."
+}
+
+// What's saved and shown, and what a step each way through the history brings.
+fn state_of(tab: BrowserTab) -> List<Text> {
+  var state = score(tab) + tab.texts(css(".tool small, .waves")) + [saved_text(tab) else ""]
+  if tab.is_visible("Back to free play") { return state }
+  for (there, back) in [("Undo", "Redo"), ("Redo", "Undo")] {
+    if tab.is_disabled(there) { continue }
+    tab.click(there)
+    state.push("{there} gives {saved_text(tab) else ""}")
+    tab.click(back)
+  }
+
+  state
+}
+
+// The first finger may drag before the second comes down, which may be off the bath. Either then
+// moves, and one may be lifted and put down again.
+fn pinch_at_random(tab: BrowserTab, edit rng: random.Rng, from: (Int, Int)) {
+  finger_on(tab, from.0, from.1)
+  if rng.below(2) == 0 { slide_to(tab, 7 + rng.below(17), rng.below(12)) }
+  if rng.below(3) == 0 {
+    tab.finger_down(css("hgroup"), 5.0, 5.0, finger: 2)
+  } else {
+    finger_on(tab, 7 + rng.below(17), rng.below(12), finger: 2)
+  }
+
+  (first_up, last_up) = if rng.below(2) == 0 { (1, 2) } else { (2, 1) }
+  if rng.below(2) == 0 {
+    tab.finger_up(finger: first_up)
+    finger_on(tab, 18, 6, finger: first_up)
+  }
+
+  slide_to(tab, 7 + rng.below(17), rng.below(12), finger: first_up)
+  tab.finger_up(finger: first_up)
+  slide_to(tab, 7 + rng.below(17), rng.below(12), finger: last_up)
+  if rng.below(3) == 0 { tab.cancel_touch() } else { tab.finger_up(finger: last_up) }
+}
+
+test "no pinch changes a harbor, its history, a best or a puzzle that's being made" {
+  set_time_limit(3m)
+
+  // Each begins where it does something. A jetty that's put at (20, 9) wins, and (14, 9) turns one.
+  (seed, choice, from) = each(
+    (1, css("#tool-quay"), (18, 5)),
+    (2, css("#tool-dinghy_jetty"), (20, 9)),
+    (3, css("#tool-tug_jetty"), (14, 9)),
+    (4, "Lift out", (13, 9)),
+    (5, "Make a puzzle", (13, 9)),
+  )
+  var rng = random.new(seed)
+  tab = open_on_phone()
+  tab.tap("Free play")
+  for row in [4, 5] {
+    finger_on(tab, 22, row)
+    tab.finger_up()
+  }
+
+  tab.tap("Undo")
+  tab.tap(choice)
+  before = state_of(tab)
+  for _ in 0..4 {
+    pinch_at_random(tab, edit rng, from)
+    expect state_of(tab) == before
+  }
+
+  // One finger works again afterward.
+  finger_on(tab, from.0, from.1)
+  tab.finger_up()
+  expect state_of(tab) != before
 }
