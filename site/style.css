@@ -72,7 +72,7 @@ h1 { margin: 0 auto 0 0; font-size: 1.7rem; font-weight: 800; color: #0f5f82; te
   contain: size;
   border-radius: 40px;
   cursor: pointer;
-  touch-action: none;
+  touch-action: pinch-zoom;
 }
 
 /* bath.stet gives this a height, to keep the page from getting shorter. */

@@ -36,7 +36,10 @@ pub view Bath() {
     tabindex="0"
     aria-label="The bath. Move with the arrow keys, and press Enter to {@deed}."
     on.keydown={hand.key_down(event, is_on_end())}
-    on.mount={await animate(element)}
+    on.mount={
+      hand.watch_for_pinches()
+      await animate(element)
+    }
     on.pointerdown={
       @propped_height = document.element("html").scroll_height
       hand.pointer_down(event)
@@ -46,7 +49,7 @@ pub view Bath() {
     on.pointercancel={hand.pointer_cancel(event)}
     on.blur={hand.release()}
     on.pointerleave={
-      if not hand.is_stroking { @propped_height = 0 }
+      if not hand.is_holding { @propped_height = 0 }
       hand.withdraw()
     }
     on.contextmenu.prevent={}

@@ -29,18 +29,35 @@ pub var over: Tile? = none
 
 // The pointer that began the latest stroke.
 var pointer = 0
-pub live is_stroking = play.bench.is_stroking() or making.is_stroking
+var is_finger = false
+live is_stroking = play.bench.is_stroking() or making.is_stroking
+
+// This lasts from a second finger until a touch that begins with no other down.
+var is_pinching = false
+pub live is_holding = @is_stroking or @is_pinching
 
 pub fn choose(wanted: Tool) { @chosen = wanted }
 
 pub fn turn() { @facing = @facing.turned() }
 
+// A second finger makes a pinch, even if it's off the bath. The browser zooms for that, but doesn't
+// always cancel the first.
+pub fn watch_for_pinches() {
+  document.on_pointerdown(event => {
+    if event.pointer_type != "touch" { return }
+    @is_pinching = not event.is_primary
+    if not @is_pinching or not @is_finger { return }
+    if making.is_open { making.take_back() } else { play.take_back() }
+    withdraw()
+  }, capture: true)
+}
+
 pub fn pointer_down(event: PointerEvent) {
-  if is_another_finger(event) { return }
+  if is_ignored(event) { return }
   if event.button != main_button and event.button != right_button { return }
   point = point_under(event) else return
   tile = point.tile() else return
-  @pointer = event.id
+  (@pointer, @is_finger) = (event.id, event.touch)
   @over = tile
   press(if event.button == right_button { Tool.lift } else { @tool }, tile)
 
@@ -49,7 +66,7 @@ pub fn pointer_down(event: PointerEvent) {
 }
 
 pub fn pointer_move(event: PointerEvent) {
-  if is_another_finger(event) { return }
+  if is_ignored(event) { return }
   under = point_under(event) else return
   @over = under.tile()
   if not @is_stroking { return }
@@ -58,14 +75,14 @@ pub fn pointer_move(event: PointerEvent) {
 }
 
 pub fn pointer_up(event: PointerEvent) {
-  if is_another_finger(event) { return }
+  if is_ignored(event) { return }
   if point_under(event) is some(point) { drag(point) }
   release()
 }
 
 // A touch that's cut short has no place where it ended.
 pub fn pointer_cancel(event: PointerEvent) {
-  if not is_another_finger(event) { release() }
+  if not is_ignored(event) { release() }
 }
 
 fn drag(to: Point) {
@@ -76,7 +93,9 @@ pub fn release() {
   if making.is_open { making.release() } else { play.release() }
 }
 
-fn is_another_finger(event: PointerEvent) -> Bool { @is_stroking and event.id != @pointer }
+fn is_ignored(event: PointerEvent) -> Bool {
+  (@is_pinching and event.touch) or (@is_stroking and event.id != @pointer)
+}
 
 pub fn withdraw() { @over = none }
 

@@ -128,12 +128,20 @@ test "a drag builds on just the tiles that it crosses, and lifts from them, howe
   }
 }
 
-test "a second finger doesn't join a wall, and a touch that's cut short ends it" {
+test "fingers neither join a mouse's wall nor take it back" {
   tab = open_game()
-  (first, second) = (pixel_of(tab, 9.5, 1.5), pixel_of(tab, 16.5, 5.5))
-  tab.finger_down(bath(), first.0, first.1)
-  tab.finger_down(bath(), second.0, second.1, finger: 2)
-  tab.finger_move(bath(), second.0, first.1, finger: 2)
+  point_at(tab, 9, 1)
+  tab.pointer_down()
+  for finger in 1..=2 { finger_on(tab, 16, 4 + finger, finger: finger) }
+  slide_to(tab, 16, 1)
+  tab.cancel_touch()
+  tab.pointer_up()
+  expect pieces_left(tab) == ["11 left"] and not tab.is_disabled("Undo")
+}
+
+test "a touch that's cut short ends its wall" {
+  tab = open_game()
+  finger_on(tab, 9, 1)
   tab.cancel_touch()
   expect pieces_left(tab) == ["11 left"] and not tab.is_disabled("Undo")
   stroke(tab, [(16, 5)])
@@ -206,6 +214,7 @@ fn state_of(tab: BrowserTab) -> List<Text> {
 // The first finger may drag before the second comes down, which may be off the bath. Either then
 // moves, and one may be lifted and put down again.
 fn pinch_at_random(tab: BrowserTab, edit rng: random.Rng, from: (Int, Int)) {
+  width = tab.bounding_box(bath()).width
   finger_on(tab, from.0, from.1)
   if rng.below(2) == 0 { slide_to(tab, 7 + rng.below(17), rng.below(12)) }
   if rng.below(3) == 0 {
@@ -222,7 +231,12 @@ fn pinch_at_random(tab: BrowserTab, edit rng: random.Rng, from: (Int, Int)) {
 
   slide_to(tab, 7 + rng.below(17), rng.below(12), finger: first_up)
   tab.finger_up(finger: first_up)
-  slide_to(tab, 7 + rng.below(17), rng.below(12), finger: last_up)
+
+  // The page may be zoomed by now, with most tiles off the screen, so this picks a pixel.
+  canvas = tab.bounding_box(bath())
+  (x, y) = (F64(50 + rng.below(250)), F64(300 + rng.below(350)))
+  zoom = canvas.width / width
+  tab.finger_move(bath(), (x - canvas.x) / zoom, (y - canvas.y) / zoom, finger: last_up)
   if rng.below(3) == 0 { tab.cancel_touch() } else { tab.finger_up(finger: last_up) }
 }
 

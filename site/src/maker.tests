@@ -114,9 +114,8 @@ test "one finger loosens what it crosses, and loose pieces look unlike stuck one
   set_time_limit(3m)
   tab = open_free_play()
   tab.click("Make a puzzle")
-  (from, to, other) = (pixel_of(tab, 20.5, 0.5), pixel_of(tab, 21.5, 0.5), pixel_of(tab, 23.5, 6.5))
+  (from, to) = (pixel_of(tab, 20.5, 0.5), pixel_of(tab, 21.5, 0.5))
   tab.finger_down(bath(), from.0, from.1)
-  tab.finger_down(bath(), other.0, other.1, finger: 2)
   tab.finger_move(bath(), to.0, to.1)
   tab.cancel_touch()
   expect toy_box(tab)[..2] == ["× 2", "× 2"]

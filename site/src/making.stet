@@ -59,4 +59,5 @@ pub fn move_guest(move: Move<Text>) {
 
 pub fn press(tile: Tile) { @sketch.press(tile) }
 pub fn drag(to: Point) { @sketch.drag(to) }
+pub fn take_back() { @sketch = @sketch.without_stroke() }
 pub fn release() { @sketch.release() }

@@ -105,6 +105,9 @@ pub fn press(tool: Tool, tile: Tile, facing: Direction) -> Refusal? {
 
 pub fn drag(to: Point) { @desks[@level.id].bench.drag(to) }
 
+// A stroke isn't saved or scored until it ends, so there's nothing else to put back.
+pub fn take_back() { @desks[@level.id].bench = @bench.without_stroke() }
+
 pub fn release() {
   if not @bench.is_stroking() { return }
   @desks[@level.id].bench.release()

@@ -8,7 +8,7 @@ import ./pieces { Piece }
 import ./rhythm { Rhythm }
 
 // Whether a stroke loosens pieces or sticks them down is settled by the first that it meets.
-type Stroke { last_point: Point, loosens: Bool? = none }
+type Stroke { last_point: Point, loose_before: Set<Piece>, loosens: Bool? = none }
 
 pub type Sketch {
   rhythm: Rhythm = :steady,
@@ -52,13 +52,17 @@ pub fn Sketch.put_in_order(edit self, guests: [Guest]) { @guests = guests }
 pub fn Sketch.is_stroking(self) -> Bool { @stroke is not none }
 
 pub fn Sketch.press(edit self, tile: Tile) {
+  claim old @is_stroking() or identical(@without_stroke(), old self)
+
   point = Point { x: tile.x, y: tile.y }
-  @stroke = Stroke { last_point: point }
+  @stroke = Stroke { last_point: point, loose_before: @loose }
   @drag(point)
 }
 
 // A jetty is met anywhere on its deck or in its berth, as it is when it's lifted out.
 pub fn Sketch.drag(edit self, to: Point) {
+  claim identical(@without_stroke(), old @without_stroke())
+
   stroke = copy @stroke else return
   var loosens = stroke.loosens
   for tile in line_between(stroke.last_point, to) {
@@ -67,7 +71,12 @@ pub fn Sketch.drag(edit self, to: Point) {
     if loosens == true { @loose.add(met) } else { _ = @loose.swap_remove(met) }
   }
 
-  @stroke = Stroke { last_point: to, loosens }
+  @stroke = Stroke { ..stroke, last_point: to, loosens }
+}
+
+// The sketch as it was before the stroke that's under way.
+pub fn Sketch.without_stroke(self) -> Sketch {
+  Sketch { ..self, loose: @stroke?.loose_before else @loose, stroke: none }
 }
 
 pub fn Sketch.release(edit self) { @stroke = none }

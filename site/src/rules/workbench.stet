@@ -33,6 +33,8 @@ pub fn Workbench.can_redo(self) -> Bool { @history.can_redo() }
 
 // Begins a stroke. Returns why nothing happened, if there's a reason to give.
 pub fn Workbench.press(edit self, tool: Tool, tile: Tile, facing: Direction) -> Refusal? {
+  claim old @is_stroking() or identical(@without_stroke(), old self)
+
   @release()
   @stroke = Stroke { tool, last_point: Point { x: tile.x, y: tile.y }, before: @draft() }
   :build(kind) = tool else return @lift(tile)
@@ -45,6 +47,8 @@ pub fn Workbench.press(edit self, tool: Tool, tile: Tile, facing: Direction) -> 
 
 // Carries a stroke on, with no gaps however fast the pointer went, even if it went over the rim.
 pub fn Workbench.drag(edit self, to: Point) {
+  claim identical(@without_stroke(), old @without_stroke())
+
   stroke = copy @stroke else return
   @stroke = Stroke { ..stroke, last_point: to }
   for tile in line_between(stroke.last_point, to) {
@@ -53,6 +57,11 @@ pub fn Workbench.drag(edit self, to: Point) {
       :lift => _ = @harbor.lift(tile)
     }
   }
+}
+
+// The bench as it was before the stroke that's under way, with the same Undo and Redo.
+pub fn Workbench.without_stroke(self) -> Workbench {
+  Workbench { ..self, harbor: @stroke?.before.harbor else @harbor, stroke: none }
 }
 
 pub fn Workbench.release(edit self) {
