@@ -149,3 +149,12 @@ test "an older save is kept whole through a puzzle's opening, playing and remova
   remove_row(tab, 1)
   expect title(tab) == "Free play" and progress_in(tab) == json.decode<Progress>(older)
 }
+
+test "a removal that has to wait its turn still happens once the list is closed" {
+  tab = open_at(link_to("Mind the gap"))
+  tab.store(:local, "bathtub-harbor-turn", none)
+  remove_row(tab, 1)
+  expect title(tab) == "Mind the gap"
+  wait(3s)
+  expect title(tab) == "Free play" and listed(tab).is_empty()
+}
