@@ -1,8 +1,8 @@
 #!/usr/bin/env node
-// Links that open in several windows at once.
+// Links that open in several windows at once, in a folder, or in a browser that refuses things.
 import { deepEqual, ok } from "node:assert/strict"
 import { test } from "node:test"
-import { dice, download, home, openWindows, sleep, soon, untrustedHome } from "./support/game.mjs"
+import { dice, download, home, hosting, openWindows, sleep, soon, untrustedHome } from "./support/game.mjs"
 
 const design =
   "0001020304050c000c010b010b020a020a030a0409040905090608060807070707080d0b0d000e000f0010001100" +
@@ -103,6 +103,27 @@ test("a link's window shows no other bath first, and needs neither kind of stora
     await expectEachShownAndListed([window], [gap])
     deepEqual(await window.run(() => firstTitle), gap)
   }
+})
+
+test("a game in a folder keeps it in its links, and shows one that can't be copied", async t => {
+  const [window] = await openWindows(t, 1), link = `${home}game/#${codeOf(gap)}`
+  hosting.folder = "/game/"
+  t.after(() => hosting.folder = "/")
+  await window.runOnLoad(() => {
+    navigator.clipboard.writeText = navigator.clipboard.write =
+      () => Promise.reject(new DOMException("Blocked", "NotAllowedError"))
+    document.execCommand = () => false
+  })
+
+  await window.visit(link)
+  await expectEachShownAndListed([window], [gap])
+  deepEqual(await window.run(() => location.href), `${home}game/`)
+  await window.click(".puzzles-button")
+  await window.click(".puzzles button", "Copy link")
+  await soon(async () => deepEqual(await window.texts(".toast span"), [
+    "This browser wouldn’t copy it. Select the link, and copy it yourself.",
+  ]))
+  deepEqual(await window.run(() => document.querySelector(".link-field").value), link)
 })
 
 // Open windows each follow a link, or remove a puzzle, within a few milliseconds of each other. Some

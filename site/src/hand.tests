@@ -47,6 +47,24 @@ test "a piece that can't be placed says why" {
   expect pieces_left(tab) == ["0 left"]
 }
 
+test "a jetty with no room says why, and leaves nothing to undo" {
+  tab = open_game()
+  tab.click("8")
+  tab.click(css("#tool-ferry_jetty"))
+  stroke(tab, [(23, 11)])
+  expect tab.is_visible("That would stick out over the side of the bath.")
+  expect tab.is_disabled("Undo")
+  for tool in ["quay", "dinghy_jetty"] {
+    tab.click(css("#tool-{tool}"))
+    stroke(tab, [(15, 5)])
+  }
+
+  expect tab.is_visible("There’s no room. Every berth has to stay clear.")
+  expect score(tab)[1].starts_with("1 piece used.")
+  tab.click("Undo")
+  expect score(tab)[1].starts_with("0 pieces used.") and tab.is_disabled("Undo")
+}
+
 test "a jetty that would fit if there were one left doesn't blame the place" {
   tab = open_game()
   tab.click("3")

@@ -1,5 +1,5 @@
-import test_tabs { css, open_tab, wait }
-import ./helpers { color_at, open_game, stroke }
+import test_tabs { css, open_blank_tab, open_tab, wait }
+import ./helpers { color_at, open_game, score, stroke, waves }
 
 with test_tabs
 
@@ -45,6 +45,16 @@ test "with the water held still, the harbor is judged just the same" {
   before = color_at(still, 9.5, 6.5)
   wait(500ms)
   expect color_at(still, 9.5, 6.5) == before
+}
+
+test "on a device that asks for less motion, the water starts out still and the game plays on" {
+  tab = open_blank_tab()
+  tab.set_reduced_motion(true)
+  tab.visit("/")
+  tab.set_frame_rate(4)
+  expect not tab.is_checked("Moving water") and waves(tab) == ["17 mm"]
+  stroke(tab, [(16, 8), (16, 10)])
+  expect waves(tab) == ["7 mm"] and score(tab)[0] == "Happy, and on par!"
 }
 
 test "sound stays off after a reload" {

@@ -1,6 +1,8 @@
 import json
 import test_tabs { BrowserTab, css, wait }
 import ./helpers { look_of, open_game, open_with_saved, pieces_left, point_at, score, stroke }
+import ./helpers { title }
+import ./rules/levels { solutions }
 import ./rules/pieces { one }
 
 with test_tabs
@@ -19,6 +21,18 @@ test "solving a level leads on to the next, and making par earns a star that's k
   tab.click("Next bath")
   expect tab.is_visible("The innocent basin") and tab.is_disabled("Undo")
   expect tab.count(css("header .gold")) == 1
+}
+
+test "the last level leads on to free play, which leads nowhere" {
+  var won = Progress { last_level: "regatta" }
+  won.harbors["regatta"] = solutions[7]
+  tab = open_with_saved(json.encode(won))
+  tab.click("Next bath")
+  expect title(tab) == "Free play" and score(tab)[0] == "5 of 6 happy"
+  tab.click(css("#tool-dinghy_jetty"))
+  stroke(tab, [(20, 9)])
+  expect score(tab) == ["Everyone’s happy!", "59 pieces used. Your best on Steady is 59."]
+  expect not tab.is_visible("Next bath")
 }
 
 test "each level's harbor is still there after a reload" {

@@ -1,5 +1,6 @@
 // Plays the built site in Chromium, in real time, for what a page test can't show: windows that run
-// at once, a busy page, scrollbars and zoom. As in helpers.tests, columns and rows count from 0.
+// at once, a busy page, scrollbars, zoom, a mouse's other buttons and a game in a folder. As in
+// helpers.tests, columns and rows count from 0.
 import { ok } from "node:assert/strict"
 import { spawn } from "node:child_process"
 import { createHash } from "node:crypto"
@@ -19,9 +20,13 @@ const types = { ".html": "text/html", ".js": "text/javascript", ".css": "text/cs
 // How many milliseconds the game's script takes to arrive.
 export const download = { delay: 0 }
 
+// The game is served from this folder, and from nowhere else.
+export const hosting = { folder: "/" }
+
 const server = createServer(async (request, response) => {
   const path = new URL(request.url, "http://game").pathname.replace(/\/$/, "/index.html")
-  const body = await readFile(join(process.env.SITE, path)).catch(() => null)
+  const file = join(process.env.SITE, path.slice(hosting.folder.length))
+  const body = path.startsWith(hosting.folder) && await readFile(file).catch(() => null)
   if (!body) return response.writeHead(404).end()
   if (extname(path) === ".js") await sleep(download.delay)
 
@@ -179,6 +184,10 @@ class GameWindow {
   mouse(type, point, button = "left") {
     const held = button === "none" ? {} : { button, clickCount: 1 }
     return this.send("Input.dispatchMouseEvent", { type: `mouse${type}`, ...point, ...held })
+  }
+
+  async press(key) {
+    for (const type of ["keyDown", "keyUp"]) await this.send("Input.dispatchKeyEvent", { type, key })
   }
 
   // `fingers` has a point and an id for each one that's down, or for "End" each one that lifts.
