@@ -14,6 +14,7 @@ import ./puzzle_list { Puzzles }
 import ./rules/levels { levels }
 import ./score { MedalBadge, Score }
 import ./sharing
+import ./shown
 import ./sounds { BrowserSpeaker, Speaker }
 import ./toy_box { ToyBox }
 
@@ -26,6 +27,7 @@ with Speaker = BrowserSpeaker {}
 
 view Page() {
   claim never uses Speaker.play except [sounds.sound]
+  claim never uses play.apply except [shown.apply]
 
   <main class="light" on.keydown={commands.hear(event)}>
     <header id="top">
@@ -55,7 +57,7 @@ view Game() {
   </hgroup>
   <Bath key={play.level.id}/>
   <ToyBox/>
-  <aside><GuestList/><Score/><Options/></aside>
+  <aside><GuestList/><Score/><Options offers_rhythm={play.level.is_free_play()}/></aside>
 }
 
 view LevelTabs() {

@@ -8,24 +8,19 @@ import ./art/preview { draw_cursor, draw_preview }
 import ./art/stage { Stage }
 import ./art/tub { new_easel }
 import ./hand
-import ./making
 import ./options
-import ./play
 import ./rules/grid { Tile }
 import ./scene { Scene }
+import ./shown
 import ./sounds
 
 // A hidden tab gets no frames, so the bath doesn't try to catch up on more than this.
 const longest_frame_seconds = 0.25
 
-live out_of_reach = making.shown_verdict.out_of_reach()
-
-// Nothing is stuck down in free play, so there's nothing to tell apart.
-live shows_looseness = making.is_open or (hand.tool == :lift and not play.level.is_free_play())
+live out_of_reach = shown.verdict.out_of_reach()
+live shows_looseness = shown.marks_looseness(hand.tool)
 
 pub view Bath() {
-  live deed: Text = if making.is_open { "loosen a piece or stick it down" } else { "place a piece" }
-
   // A press may shorten the score or a card, and a page that's scrolled to its foot would then
   // slide the bath away. So the page is propped at this height until the pointer has left.
   var propped_height = 0
@@ -34,7 +29,7 @@ pub view Bath() {
     id="bath"
     role="application"
     tabindex="0"
-    aria-label="The bath. Move with the arrow keys, and press Enter to {@deed}."
+    aria-label="The bath. Move with the arrow keys, and press Enter to {shown.mode.deed}."
     on.keydown={hand.key_down(event, is_on_end())}
     on.mount={
       hand.watch_for_pinches()
@@ -72,8 +67,8 @@ fn is_on_end() -> Bool {
 }
 
 fn describe(tile: Tile) -> Text {
-  what = match making.shown_verdict.ground.at(tile) {
-    :water => "waves of {making.shown_verdict.waves.at(tile)} mm"
+  what = match shown.verdict.ground.at(tile) {
+    :water => "waves of {shown.verdict.waves.at(tile)} mm"
     :quay => "quay"
     :sponge => "sponge"
     :deck => "jetty"
@@ -84,24 +79,21 @@ fn describe(tile: Tile) -> Text {
 
 fn looseness_at(tile: Tile) -> Text {
   if not @shows_looseness { return "" }
-  harbor = making.shown_verdict.harbor
+  harbor = shown.verdict.harbor
   piece = harbor.piece_at(tile) else return ""
-  if not harbor.placed.has(piece) { return ", stuck down" }
-  if making.is_open { ", loose" } else { ", yours" }
+  if harbor.placed.has(piece) { ", {shown.mode.unstuck}" } else { ", stuck down" }
 }
 
 fn animate(canvas: HTMLCanvasElement) {
   pen = canvas.get_context("2d") else return
   easel = new_easel()
-  var scene = Scene(making.shown_rhythm, making.shown_verdict)
+  var scene = Scene(shown.rhythm, shown.verdict)
   var last_frame = await Window.next_frame()
   loop {
     now = await Window.next_frame()
     seconds = min((now - last_frame) / 1000.0, longest_frame_seconds)
     last_frame = now
-    if scene.verdict != making.shown_verdict or scene.rhythm != making.shown_rhythm {
-      show_change(edit scene)
-    }
+    if scene.verdict != shown.verdict or scene.rhythm != shown.rhythm { show_change(edit scene) }
 
     if options.is_rolling { scene.roll_waves(seconds) }
     scene.advance(seconds)
@@ -110,18 +102,18 @@ fn animate(canvas: HTMLCanvasElement) {
 }
 
 fn show_change(edit scene: Scene) {
-  if making.shown_verdict.harbor.placed.size < scene.verdict.harbor.placed.size {
+  if shown.verdict.harbor.placed.size < scene.verdict.harbor.placed.size {
     sounds.slurp()
   } else {
     sounds.plop()
   }
 
-  if making.shown_verdict.is_everyone_happy() and not scene.verdict.is_everyone_happy() {
+  if shown.verdict.is_everyone_happy() and not scene.verdict.is_everyone_happy() {
     sounds.fanfare()
     scene.solved_at = scene.seconds
   }
 
-  scene.rebuild(making.shown_rhythm, making.shown_verdict)
+  scene.rebuild(shown.rhythm, shown.verdict)
 }
 
 fn paint(pen: CanvasRenderingContext2D, easel: OffscreenCanvas, stage: Stage, scene: Scene) {
@@ -135,10 +127,10 @@ fn paint(pen: CanvasRenderingContext2D, easel: OffscreenCanvas, stage: Stage, sc
   draw_fleet(pen, scene)
   draw_falling_pieces(pen, scene)
   if hand.over is some(tile) {
-    if making.is_open {
-      draw_cursor(pen, scene.verdict.harbor, tile)
+    if shown.mode.has_tools {
+      draw_preview(pen, scene.verdict.harbor, hand.tool, tile, hand.facing)
     } else {
-      draw_preview(pen, play.bench, hand.tool, tile, hand.facing)
+      draw_cursor(pen, scene.verdict.harbor, tile)
     }
   }
 

@@ -3,11 +3,11 @@ import icons { Icon }
 import widgets/dialog
 import widgets/shortcuts { Command }
 import ./hand
-import ./making
 import ./options
 import ./play
 import ./rules/progress { most_puzzles }
 import ./rules/workbench { Tool }
+import ./shown
 
 type Deed = hold(Tool) | turn | wave_map | undo | redo | help
 
@@ -33,7 +33,7 @@ pub fn hear(event: KeyEvent) {
   deed = @listener.press(event, @commands) else return
 
   // The keys for building would change free play behind the maker's back.
-  if making.is_open and deed is not :wave_map | :help { return }
+  if not shown.mode.has_tools and deed is not :wave_map | :help { return }
   match deed {
     :hold(tool) => hand.choose(tool)
     :turn => hand.turn()

@@ -2,12 +2,13 @@
 import browser
 import widgets/toasts
 import ./art/stage { Stage }
-import ./making
 import ./play
+import ./rules/gesture { Gesture }
 import ./rules/grid { Direction, Point, Tile }
 import ./rules/harbor { Refusal }
 import ./rules/pieces { Kind }
 import ./rules/workbench { Tool }
+import ./shown
 
 const main_button = 0
 const right_button = 2
@@ -30,11 +31,10 @@ pub var over: Tile? = none
 // The pointer that began the latest stroke.
 var pointer = 0
 var is_finger = false
-live is_stroking = play.bench.is_stroking() or making.is_stroking
 
 // This lasts from a second finger until a touch that begins with no other down.
 var is_pinching = false
-pub live is_holding = @is_stroking or @is_pinching
+pub live is_holding = shown.is_stroking or @is_pinching
 
 pub fn choose(wanted: Tool) { @chosen = wanted }
 
@@ -47,7 +47,7 @@ pub fn watch_for_pinches() {
     if event.pointer_type != "touch" { return }
     @is_pinching = not event.is_primary
     if not @is_pinching or not @is_finger { return }
-    if making.is_open { making.take_back() } else { play.take_back() }
+    make(:take_back)
     withdraw()
   }, capture: true)
 }
@@ -59,24 +59,24 @@ pub fn pointer_down(event: PointerEvent) {
   tile = point.tile() else return
   (@pointer, @is_finger) = (event.id, event.touch)
   @over = tile
-  press(if event.button == right_button { Tool.lift } else { @tool }, tile)
+  make(:press(if event.button == right_button { Tool.lift } else { @tool }, tile, @facing))
 
   // The stroke goes on from the very place that was pressed, and not from the middle of its tile.
-  drag(point)
+  make(:drag(point))
 }
 
 pub fn pointer_move(event: PointerEvent) {
   if is_ignored(event) { return }
   under = point_under(event) else return
   @over = under.tile()
-  if not @is_stroking { return }
-  for point in points_passed(event) { drag(point) }
-  drag(under)
+  if not shown.is_stroking { return }
+  for point in points_passed(event) { make(:drag(point)) }
+  make(:drag(under))
 }
 
 pub fn pointer_up(event: PointerEvent) {
   if is_ignored(event) { return }
-  if point_under(event) is some(point) { drag(point) }
+  if point_under(event) is some(point) { make(:drag(point)) }
   release()
 }
 
@@ -85,16 +85,10 @@ pub fn pointer_cancel(event: PointerEvent) {
   if not is_ignored(event) { release() }
 }
 
-fn drag(to: Point) {
-  if making.is_open { making.drag(to) } else { play.drag(to) }
-}
-
-pub fn release() {
-  if making.is_open { making.release() } else { play.release() }
-}
+pub fn release() { make(:release) }
 
 fn is_ignored(event: PointerEvent) -> Bool {
-  (@is_pinching and event.touch) or (@is_stroking and event.id != @pointer)
+  (@is_pinching and event.touch) or (shown.is_stroking and event.id != @pointer)
 }
 
 pub fn withdraw() { @over = none }
@@ -108,7 +102,7 @@ pub fn key_down(event: KeyEvent, is_on_end: Bool) {
     "ArrowRight" => step(if is_on_end { :north } else { :east })
     "ArrowDown" => step(if is_on_end { :east } else { :south })
     "Enter" | " " => if not event.repeat { tap(@tool) }
-    "Delete" | "Backspace" => if not event.repeat and not making.is_open { tap(:lift) }
+    "Delete" | "Backspace" => if not event.repeat and shown.mode.has_tools { tap(:lift) }
     else => return
   }
 
@@ -121,7 +115,7 @@ fn step(direction: Direction) {
 
 fn tap(held: Tool) {
   if @over is some(tile) {
-    press(held, tile)
+    make(:press(held, tile, @facing))
     release()
   } else {
     @over = cursor_start
@@ -145,11 +139,8 @@ fn points_passed(event: PointerEvent) -> List<Point> {
   }))
 }
 
-fn press(held: Tool, tile: Tile) {
-  if making.is_open { return making.press(tile) }
-  if play.press(held, tile, @facing) is some(refusal) {
-    toasts.show(explain(refusal), duration: 3s)
-  }
+fn make(gesture: Gesture) {
+  if shown.apply(gesture) is some(refusal) { toasts.show(explain(refusal), duration: 3s) }
 }
 
 table explain(refusal: Refusal) -> Str {

@@ -28,7 +28,7 @@ pub view Maker() {
     <Readiness/>
     if making.code is some(code) { <LinkField code={code}/> }
     <Invitations/>
-    <Options/>
+    <Options offers_rhythm={false}/>
   </aside>
 }
 
@@ -86,7 +86,7 @@ view Invitations() {
       }
     </fieldset>
     <Sortable
-      items={making.shown_verdict.stays_of(making.design.guests)}
+      items={making.verdict.stays_of(making.design.guests)}
       id={stay => stay.guest.name}
       name={stay => stay.guest.name}
       label="Guests, in the order that they choose"

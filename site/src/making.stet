@@ -2,7 +2,7 @@
 import extra/sortable { Move }
 import ./play
 import ./rules/design { Flaw }
-import ./rules/grid { Point, Tile }
+import ./rules/gesture { Gesture }
 import ./rules/guests { Guest }
 import ./rules/links { code_for }
 import ./rules/puzzle { Puzzle, name_from }
@@ -15,14 +15,8 @@ var sketch = Sketch()
 pub live design = @sketch.design()
 pub live is_stroking = @sketch.is_stroking()
 
-// While a puzzle is being made, the canvas and the cards show it with its answer in place.
-pub live shown_verdict = if @is_open {
-  @design.verdict_on(@design.solution())
-} else {
-  play.verdict
-}
-
-pub live shown_rhythm = if @is_open { @design.rhythm } else { play.rhythm }
+// The canvas and the cards show the puzzle with its answer in place.
+pub live verdict = @design.verdict_on(@design.solution())
 
 // This is apart from the name, so that typing doesn't run the waves again.
 live design_flaw = @design.flaw()
@@ -57,7 +51,12 @@ pub fn move_guest(move: Move<Text>) {
   @sketch.put_in_order(guests)
 }
 
-pub fn press(tile: Tile) { @sketch.press(tile) }
-pub fn drag(to: Point) { @sketch.drag(to) }
-pub fn take_back() { @sketch = @sketch.without_stroke() }
-pub fn release() { @sketch.release() }
+// A press does the same whatever is in hand.
+pub fn apply(gesture: Gesture) {
+  match gesture {
+    :press(_, tile, _) => @sketch.press(tile)
+    :drag(to) => @sketch.drag(to)
+    :release => @sketch.release()
+    :take_back => @sketch = @sketch.without_stroke()
+  }
+}

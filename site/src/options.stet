@@ -1,6 +1,5 @@
 // The switches for how the bath looks and sounds, and for how the bather slides in free play.
 import storage
-import ./making
 import ./play
 import ./rules/rhythm { Rhythm }
 
@@ -11,7 +10,7 @@ pub live has_sound = @sound.value
 
 pub fn toggle_wave_map() { @shows_wave_map = not @shows_wave_map }
 
-pub view Options() {
+pub view Options(offers_rhythm: Bool) {
   <section class="options" aria-label="Options">
     <label><input type="checkbox" role="switch" checked={edit @shows_wave_map}/>"Wave map"</label>
     if @shows_wave_map { <p>"The highest wave on each tile, in millimeters."</p> }
@@ -20,7 +19,7 @@ pub view Options() {
       <input type="checkbox" role="switch" checked={@has_sound} on.change={@sound.set(checked)}/>
       "Sound"
     </label>
-    if play.level.is_free_play() and not making.is_open {
+    if offers_rhythm {
       <div class="segmented" role="group" aria-label="How the bather slides">
         for rhythm in Rhythm.all {
           <button

@@ -1,6 +1,6 @@
 // The level or puzzle that's being played, and the harbor that's being built in each.
 import storage
-import ./rules/grid { Direction, Point, Tile }
+import ./rules/gesture { Gesture }
 import ./rules/harbor { Refusal }
 import ./rules/levels { Level, free_play, free_play_number, levels }
 import ./rules/links { puzzle_in }
@@ -99,14 +99,19 @@ pub fn choose_rhythm(chosen: Rhythm) {
   save()
 }
 
-pub fn press(tool: Tool, tile: Tile, facing: Direction) -> Refusal? {
-  @desks[@level.id].bench.press(tool, tile, facing)
+// Returns why nothing happened, if there's a reason to give.
+pub fn apply(gesture: Gesture) -> Refusal? {
+  match gesture {
+    :press(tool, tile, facing) => return @desks[@level.id].bench.press(tool, tile, facing)
+    :drag(to) => @desks[@level.id].bench.drag(to)
+    :release => release()
+
+    // A stroke isn't saved or scored until it ends, so there's nothing else to put back.
+    :take_back => @desks[@level.id].bench = @bench.without_stroke()
+  }
+
+  none
 }
-
-pub fn drag(to: Point) { @desks[@level.id].bench.drag(to) }
-
-// A stroke isn't saved or scored until it ends, so there's nothing else to put back.
-pub fn take_back() { @desks[@level.id].bench = @bench.without_stroke() }
 
 pub fn release() {
   if not @bench.is_stroking() { return }

@@ -2,6 +2,7 @@ import json
 import test_tabs { BrowserTab, css, wait }
 import ./helpers { look_of, open_game, open_with_saved, pieces_left, point_at, score, stroke }
 import ./helpers { title }
+import ./rules/grid { Tile }
 import ./rules/levels { solutions }
 import ./rules/pieces { one }
 

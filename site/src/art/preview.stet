@@ -3,15 +3,15 @@ import browser
 import ../rules/grid { Area, Direction, Tile }
 import ../rules/harbor { Harbor }
 import ../rules/pieces { Piece }
-import ../rules/workbench { Tool, Workbench, fitted }
+import ../rules/workbench { Tool, fitted }
 import ./port { at_piece, draw_piece }
 import ./shapes { Pen, ink, outline }
 
-pub fn draw_preview(pen: Pen, bench: Workbench, tool: Tool, tile: Tile, facing: Direction) {
-  if bench.harbor.piece_at(tile) is not none { return draw_cursor(pen, bench.harbor, tile) }
-  :build(kind) = tool else return draw_cursor(pen, bench.harbor, tile)
-  piece = fitted(bench.harbor, Piece { kind, tile, facing })
-  is_allowed = bench.harbor.refusal(piece) is none
+pub fn draw_preview(pen: Pen, harbor: Harbor, tool: Tool, tile: Tile, facing: Direction) {
+  if harbor.piece_at(tile) is not none { return draw_cursor(pen, harbor, tile) }
+  :build(kind) = tool else return draw_cursor(pen, harbor, tile)
+  piece = fitted(harbor, Piece { kind, tile, facing })
+  is_allowed = harbor.refusal(piece) is none
   at_piece(pen, piece, 0.0, () => {
     pen.global_alpha = if is_allowed { 0.75 } else { 0.25 }
     draw_piece(pen, piece)
