@@ -1,11 +1,11 @@
-import json
 import random
 import test_tabs { BoundingBox, BrowserTab, TestColor, css, wait }
 import ./helpers { bath, color_at, link_to, look_of, open_game, open_with_saved, pieces_left }
-import ./helpers { finger_on }
+import ./helpers { box_of, open_with, touch }
 import ./rules/design { Design, mind_the_gap }
 import ./rules/grid { Area }
 import ./rules/levels { free_play, solutions, whole_fleet }
+import ./rules/links { code_of, gap_code }
 import ./rules/pieces { Piece, one }
 import ./rules/progress { Progress }
 
@@ -39,24 +39,6 @@ test "on a phone the bath stands on end, and a finger builds where it touches" {
 test "random presses never break the page" {
   set_time_limit(3m)
   open_game().run_random_steps(30)
-}
-
-// Where some tiles are on the screen, whether the bath lies flat or stands on end.
-fn box_of(tab: BrowserTab, area: Area) -> BoundingBox {
-  canvas = tab.bounding_box(bath())
-  tile = max(canvas.width, canvas.height) / 28.0
-  (along, across) = ((F64(area.x) + 2.0) * tile, (F64(area.y) + 1.25) * tile)
-  (long, wide) = (F64(area.width) * tile, F64(area.height) * tile)
-  if canvas.width > canvas.height {
-    BoundingBox { x: canvas.x + along, y: canvas.y + across, width: long, height: wide }
-  } else {
-    BoundingBox {
-      x: canvas.x + canvas.width - across - wide,
-      y: canvas.y + along,
-      width: wide,
-      height: long,
-    }
-  }
 }
 
 // The water, the toy box, the score, any way on and any notice are all on the first screen, and
@@ -139,7 +121,7 @@ test "every level fits a phone either way up, both won and not" {
       solutions.get(i) else (level.head_start + [one(:dinghy_jetty, 20, 9)])
   }
 
-  tab = open_with_saved(json.encode(progress), has_touch: true)
+  tab = open_with(progress, has_touch: true)
   tab.resize(width, height)
   for i, level in levels {
     tab.click(css("[role=tab]:nth-child({i + 1})"))
@@ -157,19 +139,14 @@ test "every level fits a phone either way up, both won and not" {
   }
 }
 
-fn touch(tab: BrowserTab, x: Int, y: Int) {
-  finger_on(tab, x, y)
-  tab.finger_up()
-}
-
 test "a puzzle with every tool and the widest name fits a phone, both won and not" {
   set_time_limit(3m)
   (width, height) = each((844, 390), (390, 800))
   answer = free_play.head_start + [one(:dinghy_jetty, 20, 9)]
   design = Design { rhythm: :steady, guests: whole_fleet, fixtures: [], answer }
   var progress = Progress {}
-  progress.harbors[link_to("🦆".repeat(40), design: design)[2..]] = answer
-  tab = open_with_saved(json.encode(progress), has_touch: true)
+  progress.harbors[code_of("🦆".repeat(40), design)] = answer
+  tab = open_with(progress, has_touch: true)
   tab.resize(width, height)
   for name in ["🦆".repeat(40), "W".repeat(40), "﷽".repeat(40)] {
     tab.visit(link_to(name, design: design))
@@ -206,11 +183,11 @@ test "Beat that fits a phone beside every tool, with its link or with why there'
   (width, height) = each((844, 390), (390, 800))
   gap = mind_the_gap()
   design = Design { ..gap, fixtures: [], answer: gap.fixtures + gap.answer }
-  code = link_to("W".repeat(40), design: design)[2..]
+  code = code_of("W".repeat(40), design)
   var progress = Progress { last_level: code, puzzles: [code] }
   progress.harbors[code] = design.answer
   progress.fewest_pieces[code] = 58
-  tab = open_with_saved(json.encode(progress), has_touch: true)
+  tab = open_with(progress, has_touch: true)
   tab.resize(width, height)
   tab.tap("Beat that")
   wait(1s)
@@ -231,7 +208,7 @@ test "on a phone the maker shows all the water, which stays put whatever it has 
   (width, height) = each((844, 390), (390, 800))
   var progress = Progress { last_level: free_play.id }
   progress.harbors[free_play.id] = free_play.head_start + [one(:dinghy_jetty, 20, 9)]
-  tab = open_with_saved(json.encode(progress), has_touch: true)
+  tab = open_with(progress, has_touch: true)
   tab.resize(width, height)
   tab.tap("Make a puzzle")
   canvas = tab.bounding_box(bath())
@@ -264,7 +241,7 @@ test "a short phone shows the water, the tools and the score wherever the game i
   (width, height) = each((375, 667), (390, 664), (360, 640), (320, 568), (640, 360), (568, 320))
   var progress = Progress {}
   progress.harbors["regatta"] = nearly_won
-  tab = open_with_saved(json.encode(progress), has_touch: true)
+  tab = open_with(progress, has_touch: true)
   tab.resize(width, height)
   for i, _ in levels {
     tab.tap(css("[role=tab]:nth-child({i + 1})"))
@@ -312,7 +289,7 @@ test "every level fits any phone, with its bath in one place whether it's won or
   var progress = Progress { last_level: levels[number].id }
   progress.harbors[levels[number].id] =
     solutions.get(number) else (free_play.head_start + [one(:dinghy_jetty, 20, 9)])
-  tab = open_with_saved(json.encode(progress), has_touch: true)
+  tab = open_with(progress, has_touch: true)
   tab.click("Start over")
   canvases = expect_playable_on_phones(tab, number)
   tab.tap("Undo")
@@ -324,7 +301,7 @@ test "the maker fits any phone, with its bath in one place whatever it has to sa
   set_time_limit(3m)
   var progress = Progress { last_level: free_play.id }
   progress.harbors[free_play.id] = free_play.head_start + [one(:dinghy_jetty, 20, 9)]
-  tab = open_with_saved(json.encode(progress), has_touch: true)
+  tab = open_with(progress, has_touch: true)
   tab.tap("Make a puzzle")
   canvases = expect_playable_on_phones(tab, 10)
   for name in ["x".repeat(140), "Mind the gap"] {
@@ -340,11 +317,11 @@ test "a puzzle with every tool fits any phone, beside Beat that, its link and it
   set_time_limit(3m)
   gap = mind_the_gap()
   design = Design { ..gap, fixtures: [], answer: gap.fixtures + gap.answer }
-  code = link_to(each("W".repeat(40), "A"), design: design)[2..]
+  code = code_of(each("W".repeat(40), "A"), design)
   var progress = Progress { last_level: code, puzzles: [code] }
   progress.harbors[code] = design.answer
   progress.fewest_pieces[code] = 58
-  tab = open_with_saved(json.encode(progress), has_touch: true)
+  tab = open_with(progress, has_touch: true)
   tab.tap("Beat that")
   wait(1s)
   expect tab.count(css(".tool")) == 6 and tab.has_text(css(".toast"), "wasn’t saved")
@@ -373,11 +350,11 @@ fn colors_of(tab: BrowserTab, pieces: [Piece]) -> List<TestColor> {
 test "Lift out grays every fixture and none of the player's pieces, until it's put down" {
   set_time_limit(3m)
   (width, height) = each((1280, 800), (844, 390), (390, 800))
-  (gap, code) = (mind_the_gap(), link_to("Mind the gap")[2..])
+  (gap, code) = (mind_the_gap(), gap_code)
   mine = gap.answer[1..]
   var progress = Progress { last_level: code, puzzles: [code] }
   progress.harbors[code] = mine
-  tab = open_with_saved(json.encode(progress))
+  tab = open_with(progress)
   tab.resize(width, height)
   wait(8s)
   (stuck_before, mine_before) = (colors_of(tab, gap.fixtures), colors_of(tab, mine))

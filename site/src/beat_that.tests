@@ -1,10 +1,10 @@
-// Sends puzzles back. Tiles count from 0 here, and from 1 in the ticket's cases.
+// Sends puzzles back, by the score's Beat that.
 import json
 import test_tabs { BrowserTab, css }
-import ./helpers { link_in, link_to, listed, open_at, open_game, open_with_saved, pieces_left }
-import ./helpers { saved_text, score, stroke, title, waves }
+import ./helpers { link_in, link_to, listed, open_at, open_game, open_with, open_with_saved }
+import ./helpers { pieces_left, saved_text, score, stroke, title, waves }
 import ./rules/design { mind_the_gap, narrower_gap, wall_to_wall }
-import ./rules/links { gap_code }
+import ./rules/links { code_of, gap_code }
 import ./rules/pieces { Piece }
 import ./rules/progress { Progress }
 
@@ -120,10 +120,10 @@ test "the largest puzzle is sent back with two pieces, and its whole toy box" {
 test "a best of 190 quay blocks is sent back, though free play has only 99" {
   set_time_limit(3m)
   (name, design) = ("🦆".repeat(40), wall_to_wall())
-  code = link_to(name, design: design)[2..]
+  code = code_of(name, design)
   var progress = Progress { last_level: code, puzzles: [code] }
   progress.harbors[code] = design.answer[..189].map(piece => Piece { ..piece, kind: :quay })
-  tab = open_with_saved(json.encode(progress))
+  tab = open_with(progress)
   stroke(tab, [(22, 11)])
   expect pieces_left(tab) == ["0 left", "192 left"]
   link = send_back(tab)
@@ -147,8 +147,8 @@ test "neither a level nor free play is sent back" {
 
 test "a full list can send a puzzle back but not open it, and a link that's cut short is refused" {
   set_time_limit(3m)
-  others: List<Text> = List.filled_by(29, i => link_to("Gap {i}")[2..])
-  tab = open_with_saved(json.encode(Progress { puzzles: others }))
+  others: List<Text> = List.filled_by(29, i => code_of("Gap {i}", mind_the_gap()))
+  tab = open_with(Progress { puzzles: others })
   link = beat_the_gap(tab)
   tab.visit(link)
   expect tab.is_visible("You have 30 puzzles. Remove one, and open this link again.")

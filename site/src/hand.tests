@@ -1,9 +1,7 @@
-import json
 import random
 import test_tabs { BrowserTab, css, wait }
-import ./helpers { bath, look_of, open_game, pieces_left, pixel_of, point_at, stroke }
-import ./helpers { finger_on, open_with_saved, saved_text, score, slide_to }
-import ./rules/progress { Progress }
+import ./helpers { bath, look_of, open_game, pieces_left, point_at, stroke }
+import ./helpers { finger_on, open_with_saved, progress_in, saved_text, score, slide_to, touch }
 
 with test_tabs
 
@@ -122,8 +120,7 @@ fn tiles_crossed(corners: [(Int, Int)]) -> List<(Int, Int)> {
 }
 
 fn tiles_built_on(tab: BrowserTab) -> List<(Int, Int)> {
-  saved = json.decode<Progress>(tab.stored(:local, "bathtub-harbor") else "")
-  (saved.harbors.get("free-play") else panic("nothing was saved"))
+  (progress_in(tab).harbors.get("free-play") else panic("nothing was saved"))
     .map(piece => (Int(piece.tile.x), Int(piece.tile.y)))
     .sorted()
 }
@@ -177,8 +174,7 @@ test "a level without quay blocks hands over its sponges" {
 
 test "a finger that was down as the level changed doesn't lock the others out" {
   tab = open_game()
-  (x, y) = pixel_of(tab, 9.5, 1.5)
-  tab.finger_down(bath(), x, y)
+  finger_on(tab, 9, 1)
   tab.press_in("1", "right")
   stroke(tab, [(20, 1)])
   expect pieces_left(tab) == ["6 left"]
@@ -272,10 +268,7 @@ test "no pinch changes a harbor, its history, a best or a puzzle that's being ma
   var rng = random.new(seed)
   tab = open_on_phone()
   tab.tap("Free play")
-  for row in [4, 5] {
-    finger_on(tab, 22, row)
-    tab.finger_up()
-  }
+  for row in [4, 5] { touch(tab, 22, row) }
 
   tab.tap("Undo")
   tab.tap(choice)
@@ -286,7 +279,6 @@ test "no pinch changes a harbor, its history, a best or a puzzle that's being ma
   }
 
   // One finger works again afterward.
-  finger_on(tab, from.0, from.1)
-  tab.finger_up()
+  touch(tab, from.0, from.1)
   expect state_of(tab) != before
 }

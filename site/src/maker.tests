@@ -1,6 +1,6 @@
 import test_tabs { BrowserTab, css, wait }
-import ./helpers { bath, color_at, link_to, listed, open_at, open_game, pieces_left, pixel_of }
-import ./helpers { link_in, saved_text, score, stroke, title, waves }
+import ./helpers { bath, color_at, finger_on, link_in, link_to, listed, open_at, open_game }
+import ./helpers { pieces_left, saved_text, score, slide_to, stroke, title, waves }
 import ./rules/design { mind_the_gap }
 import ./rules/levels { whole_fleet }
 
@@ -114,9 +114,8 @@ test "one finger loosens what it crosses, and loose pieces look unlike stuck one
   set_time_limit(3m)
   tab = open_free_play()
   tab.click("Make a puzzle")
-  (from, to) = (pixel_of(tab, 20.5, 0.5), pixel_of(tab, 21.5, 0.5))
-  tab.finger_down(bath(), from.0, from.1)
-  tab.finger_move(bath(), to.0, to.1)
+  finger_on(tab, 20, 0)
+  slide_to(tab, 21, 0)
   tab.cancel_touch()
   expect toy_box(tab)[..2] == ["× 2", "× 2"]
   wait(1s)

@@ -1,7 +1,7 @@
 import json
 import test_tabs { BrowserTab, css, wait }
-import ./helpers { look_of, open_game, open_with_saved, pieces_left, point_at, score, stroke }
-import ./helpers { title }
+import ./helpers { left_in, look_of, open_game, open_with, open_with_saved, pieces_left, point_at }
+import ./helpers { progress_in, score, stroke, title }
 import ./rules/grid { Tile }
 import ./rules/levels { solutions }
 import ./rules/pieces { one }
@@ -25,9 +25,7 @@ test "solving a level leads on to the next, and making par earns a star that's k
 }
 
 test "the last level leads on to free play, which leads nowhere" {
-  var won = Progress { last_level: "regatta" }
-  won.harbors["regatta"] = solutions[7]
-  tab = open_with_saved(json.encode(won))
+  tab = open_with(left_in(levels[7], solutions[7]))
   tab.click("Next bath")
   expect title(tab) == "Free play" and score(tab)[0] == "5 of 6 happy"
   tab.click(css("#tool-dinghy_jetty"))
@@ -234,9 +232,9 @@ test "Start over is undone after a reload, and the older jetty is still the olde
   tab.click("Undo")
   expect score(tab)[0] == "Everyone’s happy!" and state_of(tab).0 == 59
   expect state_of(tab).1[2..4] == ["6 mm", "6 mm"]
-  back = json.decode<Progress>(tab.stored(:local, "bathtub-harbor") else "").harbor_in(levels[8])
-  expect back.placed == levels[8].head_start + [one(:dinghy_jetty, 21, 3)]
-  expect judge(back, :giddy, levels[8].guests).stays[2..4].map(stay => stay.outcome)
+  back = progress_in(tab).harbor_in(free_play)
+  expect back.placed == free_play.head_start + [one(:dinghy_jetty, 21, 3)]
+  expect judge(back, :giddy, free_play.guests).stays[2..4].map(stay => stay.outcome)
     == [:settled(Tile { x: 19, y: 2 }.square(1), 6), :settled(Tile { x: 20, y: 3 }.square(1), 6)]
 }
 
@@ -294,7 +292,7 @@ test "free play shows only the best that was earned on the chosen rhythm" {
 
 test "an older save's best in free play counts as Steady's, and the rest of it is kept" {
   set_time_limit(3m)
-  pieces = json.encode(levels[8].head_start + [one(:dinghy_jetty, 20, 9)])
+  pieces = json.encode(free_play.head_start + [one(:dinghy_jetty, 20, 9)])
   tab = open_with_saved(
     `{"last_level":"free-play","free_play_rhythm":"lazy","harbors":{"first-berth":[],"free-play":`
       + pieces

@@ -1,7 +1,7 @@
 import json
 import test_tabs { BrowserTab, css, role, wait }
-import ./helpers { link_to, listed, open_at, open_game, open_with_saved, point_at, saved_text }
-import ./helpers { score, stroke, title, waves }
+import ./helpers { link_to, listed, open_at, open_game, open_with_saved, point_at, progress_in }
+import ./helpers { saved_text, score, stroke, title, waves }
 import ./rules/design { mind_the_gap }
 import ./rules/levels { free_play }
 import ./rules/pieces { line_of, one }
@@ -17,8 +17,6 @@ fn remove_row(tab: BrowserTab, row: Int) {
   tab.click("Remove it")
   tab.click("Close")
 }
-
-fn progress_in(tab: BrowserTab) -> Progress { json.decode<Progress>(saved_text(tab) else "") }
 
 test "puzzles that differ are kept apart under one name, each with its own medal and link" {
   set_time_limit(3m)
@@ -143,11 +141,13 @@ test "an older save is kept whole through a puzzle's opening, playing and remova
     + json.encode(wall)
     + `}}`
   tab = open_with_saved(older)
+  expect saved_text(tab) == older
+  before = progress_in(tab)
   tab.visit(link_to("Mind the gap"))
   stroke(tab, [(22, 4)])
   tab.click("Start over")
   remove_row(tab, 1)
-  expect title(tab) == "Free play" and progress_in(tab) == json.decode<Progress>(older)
+  expect title(tab) == "Free play" and progress_in(tab) == before
 }
 
 test "a removal that has to wait its turn still happens once the list is closed" {

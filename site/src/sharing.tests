@@ -1,11 +1,10 @@
 import json
 import test_tabs { BrowserTab, css, wait }
-import ./helpers {
-  link_to, listed, look_of, open_at, open_game, open_with_saved, pieces_left, point_at,
-}
+import ./helpers { link_to, listed, look_of, open_at, open_game, open_with, pieces_left, point_at }
 import ./helpers { saved_text, score, stroke, title, waves }
 import ./rules/design { Design, mind_the_gap }
 import ./rules/guests { pip }
+import ./rules/links { code_of }
 import ./rules/pieces { one }
 import ./rules/progress { Progress }
 
@@ -111,8 +110,8 @@ test "a link to the puzzle on show is what a reload returns to, whatever another
 }
 
 test "a puzzle that isn't sound isn't shown, even if it's in the save" {
-  code = link_to("Lazy gap", design: mind_the_gap(rhythm: :lazy))[2..]
-  tab = open_with_saved(json.encode(Progress { last_level: code, puzzles: [code] }))
+  code = code_of("Lazy gap", mind_the_gap(rhythm: :lazy))
+  tab = open_with(Progress { last_level: code, puzzles: [code] })
   expect title(tab) == "Pip feels sick"
   tab.click("Puzzles")
   tab.click(css(".open"))
@@ -132,7 +131,8 @@ test "with no room to save, a link still opens, and its harbor lasts until a rel
 
 test "a tab that's behind counts the puzzles that another has added" {
   tab = open_game()
-  full = json.encode(Progress { puzzles: List.filled_by(30, i => link_to("Gap {i}")[2..]) })
+  full =
+    json.encode(Progress { puzzles: List.filled_by(30, i => code_of("Gap {i}", mind_the_gap())) })
   tab.store(:local, "bathtub-harbor", full, is_heard: false)
   tab.visit(link_to("One more"))
   expect tab.is_visible("You have 30 puzzles. Remove one, and open this link again.")

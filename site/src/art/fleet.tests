@@ -1,15 +1,12 @@
-import json
 import random
 import test_tabs { BrowserTab, wait }
-import ../helpers { color_at, open_game, open_with_saved }
+import ../helpers { color_at, open_game, open_with }
 import ../rules/grid { Area, Direction, Tile }
-import ../rules/levels { levels }
+import ../rules/levels { free_play }
 import ../rules/pieces { Kind, Piece, line_of, one }
 import ../rules/progress { Progress }
 import ../rules/verdict { Verdict, judge }
 import ../rules/rhythm
-
-const free_play = levels[8]
 
 fn places_in(verdict: Verdict) -> List<Area> {
   verdict.stays.filter_map(stay => if stay.outcome is :settled(area, _) { area } else { none })
@@ -107,5 +104,5 @@ test "no toy in its place is drawn over the shore, however tightly it's hemmed i
   progress.harbors[free_play.id] = tight_lanes(edit rng)
   verdict = judge(progress.harbor_in(free_play), progress.free_play_rhythm, free_play.guests)
   expect places_in(verdict).size == 6
-  expect_bare_shore(open_with_saved(json.encode(progress)), verdict)
+  expect_bare_shore(open_with(progress), verdict)
 }

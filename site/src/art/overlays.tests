@@ -1,8 +1,7 @@
-import json
 import test_tabs { BrowserTab, TestColor, wait }
-import ../helpers { bath, color_at, open_game, open_with_saved, point_at, stroke }
+import ../helpers { bath, color_at, left_in, open_game, open_with, point_at, progress_in, stroke }
 import ../rules/fair_play { random_harbor }
-import ../rules/levels { levels }
+import ../rules/levels { free_play, levels }
 import ../rules/progress { Progress }
 import ../rules/verdict { judge }
 
@@ -25,7 +24,7 @@ fn digits_at(tab: BrowserTab, x: Int, y: Int, waves: Int) -> List<Bool> {
 
 test "the numbers under the toys and their tags can be read" with test_tabs {
   set_time_limit(3m)
-  waves = judge(Progress {}.harbor_in(levels[8]), :steady, levels[8].guests).waves
+  waves = judge(Progress {}.harbor_in(free_play), :steady, free_play.guests).waves
 
   // Each tile, its number, and a tile where that number is in the clear as the toys set out.
   readings = [
@@ -48,7 +47,7 @@ test "the numbers under the toys and their tags can be read" with test_tabs {
 
   // The Duchess, Tuck, Pip, Minnow at anchor, Kai and Luna each have a frame of their own paint.
   for i, (x, y) in [(14, 2), (15, 9), (19, 2), (5, 7), (8, 5), (11, 0)] {
-    paint = channels(levels[8].guests[i].paint)
+    paint = channels(free_play.guests[i].paint)
     expect [(0.22, 0.01), (0.78, 0.01), (0.02, 0.22)].any(((across, down)) => {
       color = color_at(tab, F64(x) + across, F64(y) + down)
       [color.r, color.g, color.b] == paint
@@ -98,12 +97,11 @@ fn expect_clear_numbers(tab: BrowserTab, verdict: Verdict) {
 
 test "nothing is ever drawn over a number on the map, in any harbor" with test_tabs {
   set_time_limit(3m)
-  var progress = Progress { last_level: levels[8].id }
-  progress.harbors[levels[8].id] = random_harbor(each(1, 2, 3)).pieces()
-  tab = open_with_saved(json.encode(progress))
+  progress = left_in(free_play, random_harbor(each(1, 2, 3)).pieces())
+  tab = open_with(progress)
   tab.click("Moving water")
   open_map(tab)
-  expect_clear_numbers(tab, judge(progress.harbor_in(levels[8]), :steady, levels[8].guests))
+  expect_clear_numbers(tab, judge(progress.harbor_in(free_play), :steady, free_play.guests))
 }
 
 test "the bubbles of a win don't hide the map's numbers" with test_tabs {
@@ -114,6 +112,6 @@ test "the bubbles of a win don't hide the map's numbers" with test_tabs {
   wait(500ms)
   stroke(tab, [(16, 8), (16, 10)])
   expect tab.is_visible("Next bath")
-  won = json.decode<Progress>(tab.stored(:local, "bathtub-harbor") else "").harbor_in(levels[0])
+  won = progress_in(tab).harbor_in(levels[0])
   expect_clear_numbers(tab, judge(won, :steady, levels[0].guests))
 }

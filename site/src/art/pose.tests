@@ -4,7 +4,7 @@ import test_tabs { css }
 import ../helpers { open_game }
 import ../rules/fair_play { random_harbor }
 import ../rules/guests { Toy }
-import ../rules/levels { levels }
+import ../rules/levels { free_play }
 import ../rules/rhythm { Rhythm }
 import ../rules/verdict { settle }
 import ./toys { reach_of }
@@ -24,7 +24,7 @@ test "a toy in its place is clear of the shore in any waves, and never shrinks b
   set_time_limit(3m)
   var rng = random.new(seed)
   waves = List.filled_by(288, _ => rng.below(100))
-  verdict = settle(random_harbor(seed), Grid { items: waves }, levels[8].guests)
+  verdict = settle(random_harbor(seed), Grid { items: waves }, free_play.guests)
   var scene = Scene(Rhythm.all[rng.below(3)], verdict)
   for _ in 0..120 { scene.advance(0.25) }
   for _ in 0..15 {

@@ -2,7 +2,7 @@ import ./grid { Area }
 import ./guests { Outcome, duchess, kai, luna, pip, tuck }
 import ./pieces { line_of, one }
 
-// The ticket's first puzzle, which is free play's port with a gap in its wall and a berth too few.
+// The puzzle that most tests use: free play's port, with a gap in its wall and a berth too few.
 pub fn mind_the_gap(rhythm: Rhythm = :steady) -> Design {
   wall = line_of(:quay, (13, 8), (13, 10))
   Design {
@@ -13,7 +13,8 @@ pub fn mind_the_gap(rhythm: Rhythm = :steady) -> Design {
   }
 }
 
-// The ticket's largest puzzle, in which all but one tile of the last 16 columns is loose.
+// A puzzle that's nearly as large as any can be, in which all but one tile of the last 16 columns
+// is loose.
 pub fn wall_to_wall() -> Design {
   blocks = grid.all_tiles()
     .filter(tile => tile.x >= 8 and (tile.x, tile.y) != (8, 5))

@@ -1,16 +1,14 @@
-// Plays in two tabs. After every step, the cards, the score, the canvas's tags and the save have to
-// belong to the harbor that a plain model has on show.
-import json
+// A plain model of the whole game, which is played beside it in two tabs. After every step, the
+// cards, the score, the canvas's tags and the save have to belong to the model's harbor.
 import random
 import test_tabs { BrowserTab, becomes_true, css, wait }
-import ./helpers { color_at, link_in, link_to, open_game, point_at, stroke }
+import ./helpers { code_in, color_at, link_in, link_to, open_game, progress_in, stroke }
 import ./rules/design { Design }
 import ./rules/grid { Point, Tile }
 import ./rules/harbor { Harbor, ToyBox }
-import ./rules/levels { Level }
+import ./rules/levels { Level, levels }
 import ./rules/links { puzzle_in }
 import ./rules/pieces { Piece, line_of }
-import ./rules/progress { Progress }
 import ./rules/rhythm { Rhythm }
 import ./rules/verdict { Verdict, judge }
 import ./rules/workbench { Tool, Workbench }
@@ -44,7 +42,7 @@ fn Sent.link(self) -> Text {
 
 const baths: List<Level> = levels + Sent.all.map(sent => Level {
   ..levels[0],
-  id: sent.link()[2..],
+  id: code_in(sent.link()),
   title: "Twin",
   toy_box: ToyBox { quays: 2 * sent.first_par },
   par: sent.par,
@@ -196,7 +194,7 @@ fn Model.send_back(self) {
   Sitting { tab, number, .. } = @sittings[0]
   if not @can_send_back(number) { return }
   tab.click("Beat that")
-  puzzle = puzzle_in(link_in(tab)[2..]) else panic("that's no link")
+  puzzle = puzzle_in(code_in(link_in(tab))) else panic("that's no puzzle")
   sent = puzzle.playable()?.level else panic("that can't be played")
   expect sent.id != baths[number].id and puzzle.design.answer == @best_harbors[number]
   expect sent
@@ -297,7 +295,7 @@ fn has_tags_of(tab: BrowserTab, verdict: Verdict) -> Bool {
 }
 
 fn Model.expect_saved(self) {
-  saved = json.decode<Progress>(@sittings[0].tab.stored(:local, "bathtub-harbor") else "\{}")
+  saved = progress_in(@sittings[0].tab)
   expect saved.free_play_rhythm == @rhythm
   expect saved.puzzles == @listed.map(sent => baths[sent.number].id)
   expect saved.fewest_pieces.values().sorted() == @bests.values().sorted()
