@@ -6,7 +6,7 @@ import { dice, openWindows, pixelOf, sleep } from "./support/game.mjs"
 
 const piece = (kind, x, y, facing = "west") => ({ kind, tile: { x, y }, facing })
 
-// A quay at (17, 7) wins level 8 with these.
+// Level 8's solution from levels.tests, which a script can't import, without its quay at (17, 7).
 const nearlyWon = [
   ...[[7, 9], [7, 11], [8, 1], [8, 10], [9, 0]].map(tile => piece("quay", ...tile)),
   ...[[9, 7], [12, 5], [17, 8], [18, 5]].map(tile => piece("sponge", ...tile)),
