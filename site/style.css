@@ -13,6 +13,9 @@
 
 /* A scrollbar that came and went with the score would shift the bath under the pointer. */
 html { overflow-y: scroll }
+
+/* That overrides Stet's look, which stops the page from scrolling behind a dialog. A touch screen's
+   scrollbar takes up no room, so there the look can have its way. */
 @media (pointer: coarse) { html:has(:modal) { overflow-y: revert-layer } }
 
 /* The bathroom floor. */
@@ -196,9 +199,26 @@ main > header > .puzzles-button svg { width: 16px; height: 16px }
   [role="tablist"] { order: 1; width: 100% }
 }
 
-/* A phone's first screen has all that's needed to play, and the cards and switches come after it. */
-@media (max-width: 620px), (max-height: 500px), (max-height: 620px) and (pointer: coarse) {
-  main { padding: 4px 8px 8px }
+/* Phones
+
+   The first screen has all that's needed to play, and the cards and switches come after it. A phone
+   gets these, in this order:
+
+   1. The rules for every phone.
+   2. One of two layouts, upright or on its side.
+   3. One of five sizes of toy box, by its layout and its height.
+   4. A tighter header and score, if it's narrow. */
+
+/* 1. Every phone. This query is those of the two layouts together. */
+@media (width <= 620px), (height <= 500px), (height <= 620px) and (pointer: coarse) {
+  /* The screen's width is shared by two margins, the bath, a gutter and the toy box's column. */
+  :root {
+    --page-margin: 8px;
+    --gutter: 6px;
+    --bath-column: calc(100vw - 2 * var(--page-margin) - var(--gutter) - var(--toy-column));
+  }
+
+  main { padding: 4px var(--page-margin) 8px }
   h1 { font-size: 1.3rem }
   [role="tablist"] { gap: 3px; padding: 7px 5px 3px 0 }
   [role="tab"] { flex: 1 0 auto; min-width: 30px; height: 34px; min-height: 0; padding: 0 7px; font-size: 0.8rem }
@@ -206,15 +226,38 @@ main > header > .puzzles-button svg { width: 16px; height: 16px }
 
   /* This stretches the first three rows to the foot of the screen, and the bath takes what's left of them. */
   .level::before { content: ""; grid-area: 1 / 1 / 4; height: calc(100dvh - var(--header-room)); pointer-events: none }
-  .level { gap: 6px; padding-top: 4px }
+  .level { gap: var(--gutter); padding-top: 4px }
   .level > hgroup h2 { font-size: 1.05rem }
   .level > hgroup p { font-size: 0.8rem; line-height: 1.3 }
   #bath { width: auto; height: 100%; align-self: center }
 
+  /* A tool is small, with its name beside its picture, unless its size in part 3 says otherwise. */
+  .toy-box, .tools { gap: var(--toy-gap, 3px) }
+
+  .tool {
+    flex-direction: var(--tool-flow, row);
+    justify-content: var(--tool-align, start);
+    gap: var(--tool-gap, 3px);
+    width: var(--tool-width, auto);
+    height: var(--tool-height);
+    padding: 0 var(--tool-padding, 2px);
+    border-width: var(--tool-border, 2px);
+    border-radius: var(--tool-radius, 12px);
+    font-size: var(--tool-font, 0.66rem);
+    line-height: var(--tool-leading, 1.1);
+    text-align: var(--tool-align, start);
+    white-space: var(--tool-wrap, nowrap);
+  }
+
+  .tool canvas { width: var(--tool-picture, 20px); height: var(--tool-picture, 20px) }
+  .tool svg { width: var(--tool-icon, 20px); height: var(--tool-icon, 20px); margin: var(--tool-icon-margin, 0) }
+  .tool small { font-size: inherit }
+  .history { flex-direction: var(--tool-flow, row); padding: var(--history-padding, 0) }
+
   aside { display: contents }
   .guests { grid-area: guests }
   .options { grid-area: options }
-  .score { grid-area: score; align-content: center; gap: 0 8px; padding: 4px 10px }
+  .score { grid-area: score; align-content: center; gap: var(--score-gap, 0 8px); padding: var(--score-padding, 4px) 10px }
   .score.won { animation: none }
   .score h3 { gap: 5px; font-size: 0.9rem }
   .score p { font-size: 0.7rem; line-height: 1.2 }
@@ -231,11 +274,11 @@ main > header > .puzzles-button svg { width: 16px; height: 16px }
   .readiness button { height: 34px; min-height: 0 }
 
   /* At the foot of the screen, a notice would hide the score. */
-  .toasts { --toasts-inset: 4px auto auto 16px }
+  .toasts { --toasts-inset: 4px auto auto calc(2 * var(--page-margin)) }
 }
 
-/* Upright, the bath stands on end, with the toy box down its side and the score at its foot. */
-@media (max-width: 500px), (max-width: 620px) and (min-height: 501px) {
+/* 2. Upright, the bath stands on end, with the toy box down its side and the score at its foot. */
+@media (width <= 500px), (width <= 620px) and (height >= 501px) {
   main > header { gap: 0 }
   main > header > button { margin-block: -6px }
   .puzzles-button { height: 28px; margin-top: -6px }
@@ -244,18 +287,13 @@ main > header > .puzzles-button svg { width: 16px; height: 16px }
     --header-room: 88px;
     --brief-room: 72px;
     --score-room: 60px;
-    --toy-room: 58px;
-    grid-template: "brief brief" auto "bath toys" 1fr "score score" var(--score-room) "guests guests" "options options" / minmax(0, 1fr) var(--toy-room);
+    grid-template: "brief brief" auto "bath toys" 1fr "score score" var(--score-room) "guests guests" "options options" / minmax(0, 1fr) var(--toy-column);
   }
 
-  #bath { max-height: calc((100vw - 22px - var(--toy-room)) * 28 / 14.5); aspect-ratio: 14.5 / 28 }
+  #bath { max-height: calc(var(--bath-column) * 28 / 14.5); aspect-ratio: 14.5 / 28 }
 
-  .toy-box, .tools, .history { flex-direction: column; flex-wrap: nowrap; gap: 5px }
-  .toy-box { align-self: center }
-  .history { gap: 0 }
-  .tool { flex-direction: column; gap: 0; width: var(--toy-room); height: auto; padding: 0; font-size: 0.66rem; text-align: center; white-space: normal }
-  .tool canvas { width: 24px; height: 24px }
-  .tool small { font-size: inherit }
+  .toy-box, .tools { flex-direction: column; flex-wrap: nowrap }
+  .toy-box { --tool-width: var(--toy-column); align-self: center }
 
   .score:has(button) { grid-template-columns: 1fr auto }
   .score p { grid-row: 2 }
@@ -265,48 +303,19 @@ main > header > .puzzles-button svg { width: 16px; height: 16px }
   .beat-that:has(.link-field) button { height: 32px; min-height: 0 }
   .beat-that .link-field { height: 18px; padding: 0 6px; font-size: 0.7rem }
 
-  .level.making { grid-template: "brief brief" auto "name name" auto "bath toys" 1fr "score score" var(--score-room) "link link" "guests guests" "options options" / minmax(0, 1fr) var(--toy-room) }
+  .level.making { grid-template: "brief brief" auto "name name" auto "bath toys" 1fr "score score" var(--score-room) "link link" "guests guests" "options options" / minmax(0, 1fr) var(--toy-column) }
   .level.making::before { grid-row: 1 / 5 }
   .level.making > hgroup { font-size: 0.8rem; line-height: 1.3 }
   .level.making > hgroup :is(h2, p) { display: inline; margin-inline-end: 8px; font-size: inherit; line-height: inherit }
   .score.readiness { grid-template-columns: 1fr auto auto; align-items: center; padding-block: 0 }
   .readiness p { grid-column: 1 }
   .readiness button { grid-area: 2 / auto }
-
-  /* A narrow phone has narrower buttons. */
-  @media (max-width: 389px) {
-    [role="tablist"] { gap: 2px }
-    [role="tab"] { min-width: 24px; padding: 0 5px }
-    .score button { padding-inline: 8px; font-size: 0.8rem }
-  }
-
-  /* A narrower one keeps its header to two rows, and gives the score another line. */
-  @media (max-width: 359px) {
-    h1 { font-size: 1.1rem; line-height: 1.4 }
-    .level { --score-room: 76px }
-    .score h3 { font-size: 0.8rem }
-  }
-
-  /* A short phone has smaller buttons. */
-  @media (max-height: 799px) {
-    .toy-box, .tools { gap: 3px }
-    .tool { border-width: 2px; line-height: 1.1 }
-    .tool :is(canvas, svg) { width: 20px; height: 20px; margin: 0 }
-    .history { padding: 0 }
-    .history button { width: 44px; height: 32px; min-height: 0 }
-  }
-
-  /* On a shorter one, the bath leaves room for each tool's name to go beside its picture. */
-  @media (max-height: 679px) {
-    .level { --toy-room: 104px }
-    .tool { flex-direction: row; justify-content: start; gap: 3px; height: 38px; min-height: 0; padding: 0 2px; border-radius: 12px; text-align: start; white-space: nowrap }
-    .history { flex-direction: row }
-    .history button { width: 34px; min-width: 0; height: 38px }
-  }
 }
 
-/* On its side, the bath lies flat, with the toy box and the score beyond the taps. */
-@media (min-width: 501px) and (max-height: 500px), (min-width: 621px) and (max-height: 620px) and (pointer: coarse) {
+/* 2. On its side, the bath lies flat, with the toy box and the score beyond the taps. */
+@media (width >= 501px) and (height <= 500px), (width >= 621px) and (height <= 620px) and (pointer: coarse) {
+  :root { --toy-column: 224px }
+
   main { padding-top: 0 }
   main > header { flex-wrap: nowrap; gap: 8px }
   [role="tablist"] { order: 0; width: auto }
@@ -314,42 +323,93 @@ main > header > .puzzles-button svg { width: 16px; height: 16px }
   .level {
     --header-room: 52px;
     --brief-room: 38px;
-    grid-template: "brief toys" auto "bath toys" 1fr "bath score" auto "guests guests" "options options" / minmax(0, 1fr) 224px;
+    grid-template: "brief toys" auto "bath toys" 1fr "bath score" auto "guests guests" "options options" / minmax(0, 1fr) var(--toy-column);
   }
 
   .level > hgroup { font-size: 0.8rem; line-height: 1.3 }
   .level > hgroup h2 { display: inline; margin-inline-end: 8px; font-size: 0.9rem; line-height: 1 }
   .level > hgroup p { display: inline }
-  #bath { max-height: calc((100vw - 246px) * 14.5 / 28) }
+  #bath { max-height: calc(var(--bath-column) * 14.5 / 28) }
 
-  .toy-box { gap: 6px }
-  .tools { display: grid; grid-template-columns: 1fr 1fr; gap: 6px; width: 100% }
-  .tool { justify-content: start; gap: 3px; height: 48px; padding: 0 2px; font-size: 0.7rem; white-space: normal }
-  .tool canvas { width: 24px; height: 24px }
-  .tool svg { width: 20px; height: 20px; margin: 2px }
-  .tool small { font-size: inherit }
+  .tools { display: grid; grid-template-columns: 1fr 1fr; width: 100% }
 
-  .score { gap: 3px; padding-block: 6px }
-
-  .level.making { grid-template: "brief name" auto "bath toys" 1fr "bath score" auto "link link" "guests guests" "options options" / minmax(0, 1fr) 224px }
+  .level.making { grid-template: "brief name" auto "bath toys" 1fr "bath score" auto "link link" "guests guests" "options options" / minmax(0, 1fr) var(--toy-column) }
   .making .toy-box { display: grid; grid-template-columns: 1fr 1fr }
   .making .tools { display: contents }
 
-  /* A notice stays clear of the toy box and the water. */
-  .toasts { max-width: calc(100vw - 254px); font-size: 0.8rem }
+  /* A notice starts one margin into the bath's column and ends with it, clear of the toy box. */
+  .toasts { max-width: calc(var(--bath-column) - var(--page-margin)); font-size: 0.8rem }
+}
 
-  @media (max-width: 720px) {
-    h1 { flex: 1; font-size: 1rem; line-height: 1 }
-    .puzzles-button { gap: 0; font-size: 0 }
+/* 3. Upright, and 800 or more high. The tools are large, with each name under its picture. */
+@media (width <= 620px) and (height > 799px) {
+  :root {
+    --toy-column: 58px; --toy-gap: 5px; --history-padding: 4px;
+    --tool-height: auto; --tool-border: 3px; --tool-radius: 16px; --tool-leading: 1.2;
+    --tool-flow: column; --tool-align: center; --tool-wrap: normal; --tool-gap: 0; --tool-padding: 0;
+    --tool-picture: 24px; --tool-icon: 26px; --tool-icon-margin: 3px;
+  }
+}
+
+/* 3. Upright, and 680 to 799 high. The tools are small, with each name under its picture. */
+@media (width <= 620px) and (679px < height <= 799px) {
+  :root {
+    --toy-column: 58px;
+    --tool-height: auto; --tool-radius: 16px;
+    --tool-flow: column; --tool-align: center; --tool-wrap: normal; --tool-gap: 0; --tool-padding: 0;
   }
 
-  @media (max-height: 389px) {
-    .toy-box, .tools { gap: 3px }
-    .tool { height: clamp(32px, (100dvh - 224px) / 3, 48px); min-height: 0; border-width: 2px; border-radius: 12px; font-size: 0.66rem; line-height: 1.1; white-space: nowrap }
-    .tool canvas { width: 20px; height: 20px }
-    .history { padding: 0 }
-    .history button { height: 32px; min-height: 0 }
-    .score { gap: 2px 8px; padding-block: 4px }
-    .score button, .beat-that .link-field { height: 32px; min-height: 0; font-size: 0.8rem }
+  .history button { width: 44px; height: 32px; min-height: 0 }
+}
+
+/* 3. Upright, and up to 679 high. The bath is narrow enough to leave room for a wider column. */
+@media (width <= 500px) and (height <= 679px), (width <= 620px) and (501px <= height <= 679px) {
+  :root { --toy-column: 104px; --tool-height: 38px }
+
+  .toy-box button { min-height: 0 }
+  .history button { width: 34px; min-width: 0; height: var(--tool-height) }
+}
+
+/* 3. On its side, and 390 or more high. The tools are large. */
+@media (width >= 501px) and (389px < height <= 500px), (width >= 621px) and (389px < height <= 620px) and (pointer: coarse) {
+  :root {
+    --toy-gap: 6px; --history-padding: 4px; --score-gap: 3px; --score-padding: 6px;
+    --tool-height: 48px; --tool-border: 3px; --tool-radius: 16px; --tool-leading: 1.2;
+    --tool-font: 0.7rem; --tool-wrap: normal;
+    --tool-picture: 24px; --tool-icon-margin: 2px;
   }
+}
+
+/* 3. On its side, and up to 389 high. Three rows of tools share the height that's left by the header,
+   the history and a smaller score. */
+@media (width >= 501px) and (height <= 389px) {
+  :root {
+    --height-besides-tools: 224px;
+    --tool-height: clamp(32px, (100dvh - var(--height-besides-tools)) / 3, 48px);
+    --tool-icon-margin: 2px; --score-gap: 2px 8px;
+  }
+
+  .toy-box button { min-height: 0 }
+  .history button { height: 32px }
+  .score button, .beat-that .link-field { height: 32px; min-height: 0; font-size: 0.8rem }
+}
+
+/* 4. Upright, and up to 389 wide. The buttons are narrower. */
+@media (width <= 389px) {
+  [role="tablist"] { gap: 2px }
+  [role="tab"] { min-width: 24px; padding: 0 5px }
+  .score button { padding-inline: 8px; font-size: 0.8rem }
+}
+
+/* 4. Upright, and up to 359 wide. The header also keeps to two rows, and the score gets another line. */
+@media (width <= 359px) {
+  h1 { font-size: 1.1rem; line-height: 1.4 }
+  .level { --score-room: 76px }
+  .score h3 { font-size: 0.8rem }
+}
+
+/* 4. On its side, and up to 720 wide. The title wraps, and Puzzles is only its icon. */
+@media (501px <= width <= 720px) and (height <= 500px), (621px <= width <= 720px) and (height <= 620px) and (pointer: coarse) {
+  h1 { flex: 1; font-size: 1rem; line-height: 1 }
+  .puzzles-button { gap: 0; font-size: 0 }
 }
