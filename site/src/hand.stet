@@ -59,10 +59,7 @@ pub fn pointer_down(event: PointerEvent) {
   tile = point.tile() else return
   (@pointer, @is_finger) = (event.id, event.touch)
   @over = tile
-  make(:press(if event.button == right_button { Tool.lift } else { @tool }, tile, @facing))
-
-  // The stroke goes on from the very place that was pressed, and not from the middle of its tile.
-  make(:drag(point))
+  make(:press(if event.button == right_button { Tool.lift } else { @tool }, point, @facing))
 }
 
 pub fn pointer_move(event: PointerEvent) {
@@ -115,7 +112,7 @@ fn step(direction: Direction) {
 
 fn tap(held: Tool) {
   if @over is some(tile) {
-    make(:press(held, tile, @facing))
+    make(:press(held, tile.middle(), @facing))
     release()
   } else {
     @over = cursor_start

@@ -54,7 +54,7 @@ pub fn move_guest(move: Move<Text>) {
 // A press does the same whatever is in hand.
 pub fn apply(gesture: Gesture) {
   match gesture {
-    :press(_, tile, _) => @sketch.press(tile)
+    :press(_, point, _) => @sketch.press(point)
     :drag(to) => @sketch.drag(to)
     :release => @sketch.release()
     :take_back => @sketch = @sketch.without_stroke()

@@ -102,7 +102,7 @@ pub fn choose_rhythm(chosen: Rhythm) {
 // Returns why nothing happened, if there's a reason to give.
 pub fn apply(gesture: Gesture) -> Refusal? {
   match gesture {
-    :press(tool, tile, facing) => return @desks[@level.id].bench.press(tool, tile, facing)
+    :press(tool, point, facing) => return @desks[@level.id].bench.press(tool, point, facing)
     :drag(to) => @desks[@level.id].bench.drag(to)
     :release => release()
 

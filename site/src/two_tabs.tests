@@ -4,7 +4,7 @@ import random
 import test_tabs { BrowserTab, becomes_true, css, wait }
 import ./helpers { code_in, color_at, link_in, link_to, open_game, progress_in, stroke }
 import ./rules/design { Design }
-import ./rules/grid { Point, Tile }
+import ./rules/grid { Point }
 import ./rules/harbor { Harbor, ToyBox }
 import ./rules/levels { Level, levels }
 import ./rules/links { puzzle_in }
@@ -126,7 +126,7 @@ fn Model.take_step(edit self, step: Step) {
       tab.click(if move.tool is :build(kind) { css("#tool-{kind.name}") } else { "Lift out" })
       stroke(tab, [move.from, move.to])
       var bench = Workbench(before.harbor)
-      _ = bench.press(move.tool, Tile { x: move.from.0, y: move.from.1 }, :west)
+      _ = bench.press(move.tool, Point { x: move.from.0, y: move.from.1 }, :west)
       bench.drag(Point { x: move.to.0, y: move.to.1 })
       @build(Version { harbor: bench.harbor })
     }

@@ -87,13 +87,13 @@ fn changed_near(harbor: Harbor, voyage: Voyage, edit rng: random.Rng) -> Harbor 
     Tile.at(Int(voyage.x) + rng.below(5) - 2, Int(voyage.y) + rng.below(5) - 2) else return harbor
   var bench = Workbench(Harbor([], harbor.toy_box))
   for piece in harbor.pieces() {
-    _ = bench.press(:build(piece.kind), piece.tile, piece.facing)
+    _ = bench.press(:build(piece.kind), piece.tile.middle(), piece.facing)
   }
 
   kind = [Kind.quay, :quay, :sponge, :dinghy_jetty, :tug_jetty, :ferry_jetty].get(rng.below(8))
   _ = bench.press(
     if kind is some(wanted) { :build(wanted) } else { :lift },
-    tile,
+    tile.middle(),
     Direction.all[rng.below(4)],
   )
   bench.harbor

@@ -78,6 +78,7 @@ pub fn Point.at(x: F64, y: F64) -> Point? {
 }
 
 pub fn Point.tile(self) -> Tile? { Tile.at(@x, @y) }
+pub fn Tile.middle(self) -> Point { Point { x: @x, y: @y } }
 
 // The tiles that a straight line crosses in the bath, with its ends. Each shares a side with the
 // last, so that pieces laid along it lock together.
@@ -88,20 +89,18 @@ pub fn line_between(from: Point, to: Point) -> List<Tile> {
   // How far it is from the start to the next column and the next row, in halves of a part.
   var to_column = 1 + 2 * if across > 0 { parts - 1 - from.part_x } else { from.part_x }
   var to_row = 1 + 2 * if down > 0 { parts - 1 - from.part_y } else { from.part_y }
-  var line: List<Point> = [from], here = from
-  while here.x != to.x or here.y != to.y {
+  var x = from.x, y = from.y, line = List<Tile>()
+  loop {
+    if Tile.at(x, y) is some(tile) { line.push(tile) }
+    if x == to.x and y == to.y { return line }
     if to_column * down.abs() < to_row * across.abs() {
-      here.x += if across > 0 { 1 } else { -1 }
+      x += if across > 0 { 1 } else { -1 }
       to_column += 2 * parts
     } else {
-      here.y += if down > 0 { 1 } else { -1 }
+      y += if down > 0 { 1 } else { -1 }
       to_row += 2 * parts
     }
-
-    line.push(here)
   }
-
-  line.filter_map(point => point.tile())
 }
 
 // A rectangle of tiles, which may stick out of the bath.

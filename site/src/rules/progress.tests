@@ -1,5 +1,5 @@
 import ./design { mind_the_gap, narrower_gap }
-import ./grid { Tile }
+import ./grid { Point }
 import ./guests { pip }
 import ./harbor { ToyBox }
 import ./pieces { one }
@@ -17,7 +17,7 @@ const marina = Level {
 }
 
 fn click(edit bench: Workbench, tool: Tool, x: Int, y: Int) {
-  expect bench.press(tool, Tile { x, y }, :west) is none
+  expect bench.press(tool, Point { x, y }, :west) is none
   bench.release()
 }
 

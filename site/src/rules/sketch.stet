@@ -1,6 +1,6 @@
 // A puzzle that's being made. It has its own copy of the pieces, so it can't change a harbor.
 import ./design { Design }
-import ./grid { Point, Tile, line_between }
+import ./grid { Point, line_between }
 import ./guests { Guest }
 import ./harbor { Harbor }
 import ./levels { whole_fleet }
@@ -51,10 +51,9 @@ pub fn Sketch.put_in_order(edit self, guests: [Guest]) { @guests = guests }
 
 pub fn Sketch.is_stroking(self) -> Bool { @stroke is not none }
 
-pub fn Sketch.press(edit self, tile: Tile) {
+pub fn Sketch.press(edit self, point: Point) {
   claim old @is_stroking() or identical(@without_stroke(), old self)
 
-  point = Point { x: tile.x, y: tile.y }
   @stroke = Stroke { last_point: point, loose_before: @loose }
   @drag(point)
 }

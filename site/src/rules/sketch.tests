@@ -1,4 +1,5 @@
 import ./design { mind_the_gap }
+import ./grid { Tile }
 import ./guests { duchess, kai, luna, minnow, pip, tuck }
 import ./levels { free_play }
 import ./pieces { line_of, one }
@@ -12,7 +13,7 @@ fn sketch_of(pieces: [Piece]) -> Sketch {
 }
 
 fn stroke(edit sketch: Sketch, path: [(Int, Int)]) {
-  sketch.press(Tile { x: path[0].0, y: path[0].1 })
+  sketch.press(Point { x: path[0].0, y: path[0].1 })
   for (x, y) in path[1..] { sketch.drag(Point { x, y }) }
   sketch.release()
 }

@@ -32,11 +32,12 @@ pub fn Workbench.can_undo(self) -> Bool { @history.can_undo() }
 pub fn Workbench.can_redo(self) -> Bool { @history.can_redo() }
 
 // Begins a stroke. Returns why nothing happened, if there's a reason to give.
-pub fn Workbench.press(edit self, tool: Tool, tile: Tile, facing: Direction) -> Refusal? {
+pub fn Workbench.press(edit self, tool: Tool, point: Point, facing: Direction) -> Refusal? {
   claim old @is_stroking() or identical(@without_stroke(), old self)
 
   @release()
-  @stroke = Stroke { tool, last_point: Point { x: tile.x, y: tile.y }, before: @draft() }
+  @stroke = Stroke { tool, last_point: point, before: @draft() }
+  tile = point.tile() else return none
   :build(kind) = tool else return @lift(tile)
   if kind.is_jetty and @own_jetty_at(tile) is some(jetty) { return @turn(jetty) }
 
