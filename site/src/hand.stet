@@ -5,6 +5,7 @@ import ./art/stage { Stage }
 import ./play
 import ./rules/gesture { Gesture }
 import ./rules/grid { Direction, Point, Tile }
+import ./rules/grip { Grip, Pointer }
 import ./rules/harbor { Refusal }
 import ./rules/pieces { Kind }
 import ./rules/workbench { Tool }
@@ -28,13 +29,8 @@ pub live tool = if @chosen is :build(kind) and not @kinds.has(kind) {
 pub var facing = Direction.west
 pub var over: Tile? = none
 
-// The pointer that began the latest stroke.
-var pointer = 0
-var is_finger = false
-
-// This lasts from a second finger until a touch that begins with no other down.
-var is_pinching = false
-pub live is_holding = shown.is_stroking or @is_pinching
+var grip = Grip()
+pub live is_holding = shown.is_stroking or @grip.is_pinching
 
 pub fn choose(wanted: Tool) { @chosen = wanted }
 
@@ -45,8 +41,8 @@ pub fn turn() { @facing = @facing.turned() }
 pub fn watch_for_pinches() {
   document.on_pointerdown(event => {
     if event.pointer_type != "touch" { return }
-    @is_pinching = not event.is_primary
-    if not @is_pinching or not @is_finger { return }
+    @grip.add_finger(event.is_primary)
+    if not @grip.is_lost_to_pinch() { return }
     make(:take_back)
     withdraw()
   }, capture: true)
@@ -57,7 +53,7 @@ pub fn pointer_down(event: PointerEvent) {
   if event.button != main_button and event.button != right_button { return }
   point = point_under(event) else return
   tile = point.tile() else return
-  (@pointer, @is_finger) = (event.id, event.touch)
+  @grip.give_to(pointer_of(event))
   @over = tile
   make(:press(if event.button == right_button { Tool.lift } else { @tool }, point, @facing))
 }
@@ -84,9 +80,9 @@ pub fn pointer_cancel(event: PointerEvent) {
 
 pub fn release() { make(:release) }
 
-fn is_ignored(event: PointerEvent) -> Bool {
-  (@is_pinching and event.touch) or (shown.is_stroking and event.id != @pointer)
-}
+fn pointer_of(event: PointerEvent) -> Pointer { Pointer { id: event.id, is_finger: event.touch } }
+
+fn is_ignored(event: PointerEvent) -> Bool { @grip.ignores(pointer_of(event), shown.is_stroking) }
 
 pub fn withdraw() { @over = none }
 
