@@ -1,16 +1,22 @@
-// What's kept between visits. Levels are named by their ids, and so are puzzles.
+// What's kept between visits. Levels are named by their ids, and so are puzzles. This file saves
+// and reads back the harbor and the best in each, and its parts have the rest.
 import json { Json }
 import ./design { can_be_sent_back }
 import ./harbor { Harbor }
 import ./levels { Level, free_play, levels }
 import ./pieces { Piece }
-import ./puzzle { Playable, Puzzle, pleases_everyone }
+import ./puzzle { Playable, Puzzle }
 import ./rhythm { Rhythm }
 import ./verdict { Verdict, judge }
+import ./winning { is_built_in, pleases_everyone }
 import ./workbench { Draft }
 
+part progress/beat_that, progress/medals, progress/older_saves, progress/puzzles
+
 pub data Progress {
+  // The level or puzzle that a reload goes to. All the tabs share it.
   last_level: Text = "",
+
   free_play_rhythm: Rhythm = :steady,
   harbors: Map<Text, List<Piece>> = Map(),
 
@@ -27,11 +33,7 @@ pub data Progress {
   best_harbors: Map<Text, List<Piece>> = Map(),
 }
 
-pub const most_puzzles = 30
-
 pub Progress is Json
-
-pub type Medal = unsolved | solved | gold
 
 // A level's own rhythm goes by its id alone. So a save from when free play had just one best counts
 // that as Steady's.
@@ -67,87 +69,7 @@ pub fn Progress.best_in(self, level: Level, rhythm: Rhythm) -> Int? {
   @fewest_pieces.get(score_key(level, rhythm))
 }
 
-// A puzzle's best, if it's good enough to send back.
-pub fn Progress.best_under_par(self, level: Level) -> Int? {
-  spec is_under =
-    @best_in(level, level.rhythm) is some(best) and level.par is some(par) and best < par
-  claim result == if level.is_puzzle() and is_under { @best_in(level, level.rhythm) } else { none }
-
-  best = try @best_in(level, level.rhythm)
-  if level.is_puzzle() and best < try level.par { best } else { none }
-}
-
-// Whether a harbor wins a puzzle with just as many pieces as a best that's under par.
-spec fn Progress.is_best(self, harbor: Harbor, level: Level) -> Bool {
-  is_built_in(harbor, level)
-    and pleases_everyone(harbor, level)
-    and @best_under_par(level) == harbor.placed.size
-}
-
-// An older save didn't set this harbor aside, but it may still be in the bath, or just cleared.
-pub fn Progress.best_harbor_in(self, level: Level) -> Harbor? {
-  claim if result is some(harbor) { @is_best(harbor, level) }
-
-  // It's found if it's saved anywhere, and the one that was set aside comes first.
-  claim every harbor: Harbor {
-    if @is_best(harbor, level) {
-      (if @best_harbors.get(level.id) == harbor.placed { result == harbor })
-        and (if @harbors.get(level.id) == harbor.placed { result is not none })
-        and (if @cleared.get(level.id) == harbor.placed { result is not none })
-    }
-  }
-
-  best = try @best_under_par(level)
-  for kept in [@best_harbors.get(level.id), @harbors.get(level.id), @cleared.get(level.id)] {
-    pieces = kept else continue
-    if pieces.size != best { continue }
-    harbor = rebuilt(level, pieces)
-    if harbor.placed == pieces and judge(harbor, level.rhythm, level.guests).is_everyone_happy() {
-      return harbor
-    }
-  }
-
-  none
-}
-
-// The puzzle that Beat that sends. It needs the best harbor, since a link has to carry an answer.
-pub fn Progress.sent_back(self, puzzle: Puzzle) -> Puzzle? {
-  spec first = puzzle.level()
-  claim (result is none) == (@best_harbor_in(first) is none)
-
-  // It's a puzzle of its own, with the best as its par, and all else the same.
-  claim if result is some(back) and back.level() returns level {
-    level == Level { ..first, id: level.id, par: @best_in(first, first.rhythm) }
-      and level.id != first.id
-  }
-
-  // Nobody is given a link that the game would refuse to play.
-  claim if result is some(back) and puzzle.playable() is not none {
-    if back.playable() returns opened { opened is not none }
-  }
-
-  harbor = try @best_harbor_in(puzzle.level())
-  design = puzzle.design.sent_back(harbor.placed)
-  proof if puzzle.playable() is not none { can_be_sent_back(puzzle.design, harbor, design) }
-  Puzzle { ..puzzle, design }
-}
-
-// Sets aside an older save's best harbor, before a move can replace it.
-fn Progress.rescue_older_best(edit self, level: Level) {
-  claim identical(self, Progress { ..old self, best_harbors: @best_harbors })
-  claim every id: Text {
-    id == level.id or @best_harbors.get(id) == old @best_harbors.get(id)
-  }
-
-  if @has_best_aside(level) { return }
-  harbor = @best_harbor_in(level) else return
-  @best_harbors[level.id] = harbor.placed
-}
-
-fn Progress.has_best_aside(self, level: Level) -> Bool {
-  @best_harbors.get(level.id) is some(pieces) and @best_under_par(level) == pieces.size
-}
-
+// Saves a level as it stands after a move, with any best that it has earned.
 pub fn Progress.keep(edit self, level: Level, rhythm: Rhythm, verdict: Verdict, cleared: Harbor?) {
   proved require verdict == judge(verdict.harbor, rhythm, level.guests)
   proved require not @has_forgotten(level)
@@ -222,46 +144,6 @@ pub fn Progress.keep(edit self, level: Level, rhythm: Rhythm, verdict: Verdict, 
   }
 }
 
-// Nothing is saved of a puzzle that has been removed.
-pub fn Progress.has_forgotten(self, level: Level) -> Bool {
-  level.is_puzzle() and not @puzzles.has(level.id)
-}
-
-pub fn Progress.has_room_for(self, puzzle: Playable) -> Bool {
-  @puzzles.has(puzzle.level.id) or @puzzles.size < most_puzzles
-}
-
-pub fn Progress.add_puzzle(edit self, puzzle: Playable) {
-  claim @puzzles
-    == if old @puzzles.has(puzzle.level.id) or old @puzzles.size >= 30 {
-      old @puzzles
-    } else {
-      [puzzle.level.id] + old @puzzles
-    }
-
-  claim identical(self, Progress { ..old self, puzzles: @puzzles })
-
-  if @has_room_for(puzzle) and not @puzzles.has(puzzle.level.id) {
-    @puzzles.insert(0, puzzle.level.id)
-  }
-}
-
-pub fn Progress.remove_puzzle(edit self, puzzle: Level) {
-  proved require puzzle.is_puzzle()
-  claim @puzzles == (old @puzzles).filter(id => id != puzzle.id)
-  claim not @harbors.has(puzzle.id) and not @cleared.has(puzzle.id)
-  claim @best_in(puzzle, puzzle.rhythm) is none and not @best_harbors.has(puzzle.id)
-  claim @last_level == if old @last_level == puzzle.id { free_play.id } else { old @last_level }
-  claim @free_play_rhythm == old @free_play_rhythm and @differs_only_in(puzzle, old self)
-
-  @puzzles.retain(id => id != puzzle.id)
-  _ = @harbors.swap_remove(puzzle.id)
-  _ = @cleared.swap_remove(puzzle.id)
-  _ = @best_harbors.swap_remove(puzzle.id)
-  _ = @fewest_pieces.swap_remove(score_key(puzzle, puzzle.rhythm))
-  if @last_level == puzzle.id { @last_level = free_play.id }
-}
-
 pub fn Progress.harbor_in(self, level: Level) -> Harbor {
   claim is_built_in(result, level)
 
@@ -303,20 +185,4 @@ fn rebuilt(level: Level, pieces: [Piece]) -> Harbor {
   }
 
   Harbor(level.fixtures, level.toy_box).with_pieces(pieces)
-}
-
-pub spec fn is_built_in(harbor: Harbor, level: Level) -> Bool {
-  harbor.fixtures == Harbor(level.fixtures, level.toy_box).fixtures
-    and harbor.toy_box == level.toy_box
-}
-
-pub fn Progress.medal_in(self, level: Level) -> Medal {
-  claim (result != :unsolved) == any rhythm: Rhythm { @best_in(level, rhythm) is not none }
-
-  bests = Rhythm.all.filter_map(rhythm => @best_in(level, rhythm))
-  medal_for(level, bests.min() else return :unsolved)
-}
-
-pub fn medal_for(level: Level, pieces_used: Int) -> Medal {
-  if level.par is some(par) and pieces_used <= par { :gold } else { :solved }
 }

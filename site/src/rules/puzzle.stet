@@ -1,11 +1,9 @@
 // A level that a player made, and the check that it passes before it's played.
 import unicode
 import ./design { Design }
-import ./harbor { Harbor }
 import ./levels { Level }
 import ./links { code_for }
-import ./progress { is_built_in }
-import ./verdict { judge }
+import ./winning { can_be_won_at_par, is_won_at_start }
 
 pub const longest_name = 40
 
@@ -39,25 +37,6 @@ pub type Playable { pub readonly level: Level }
   claim can_be_won_at_par(@level)
   claim not is_won_at_start(@level)
   claim @level.is_puzzle()
-
-// A harbor never has more pieces than its toy box.
-spec fn can_be_won_at_par(level: Level) -> Bool {
-  level.par is some(par) and any harbor: Harbor {
-    is_built_in(harbor, level) and harbor.placed.size <= par and pleases_everyone(harbor, level)
-  }
-}
-
-spec fn is_won_at_start(level: Level) -> Bool {
-  any harbor: Harbor {
-    is_built_in(harbor, level)
-      and harbor.placed == level.head_start
-      and pleases_everyone(harbor, level)
-  }
-}
-
-pub spec fn pleases_everyone(harbor: Harbor, level: Level) -> Bool {
-  judge(harbor, level.rhythm, level.guests).is_everyone_happy()
-}
 
 pub fn Puzzle.playable(self) -> Playable? {
   claim (result is not none) == (@design.could_be_made() and @design.flaw() is none)
