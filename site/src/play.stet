@@ -67,7 +67,7 @@ pub fn open_level(number: Int) {
 
 // Returns false if the list has no room for it.
 pub fn add_puzzle(puzzle: Playable) -> Bool {
-  @saved.read_again()
+  catch_up()
   if not @progress.has_room_for(puzzle) { return false }
   @saved.change(it => it.add_puzzle(puzzle))
   true
@@ -76,7 +76,7 @@ pub fn add_puzzle(puzzle: Playable) -> Bool {
 // This does nothing if the puzzle isn't in the list.
 pub fn open_puzzle(puzzle: Playable) {
   release()
-  @saved.read_again()
+  catch_up()
   if @progress.has_forgotten(puzzle.level) { return }
   _ = @desks.get_or_insert(puzzle.level.id, new_desk(puzzle.level, @progress))
   @place = :puzzle(puzzle)
@@ -88,6 +88,9 @@ pub fn remove_puzzle(puzzle: Puzzle) {
   is_on_show = @level.id == removed.id
   @saved.change(it => {
     it.remove_puzzle(removed)
+
+    // That moves `last_level` only if it was this puzzle, and another tab may have opened something
+    // since. This tab is going to free play all the same, so a reload should too.
     if is_on_show { it.last_level = free_play.id }
   })
 
@@ -134,11 +137,13 @@ pub fn start_over() {
   save()
 }
 
-// A tab that was asleep may have missed another's save, so it catches up before it writes. That may
-// take its puzzle away.
+// A tab that was asleep may have missed another's save, so it catches up before it goes by the list
+// of puzzles or writes a harbor. If there's news, `follow_save` runs, and may take its puzzle away.
+fn catch_up() { @saved.read_again() }
+
 fn save() {
   was_on_show = copy @level.id
-  @saved.read_again()
+  catch_up()
   if @level.id != was_on_show { return }
   (played, slid, judged, cleared) = (@level, @rhythm, @verdict, @bench.draft().cleared)
   @saved.change(it => if not it.has_forgotten(played) { it.keep(played, slid, judged, cleared) })

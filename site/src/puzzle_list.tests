@@ -128,6 +128,14 @@ test "a drag in a puzzle that another tab removes builds nothing in free play" {
   expect progress_in(first) == Progress { last_level: "free-play" }
 }
 
+test "removing the puzzle on show leads a reload to free play, whatever another tab opened" {
+  (first, second) = (open_at(link_to("Mind the gap")), open_game())
+  second.click("2")
+  remove_row(first, 1)
+  first.reload()
+  expect title(first) == "Free play"
+}
+
 // This free play would earn a best on Giddy if it were scored.
 test "an older save is kept whole through a puzzle's opening, playing and removal" {
   set_time_limit(3m)
