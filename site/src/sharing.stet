@@ -9,6 +9,8 @@ import ./rules/progress { most_puzzles }
 import ./rules/puzzle { Playable }
 import ./turns { take_turn }
 
+const not_a_puzzle = "This link isn’t a puzzle that can be played."
+
 // A page that's loaded by a link shows no other bath while that link waits its turn.
 pub var is_arriving = not router.fragment().is_empty()
 
@@ -32,7 +34,7 @@ action follow_link(code: Text) {
 }
 
 pub fn open_link(code: Str) {
-  puzzle = checked(code) else return
+  puzzle = playable_in(code) else return refuse(not_a_puzzle)
   await take_turn(() => add_and_show(puzzle))
 }
 
@@ -45,18 +47,14 @@ fn add_and_show(puzzle: Playable) {
 }
 
 // Unlike a link, this doesn't bring back a puzzle that another tab has just removed.
-pub fn return_to(code: Str) { show(checked(code) else return) }
+pub fn return_to(code: Str) { show(playable_in(code) else return refuse(not_a_puzzle)) }
 
 fn show(puzzle: Playable) {
   making.close()
   play.open_puzzle(puzzle)
 }
 
-fn checked(code: Str) -> Playable? {
-  puzzle = puzzle_in(code)?.playable()
-  if puzzle is none { refuse("This link isn’t a puzzle that can be played.") }
-  puzzle
-}
+fn playable_in(code: Str) -> Playable? { puzzle_in(code)?.playable() }
 
 fn refuse(why: Str) { toasts.show(why, duration: 15s) }
 

@@ -6,6 +6,10 @@ import ./pieces { Kind, Piece }
 import ./rhythm { Rhythm }
 import ./verdict { Verdict, judge }
 
+// Free play's toy box has 99 quay blocks, 99 sponges, and 9, 6 and 3 of the three jetties. Only
+// claims use this, and it's spelled out so that they check the toy box and don't just follow it.
+const most_pieces = 216
+
 // The guests are in the order that they choose, and each list of pieces has its oldest first.
 pub data Design {
   rhythm: Rhythm,
@@ -70,7 +74,9 @@ pub fn Design.flaw(self) -> Flaw? {
 // Whether free play has these guests, one of each, and these pieces could have come from it.
 pub fn Design.could_be_made(self) -> Bool {
   // This is what keeps a link short.
-  claim if result { @guests.size <= 6 and @fixtures.size + @answer.size <= 216 }
+  claim if result {
+    @guests.size <= 6 and @fixtures.size + @answer.size <= most_pieces
+  }
 
   proof counts_by_guest(@guests)
   @guests.all(guest => whole_fleet.has(guest))
@@ -79,7 +85,7 @@ pub fn Design.could_be_made(self) -> Bool {
 }
 
 fn Design.fits_in_free_play(self) -> Bool {
-  claim if result { @fixtures.size + @answer.size <= 216 }
+  claim if result { @fixtures.size + @answer.size <= most_pieces }
 
   pieces = @fixtures + @answer
   harbor = Harbor([], free_play.toy_box).with_pieces(pieces)
@@ -90,7 +96,7 @@ fn Design.fits_in_free_play(self) -> Bool {
 // Free play has to have had the first puzzle's pieces. A better answer comes from that puzzle's toy
 // box, so it may have more quay or sponge than free play does.
 fn Design.improves_on(self, loose: ToyBox) -> Bool {
-  claim if result { @fixtures.size + @answer.size <= 216 }
+  claim if result { @fixtures.size + @answer.size <= most_pieces }
 
   Kind.all.all(kind => {
     @fixtures.count(piece => piece.kind == kind) + loose.count(kind)

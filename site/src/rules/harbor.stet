@@ -137,16 +137,6 @@ proof fn berth_is_water(harbor: Harbor, jetty: Piece, tile: Tile) {
   claim harbor.ground_at(tile) == :water
 }
 
-// No two berths share any water, and nothing stands in one.
-pub proof fn berths_are_clear(harbor: Harbor, jetty: Int, other: Int, tile: Tile) {
-  require 0 <= jetty < harbor.pieces().size, 0 <= other < harbor.pieces().size
-  require harbor.pieces()[jetty].berth() is some(berth) and berth.has(tile)
-  claim not harbor.pieces()[other].body().has(tile)
-  claim if other != jetty and harbor.pieces()[other].berth() is some(second) {
-    not second.has(tile)
-  }
-}
-
 pub fn Harbor.left(self, kind: Kind) -> Int {
   @toy_box.count(kind) - @placed.count(piece => piece.kind == kind)
 }
@@ -217,7 +207,7 @@ pub spec fn Harbor.is_bare_form_of(self, built: Harbor) -> Bool {
 }
 
 // A harbor can be built again, piece by piece, with none refused.
-pub proof fn takes_next_piece(part: Harbor, whole: Harbor) {
+proof fn takes_next_piece(part: Harbor, whole: Harbor) {
   require part.fixtures == whole.fixtures, part.toy_box == whole.toy_box
   require part.placed.size < whole.placed.size, part.placed == whole.placed[..part.placed.size]
   claim part.refusal(whole.placed[part.placed.size]) is none

@@ -97,7 +97,7 @@ pub fn Workbench.start_over(edit self) {
   @harbor = Harbor(@harbor.fixtures, @harbor.toy_box)
 }
 
-pub fn Workbench.own_jetty_at(self, tile: Tile) -> Piece? {
+fn Workbench.own_jetty_at(self, tile: Tile) -> Piece? {
   @harbor.placed.first_where(piece => piece.kind.is_jetty and piece.footprint().has(tile))
 }
 
